@@ -1,0 +1,85 @@
+// The state that all connections share: the rooms, and an outbox for each client. A change runs on
+// a draft, so if it's refused or panics, the state stays as it was.
+import shared_state { SharedState, Table, Tx, Visitor }
+import tasks
+import ./command { Name }
+import ./room { ClientId, Refused, Room }
+
+const max_outbox_size = 64 << 10  // A client that falls further behind than this is disconnected.
+
+// Derive it by a client's id, to wait for that client's outbox.
+pub const output_added = tasks.Notify.new()
+
+pub shared port Shared = SharedState<Hall>
+
+// What a client has yet to be sent. If `is_last` is set, its connection ends after that.
+pub data Outbox { text: Text = "", is_last: Bool = false }
+
+type Client { outbox: Outbox = Outbox {}, room: Name? = none }
+
+// A room lasts only while a client is in it, so the listener's limit on connections bounds both.
+pub type Hall {
+  clients: Table<ClientId, Client> = Table(),
+  rooms: Table<Name, Room> = Table(),
+  next_client: ClientId = 0,
+}
+
+fn Hall.visit_tables(edit self, edit visitor: Visitor) {
+  @clients.visit(edit visitor)
+  @rooms.visit(edit visitor)
+}
+
+pub fn new() -> SharedState<Hall> { shared_state.new(Hall {}, Hall.visit_tables) }
+
+pub fn Hall.connect(edit self) -> ClientId {
+  client = @next_client
+  @next_client += 1
+  @clients.put(client, Client {})
+  client
+}
+
+pub fn Hall.disconnect(edit self, edit tx: Tx, client: ClientId) {
+  if @clients.at(client).room is some(name) {
+    @rooms.at_to_edit(name).leave(client)
+    @deliver(edit tx, name)
+  }
+
+  @clients.remove(client)
+}
+
+pub fn Hall.is_seated(self, client: ClientId) -> Bool { @clients.at(client).room is not none }
+
+pub fn Hall.join(edit self, edit tx: Tx, client: ClientId, name: Name, room_name: Name) {
+  if @is_seated(client) { fail Refused { reason: "You already have a seat." } }
+  @rooms.get_or_insert(room_name, room.new()).join(client, name)
+  @clients.at_to_edit(client).room = room_name
+  @deliver(edit tx, room_name)
+}
+
+pub fn Hall.has_output(self, client: ClientId) -> Bool { @clients.at(client).outbox.text != "" }
+
+pub fn Hall.take_outbox(edit self, client: ClientId) -> Outbox {
+  replace(edit @clients.at_to_edit(client).outbox, Outbox {})
+}
+
+// Adds `text` and a line ending to a client's outbox.
+pub fn Hall.tell(edit self, edit tx: Tx, client: ClientId, text: Str) {
+  edit outbox = @clients.at_to_edit(client).outbox
+  if outbox.is_last { return }
+  outbox.is_last = outbox.text.size + text.size > max_outbox_size
+  outbox.text.add(if outbox.is_last { "! You fell too far behind.\n" } else { "{text}\n" })
+  tx.wake_all(output_added.derive(client))
+}
+
+// Tells a client one last thing, after which its connection ends.
+pub fn Hall.dismiss(edit self, edit tx: Tx, client: ClientId, text: Str) {
+  @tell(edit tx, client, text)
+  @clients.at_to_edit(client).outbox.is_last = true
+}
+
+// Follows every change to a room. It posts the room's letters, and drops the room if it's deserted.
+fn Hall.deliver(edit self, edit tx: Tx, name: Name) {
+  letters = @rooms.at_to_edit(name).take_letters()
+  for letter in letters { @tell(edit tx, letter.to, letter.text) }
+  if @rooms.at(name).is_deserted() { @rooms.remove(name) }
+}

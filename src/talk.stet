@@ -1,0 +1,95 @@
+// Handles one connection: it sends what's in the client's outbox, and runs each line that it types.
+import net
+import shared_state
+import tasks
+import server/listener
+import ./command { Command }
+import ./hall { Shared }
+import ./room { ClientId }
+
+const max_line_size = 256
+
+pub const options: listener.Options = listener.Options {
+  idle_timeout: 30m,  // Players wait for friends, and for each other's turns.
+  shutdown_timeout: 4s,
+  files_per_connection: 0,
+  limits: tasks.Limits { cpu: :per_slice(10s), memory: 4 << 20 },
+}
+
+const welcome = "Welcome to Shaking the China Pig!\n> Type: join NAME"
+
+// However a connection ends, even in a panic, its Visit is dropped, and that runs the cleanup.
+unique type Visit { client: ClientId } cleanup disconnect(client)
+
+fn disconnect(client: ClientId) {
+  shared_state.change(Shared, (state, tx) => state.disconnect(edit tx, client))
+}
+
+pub fn handle_connection(edit connection: listener.Connection) {
+  visit = Visit { client: shared_state.change(Shared, (state, _) => state.connect()) }
+  client = visit.client
+  tell(client, welcome)
+  loop {
+    outbox = shared_state.change(Shared, (state, _) => state.take_outbox(visit.client))
+    connection.send(outbox.text)
+    if outbox.is_last { return }
+
+    connection.mark_idle()
+    line = connection.read_line_or(
+      max_line_size,
+      hall.output_added.derive(client),
+      () => shared_state.read(Shared, state => state.has_output(client)),
+    ) else continue
+    run_line(client, line)
+  }
+}
+
+fn run_line(client: ClientId, line: [u8]) {
+  parsed = command.parse(line) catch bad {
+    return match bad {
+      :usage(hint) => tell(client, "! {hint}")
+      :unknown => refuse_unknown(client)
+    }
+  }
+
+  run_command(client, parsed else return) catch refused { tell(client, "! {refused.reason}") }
+}
+
+// A player's typo is forgiven, but a stranger may be speaking some other protocol.
+fn refuse_unknown(client: ClientId) {
+  if shared_state.read(Shared, state => state.is_seated(client)) {
+    tell(client, "! That isn't a command.")
+  } else {
+    dismiss(client, "! That isn't a command. Connect again, and type: join NAME")
+  }
+}
+
+fn run_command(client: ClientId, typed: Command) {
+  match typed {
+    :join(name, room_name) => {
+      shared_state.change(Shared, (state, tx) => state.join(edit tx, client, name, room_name))
+    }
+    :quit => dismiss(client, "Goodbye.")
+  }
+}
+
+fn tell(client: ClientId, text: Str) {
+  shared_state.change(Shared, (state, tx) => state.tell(edit tx, client, text))
+}
+
+fn dismiss(client: ClientId, text: Str) {
+  shared_state.change(Shared, (state, tx) => state.dismiss(edit tx, client, text))
+}
+
+// The listener calls this whenever a connection ends, unless handle_connection returned normally.
+pub fn send_goodbye(socket: net.Conn, reason: listener.EndReason) {
+  goodbye = match reason {
+    :full => "! The server is full. Try again later.\n"
+    :draining => "! The server is shutting down.\n"
+    :idle => "! You were silent for too long.\n"
+    :too_long => "! That line is too long.\n"
+    :stopped(_) | :closed | :aborted => return
+  }
+
+  _ = Net.write(socket, goodbye)
+}
