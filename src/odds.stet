@@ -1,0 +1,55 @@
+// The exact chance that an attempt succeeds.
+import ./payment { Coin, denominations }
+
+// A fraction in its lowest terms.
+pub data Chance { wins: Int, out_of: Int }
+
+// The chance of paying `price` within `shakes` shakes of this pig.
+//
+// A payment that's found early would still be there after the remaining shakes. So this is the
+// share of all handfuls of that many coins that can pay, and the order of the shakes doesn't
+// matter.
+pub fn of_paying(pig: [Coin], shakes: Size, price: Int) -> Chance {
+  require shakes <= pig.size
+
+  wins = count_paying(pig, denominations, [], shakes, price)
+  out_of = choose(pig.size, shakes)
+  divisor = wins.gcd(out_of)
+  Chance { wins: wins / divisor, out_of: out_of / divisor }
+}
+
+// Counts the ways to add `more` coins of these kinds to `handful` so that it can pay. Counting by
+// kind takes at most 70 searches for a payment, where a full pig has 10,626 handfuls of four.
+fn count_paying(pig: [Coin], kinds: [Coin], handful: [Coin], more: Size, price: Int) -> Int {
+  if more == 0 { return Int(payment.find(handful, price) is not none) }
+  kind = kinds.first() else return 0
+  available = pig.count(coin => coin == kind)
+  var ways = 0
+  for taken in 0..=min(available, more) {
+    larger = handful + List.filled(taken, kind)
+    ways += choose(available, taken) * count_paying(pig, kinds[1..], larger, more - taken, price)
+  }
+
+  ways
+}
+
+// The number of ways to choose `count` things from `total`.
+fn choose(total: Size, count: Size) -> Int {
+  var ways = 1
+  for i in 0..count { ways = ways * (total - i) / (i + 1) }
+  ways
+}
+
+// Rounds to the nearest percent, but only calls a chance 0% or 100% if it really is.
+pub fn Chance.describe(self) -> Text {
+  if @wins == 0 { return "0%, it could never have worked" }
+  if @wins == @out_of { return "100%, it couldn't have failed" }
+  percent = (200 * @wins + @out_of) / (2 * @out_of)
+  rounded = match percent {
+    0 => "under 1%"
+    100 => "over 99%"
+    else => "{percent}%"
+  }
+
+  "{rounded}, or {@wins} in {@out_of}"
+}
