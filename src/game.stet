@@ -1,0 +1,219 @@
+// The rules of one game. A move goes in, and out come the events that the whole room may hear.
+import ./money { Money }
+import ./odds { Chance }
+import ./payment { Coin, Payment }
+import ./shop { Toy, Wager }
+
+pub const min_players = 3
+pub const max_players = 6
+pub const rounds = 3
+pub const starting_marbles = 50
+pub const max_shakes = 4
+
+// Each player puts in as many coins as a turn can take out, so the pig never runs dry.
+pub const coins_to_stuff = max_shakes
+
+pub type PlayerCount = Int where min_players <= it <= max_players
+pub type Stuffing = List<Coin> where it.size == coins_to_stuff
+
+pub type Phase = stuffing | choosing | wagering(Toy) | shaking(Toy) | over
+pub type Move = stuff(Stuffing) | choose(Toy) | wager(Wager) | shake
+pub type Refusal = not_now | coins_not_in_purse | toy_is_sold | too_few_marbles
+
+pub type Event =
+  | stuffed(seat: Size)
+  | turn_began(shaker: Size)
+  | toy_named(shaker: Size, toy: Toy)
+  | wager_sealed(seat: Size)
+  | wagers_closed(wagers: List<(Size, Wager)>)
+  | coin_fell(coin: Coin, shaken: List<Coin>)
+  | bought(shaker: Size, toy: Toy, payment: Payment)
+  | cracked(toy: Toy)
+  | settled(toy: Toy, chance: Chance, gains: List<(Size, Int)>)
+  | pig_opened(stuffings: List<List<Coin>>)
+  | round_began(round: Int)
+  | game_ended
+
+pub data Player { marbles: Size = starting_marbles, toys: List<Toy> = [] }
+
+pub type Game {
+  pub readonly players: List<Player>,
+  pub readonly phase: Phase = :stuffing,
+  pub readonly round: Size = 1,
+  pub readonly shelf: List<Toy> = Toy.all,
+  turns_taken: Size = 0,  // in this round
+  money: Money,
+  stuffings: List<List<Coin>>,  // what each seat put in this round
+  wagers: List<Wager?>,         // each seat's, on this attempt
+}
+  claim min_players <= @players.size <= max_players and 1 <= @round <= rounds
+
+  // Coins are only out of the pig once the wagers have closed.
+  claim @money.shaken.is_empty() or @phase is :shaking(_)
+
+  // From then on the wagers stay as they are, until the attempt ends and they're cleared.
+  claim every method {
+    if old @phase is :shaking(_) {
+      if @phase is :shaking(_) {
+        @wagers == old @wagers
+      } else {
+        @wagers.all(wager => wager is none)
+      }
+    }
+  }
+
+pub fn new(players: PlayerCount) -> Game {
+  Game {
+    players: List.filled(players, Player {}),
+    money: money.deal(players),
+    stuffings: List.filled(players, []),
+    wagers: List.filled(players, none),
+  }
+}
+
+// Whose turn it is. Each round starts one seat further on, since later turns have seen more.
+pub fn Game.shaker(self) -> Size { (@round - 1 + @turns_taken) % @players.size }
+
+pub fn Game.shaken(self) -> [Coin] { @money.shaken }
+pub fn Game.coins_in_pig(self) -> Size { @money.pig.size }
+
+// What only the player in one seat may be told.
+pub data Secrets { purse: List<Coin>, stuffing: List<Coin>, wager: Wager? }
+
+pub fn Game.secrets(self, seat: Size) -> Secrets {
+  Secrets { purse: @money.purses[seat], stuffing: @stuffings[seat], wager: @wagers[seat] }
+}
+
+pub fn Game.is_waiting_for(self, seat: Size) -> Bool {
+  match @phase {
+    :stuffing => @stuffings[seat].is_empty()
+    :choosing | :shaking(_) => seat == @shaker()
+    :wagering(_) => seat != @shaker() and @wagers[seat] is none
+    :over => false
+  }
+}
+
+fn Game.is_waiting(self) -> Bool {
+  any seat in 0..@players.size { @is_waiting_for(seat) }
+}
+
+pub fn Game.play(edit self, seat: Size, move: Move) -> List<Event> fails Refusal {
+  claim if fails { identical(self, old self) }
+  claim if move is :wager(_) and not (old @money.shaken).is_empty() { fails }
+
+  if not @is_waiting_for(seat) { fail Refusal.not_now }
+  match (move, @phase) {
+    (:stuff(coins), :stuffing) => @stuff(seat, coins)
+    (:choose(toy), :choosing) => @choose(toy)
+    (:wager(wager), :wagering(toy)) => @place_wager(seat, toy, wager)
+    (:shake, :shaking(toy)) => @shake(toy)
+    else => fail Refusal.not_now
+  }
+}
+
+fn Game.stuff(edit self, seat: Size, coins: Stuffing) -> List<Event> {
+  require @phase is :stuffing
+
+  if not @money.stuff(seat, coins) { fail Refusal.coins_not_in_purse }
+  @stuffings[seat] = coins.sorted()
+  if @is_waiting() { return [:stuffed(seat)] }
+
+  @phase = :choosing
+  [:stuffed(seat), :turn_began(@shaker())]
+}
+
+fn Game.choose(edit self, toy: Toy) -> List<Event> {
+  require @phase is :choosing
+
+  if not @shelf.has(toy) { fail Refusal.toy_is_sold }
+  @phase = :wagering(toy)
+  [:toy_named(@shaker(), toy)]
+}
+
+fn Game.place_wager(edit self, seat: Size, toy: Toy, wager: Wager) -> List<Event> {
+  require @phase is :wagering(_)
+
+  // The marbles only move when it's settled, or the scores would give a sealed wager away.
+  if wager.cost(toy) > @players[seat].marbles { fail Refusal.too_few_marbles }
+  @wagers[seat] = wager
+  if @is_waiting() { return [:wager_sealed(seat)] }
+
+  @phase = :shaking(toy)
+  [:wager_sealed(seat), :wagers_closed(@placed_wagers())]
+}
+
+fn Game.placed_wagers(self) -> List<(Size, Wager)> {
+  var placed = List<(Size, Wager)>()
+  for seat, wager in @wagers {
+    if wager is some(made) { placed.push((seat, made)) }
+  }
+
+  placed
+}
+
+fn Game.shake(edit self, toy: Toy) -> List<Event> {
+  require @phase is :shaking(_)
+
+  // The shaker gets the toy exactly when the coins that have fallen, with this one, can pay for it.
+  claim Money.shake.calls.size == 1
+  claim every Money.shake returned fallen {
+    @players[(old self).shaker()].toys
+      == (old @players)[(old self).shaker()].toys
+        + if payment.can_pay(old @money.shaken + [fallen], toy.price) { [toy] } else { [] }
+  }
+
+  coin = @money.shake()
+  var events: List<Event> = [:coin_fell(coin, @money.shaken)]
+  pig_at_start = @money.pig + @money.shaken
+  made = @money.pay(toy.price)
+  if made is some(purchase) {
+    @shelf.retain(other => other != toy)
+    @players[@shaker()].toys.push(toy)
+    @players[@shaker()].marbles += toy.prize
+    events.push(:bought(@shaker(), toy, purchase))
+  } else if @money.shaken.size == max_shakes {
+    @money.put_back_shaken()
+    events.push(:cracked(toy))
+  } else {
+    return events
+  }
+
+  gains = @settle_wagers(toy, made is not none)
+  events.push(:settled(toy, odds.of_paying(pig_at_start, max_shakes, toy.price), gains))
+  events + @end_turn()
+}
+
+fn Game.settle_wagers(edit self, toy: Toy, was_bought: Bool) -> List<(Size, Int)> {
+  var gains = List<(Size, Int)>()
+  for (seat, wager) in @placed_wagers() {
+    gain = wager.gain(toy, was_bought)
+    @players[seat].marbles += gain
+    if wager is :bet(_, _) { gains.push((seat, gain)) }
+  }
+
+  gains
+}
+
+fn Game.end_turn(edit self) -> List<Event> {
+  require @money.shaken.is_empty()
+
+  @wagers = List.filled(@players.size, none)
+  @turns_taken += 1
+  if @turns_taken < @players.size {
+    @phase = :choosing
+    return [:turn_began(@shaker())]
+  }
+
+  @money.empty_pig_into_till()
+  opened = Event.pig_opened(replace(edit @stuffings, List.filled(@players.size, [])))
+  if @round == rounds {
+    @phase = :over
+    return [opened, :game_ended]
+  }
+
+  @round += 1
+  @turns_taken = 0
+  @shelf = Toy.all
+  @phase = :stuffing
+  [opened, :round_began(@round)]
+}

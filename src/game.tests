@@ -1,0 +1,75 @@
+// Starts a game of three in which each player has put in the same four coins.
+fn stuffed_with(coins: Stuffing) -> Game {
+  var game = new(3)
+  for seat in 0..3 { _ = game.play(seat, :stuff(coins)) }
+  game
+}
+
+// Seat 0 goes for the toy, seat 1 bets three slips on it, and seat 2 bets two against.
+fn ready_to_shake(coins: Stuffing, toy: Toy) -> Game {
+  var game = stuffed_with(coins)
+  _ = game.play(0, :choose(toy))
+  _ = game.play(1, :wager(:bet(:yes, 3)))
+  _ = game.play(2, :wager(:bet(:no, 2)))
+  game
+}
+
+fn Game.shake_to_the_end(edit self) -> List<Event> {
+  var events = List<Event>()
+  while @phase is :shaking(_) { events += @play(@shaker(), :shake) }
+  events
+}
+
+fn Game.scores(self) -> List<Int> { @players.map(player => Int(player.marbles)) }
+
+test "a purchase wins the toy and its prize, and takes it off the shelf" {
+  // Any four of these coins can make 4.
+  var game = ready_to_shake([1, 1, 1, 3], :yoyo)
+  events = game.shake_to_the_end()
+  expect events.has(:settled(:yoyo, Chance { wins: 1, out_of: 1 }, [(1, 21), (2, -14)]))
+  expect game.scores() == [90, 71, 36] and game.players[0].toys == [:yoyo]
+  expect game.money.till.sum() == 4 and game.money.pig.sum() == 14
+  expect game.play(1, :choose(:yoyo)) fails :toy_is_sold
+}
+
+test "the pig cracks after the fourth coin, and gets them all back" {
+  var game = ready_to_shake([7, 9, 9, 9], :yoyo)
+  events = game.shake_to_the_end()
+  expect events.count(event => event is :coin_fell(_, _)) == 4 and events.has(:cracked(:yoyo))
+  expect game.scores() == [50, 41, 56] and game.players[0].toys.is_empty()
+  expect game.coins_in_pig() == 12 and game.shaker() == 1 and game.shelf.has(:yoyo)
+}
+
+test "wagers are final, are for the others, and all come before the first shake" {
+  var game = stuffed_with([7, 9, 9, 9])
+  expect game.play(1, :wager(:pass)) fails :not_now
+  expect game.play(1, :choose(:kite)) fails :not_now
+  _ = game.play(0, :choose(:kite))
+  expect game.play(0, :wager(:bet(:no, 3))) fails :not_now
+  expect game.play(1, :wager(:bet(:no, 1))) == [:wager_sealed(1)]
+  expect game.play(1, :wager(:bet(:yes, 1))) fails :not_now
+  expect game.play(0, :shake) fails :not_now
+
+  expect game.play(2, :wager(:pass)).has(:wagers_closed([(1, :bet(:no, 1)), (2, :pass)]))
+  expect game.play(1, :shake) fails :not_now
+  _ = game.play(0, :shake)
+  expect game.play(2, :wager(:bet(:no, 3))) fails :not_now
+}
+
+test "nobody stakes marbles that they don't have" {
+  var game = stuffed_with([7, 9, 9, 9])
+  game.players[1].marbles = 10
+  _ = game.play(0, :choose(:kite))
+  expect game.play(1, :wager(:bet(:yes, 3))) fails :too_few_marbles
+  _ = game.play(1, :wager(:bet(:yes, 2)))
+  _ = game.play(2, :wager(:pass))
+  _ = game.shake_to_the_end()
+  expect game.players[1].marbles == 0
+}
+
+test "a player stuffs once, from their own purse" {
+  var game = new(3)
+  expect game.play(0, :stuff([5, 5, 5, 5])) fails :coins_not_in_purse
+  expect game.play(0, :stuff([5, 5, 5, 1])) == [:stuffed(0)]
+  expect game.play(0, :stuff([3, 3, 3, 1])) fails :not_now
+}
