@@ -1,0 +1,174 @@
+// All that players are told about a game. Only the functions that take a seat may use its secrets,
+// and their text goes to that seat alone.
+import ./game { Event, Game, Refusal }
+import ./payment { Coin }
+import ./shop { Toy, Wager }
+
+const cracks: List<Text> = [
+  "The pig is whole.",
+  "A hairline crack.",
+  "The crack spreads.",
+  "The pig is about to go!",
+]
+
+// Tells the whole room of an event. `now` is the game after the move that caused it.
+pub fn narrate(event: Event, now: Game, names: [Text]) -> Text {
+  match event {
+    :round_began(round) => "\n=== Round {round} of {game.rounds} ===\n{shelf(now)}"
+    :stuffed(seat) => "{names[seat]} slips some coins into the pig."
+    :turn_began(shaker) =>
+      "\n--- {names[shaker]} picks up the pig, with {now.coins_in_pig()} coins in it ---"
+    :toy_named(shaker, toy) => "{names[shaker]} wants the {toy.name}, which costs {toy.price}."
+    :wager_sealed(seat) => "{names[seat]} has a word with the shopkeeper."
+    :wagers_closed(wagers) => {
+      "Wagers are closed: {wagers.map(((seat, wager)) => "{names[seat]} {describe_wager(wager)}").join(", ")}."
+    }
+    :coin_fell(coin, shaken) => "Clink! Out falls a {coin}. On the table: {list_coins(shaken)}."
+    :bought(shaker, toy, made) => {
+      spare = if made.spare.is_empty() { "" } else { " Back in the pig: {list_coins(made.spare)}." }
+      "SOLD! {names[shaker]} pays {made.paid.map(coin => "{coin}").join(" + ")} for the {toy.name}, and wins {toy.prize} marbles.{spare}"
+    }
+    :cracked(toy) =>
+      "CRACK! Nothing there makes {toy.price}. The coins go back, and the pig is glued."
+    :settled(toy, chance, gains) => {
+      var lines: List<Text> = [
+        "The true odds were {chance.describe()}. The shopkeeper guessed {toy.guess * 10}%.",
+      ]
+      for (seat, gain) in gains {
+        lines.push("  {names[seat]} {if gain > 0 { "wins" } else { "loses" }} {gain.abs()}.")
+      }
+
+      (lines + [scores(now, names)]).join("\n")
+    }
+    :pig_opened(stuffings) => {
+      var text = "\nThe shopkeeper opens the pig and keeps what's left. Now it can be told:"
+      for seat, coins in stuffings { text.add("\n  {names[seat]} put in {list_coins(coins)}") }
+      text
+    }
+    :game_ended => standings(now, names)
+  }
+}
+
+// Asks the player in this seat for the move that the game is waiting for.
+pub fn prompt(now: Game, seat: Size) -> Text {
+  secrets = now.secrets(seat)
+  reminder = "You put in {list_coins(secrets.stuffing)}."
+  match now.phase {
+    :stuffing => {
+      example = list_coins(secrets.purse.last_items(game.coins_to_stuff))
+      "Your purse: {list_coins(secrets.purse)}\n> Pick {game.coins_to_stuff} coins in secret, as in: stuff {example}"
+    }
+    :choosing => "{shelf(now)}\n{reminder}\n> Name a toy: buy TOY"
+    :wagering(toy) => {
+      terms = "A slip costs {toy.slip_cost(:yes)} for yes or {toy.slip_cost(:no)} for no, and pays {shop.slip_payout} if it's right."
+      "{reminder} You have {marbles(now.players[seat].marbles)}.\n{terms}\n> Will it be paid? Take up to {shop.max_slips} slips: bet yes N, bet no N, or pass"
+    }
+    :shaking(toy) => "{cracks[now.shaken().size]} {hint(now.shaken(), toy)}\n> Type: shake"
+    :over => panic("a game that's over waits for nobody")
+  }
+}
+
+// Says which coins would complete the payment.
+fn hint(shaken: [Coin], toy: Toy) -> Text {
+  winners =
+    payment.denominations.filter(coin => payment.find(shaken + [coin], toy.price) is not none)
+  if winners.is_empty() { return "No one coin will make {toy.price}." }
+  "A {winners.map(coin => "{coin}").join(" or a ")} would do it."
+}
+
+// Answers `look` for the player in this seat.
+pub fn look(now: Game, seat: Size, names: [Text]) -> Text {
+  secrets = now.secrets(seat)
+  var lines: List<Text> = ["Round {now.round} of {game.rounds}. {scores(now, names)}"]
+  if now.phase is not :choosing or not now.is_waiting_for(seat) { lines.push(shelf(now)) }
+  if now.phase is :wagering(toy) | :shaking(toy) {
+    lines.push(narrate(:toy_named(now.shaker(), toy), now, names))
+  }
+
+  if not now.shaken().is_empty() { lines.push("On the table: {list_coins(now.shaken())}.") }
+  if secrets.wager is some(wager) {
+    lines.push("Your wager: {names[seat]} {describe_wager(wager)}.")
+  }
+
+  if now.phase is not :stuffing or not now.is_waiting_for(seat) {
+    lines.push("Your purse: {list_coins(secrets.purse)}")
+  }
+
+  if now.is_waiting_for(seat) {
+    lines.push(prompt(now, seat))
+  } else {
+    lines.push("You put in {list_coins(secrets.stuffing)}. {waiting_for(now, names)}")
+  }
+
+  lines.join("\n")
+}
+
+pub fn explain(refusal: Refusal, now: Game, names: [Text]) -> Text {
+  match refusal {
+    :not_now => "You can't do that now. {waiting_for(now, names)}"
+    :coins_not_in_purse => "Your purse doesn't hold those coins."
+    :toy_is_sold => "That toy is sold until the next round."
+    :too_few_marbles => "You don't have the marbles for that."
+  }
+}
+
+fn waiting_for(now: Game, names: [Text]) -> Text {
+  var awaited = List<Text>()
+  for seat, name in names {
+    if now.is_waiting_for(seat) { awaited.push(name) }
+  }
+
+  action = match now.phase {
+    :stuffing => "stuff the pig"
+    :choosing => "name a toy"
+    :wagering(_) => "bet or pass"
+    :shaking(_) => "shake. Wagers are closed"
+    :over => panic("a game that's over waits for nobody")
+  }
+
+  "Waiting for {awaited.join(", ")} to {action}."
+}
+
+fn shelf(now: Game) -> Text {
+  var text = "  toy      price  prize  shopkeeper's guess"
+  for toy in now.shelf {
+    text.add(
+      "\n  {toy.name.pad_end(9)}{"{toy.price}".pad_start(5)}{"{toy.prize}".pad_start(7)}  {toy.guess * 10}%"
+    )
+  }
+
+  text
+}
+
+fn scores(now: Game, names: [Text]) -> Text {
+  "Marbles: {List.filled_by(names.size, seat => "{names[seat]} {now.players[seat].marbles}").join(", ")}."
+}
+
+fn standings(now: Game, names: [Text]) -> Text {
+  seats = List.filled_by(names.size, seat => seat).sorted_by(seat => -now.players[seat].marbles)
+  var text = "\n=== The game is over ==="
+  for seat in seats {
+    player = now.players[seat]
+    toys = if player.toys.is_empty() {
+      "no toys"
+    } else {
+      player.toys.map(toy => toy.name).join(", ")
+    }
+
+    text.add("\n  {names[seat]}: {marbles(player.marbles)} ({toys})")
+  }
+
+  winners = seats.filter(seat => now.players[seat].marbles == now.players[seats[0]].marbles)
+  verb = if winners.size == 1 { "wins" } else { "share the win" }
+  "{text}\n{winners.map(seat => names[seat]).join(" and ")} {verb}!"
+}
+
+fn describe_wager(wager: Wager) -> Text {
+  match wager {
+    :pass => "passes"
+    :bet(side, slips) => "bets {side.name} x{slips}"
+  }
+}
+
+fn marbles(count: Size) -> Text { count.with_noun("marble", "marbles") }
+fn list_coins(coins: [Coin]) -> Text { coins.map(coin => "{coin}").join(" ") }

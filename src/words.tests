@@ -1,0 +1,30 @@
+const names: List<Text> = ["ann", "bo", "cy"]
+
+fn told(event: Event) -> Text { narrate(event, game.new(3), names) }
+
+expect told(:bought(1, :drum, payment.Payment { paid: [3, 5], spare: [9] }))
+  == "SOLD! bo pays 3 + 5 for the drum, and wins 20 marbles. Back in the pig: 9."
+
+expect told(:wagers_closed([(0, :pass), (2, :bet(:no, 2))]))
+  == "Wagers are closed: ann passes, cy bets no x2."
+
+expect told(:game_ended).ends_with("cy: 50 marbles (no toys)\nann and bo and cy share the win!")
+
+test hint {
+  [], :drum     => "No one coin will make 8."
+  [1, 3], :drum => "A 5 or a 7 would do it."
+}
+
+test "looking shows a player their own coins and sealed wager" {
+  var now = game.new(3)
+  for seat in 0..3 { _ = now.play(seat, :stuff([9, 1, 9, 3])) }
+  _ = now.play(0, :choose(:kite))
+  _ = now.play(1, :wager(:bet(:no, 2)))
+  expect look(now, 1, names).ends_with("""
+    ann wants the kite, which costs 6.
+    Your wager: bo bets no x2.
+    Your purse: 1 1 3 3 5 5 5 7 7 7 9
+    You put in 1 3 9 9. Waiting for cy to bet or pass.
+    """)
+  expect look(now, 2, names).ends_with("bet yes N, bet no N, or pass")
+}
