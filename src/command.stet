@@ -1,4 +1,7 @@
 // Reads the lines that players type.
+import ./game { Move, Stuffing }
+import ./payment { Coin }
+import ./shop { Side, Slips, Toy, Wager }
 
 const default_room = "parlor"
 
@@ -7,7 +10,10 @@ const default_room = "parlor"
 pub type Name = Text
   where 1 <= it.size <= 16 and it.bytes.all(byte => byte is 'a'..='z' | '0'..='9')
 
-pub type Command = join(name: Name, room: Name) | quit
+// What a player with a seat can ask of their room.
+pub type Request = start | look | play(Move)
+
+pub type Command = join(name: Name, room: Name) | ask(Request) | help | quit
 
 // `usage` is for a known command with the wrong words after it.
 pub type BadLine = unknown | usage(Text)
@@ -15,14 +21,53 @@ pub type BadLine = unknown | usage(Text)
 // Returns none for a blank line.
 pub fn parse(line: [u8]) -> Command? {
   text = line.utf8_lossy().lower_ascii()
-  match text.words().list() {
+  words = text.words().list()
+  match words {
     [] => none
     ["join", name] => Command.join(parse_name(name), default_room)
     ["join", name, room] => Command.join(parse_name(name), parse_name(room))
     ["join", ..] => fail BadLine.usage("Type: join NAME, or join NAME ROOM.")
+    ["start"] => Command.ask(:start)
+    ["look"] => Command.ask(:look)
+    ["stuff", ..] => {
+      coins = parse_stuffing(words[1..]) else fail BadLine.usage(
+        "Type stuff and {game.coins_to_stuff} coins from your purse, as in: stuff 1 3 3 9"
+      )
+      Command.ask(:play(:stuff(coins)))
+    }
+    ["buy", ..] => {
+      toy = parse_toy(words[1..])
+        else fail BadLine.usage("Type buy and a toy from the shelf, as in: buy kite")
+      Command.ask(:play(:choose(toy)))
+    }
+    ["bet", ..] => {
+      bet = parse_bet(words[1..]) else fail BadLine.usage(
+        "Type bet, yes or no, and 1 to {shop.max_slips} slips, as in: bet no 2"
+      )
+      Command.ask(:play(:wager(bet)))
+    }
+    ["pass"] => Command.ask(:play(:wager(:pass)))
+    ["shake"] => Command.ask(:play(:shake))
+    ["help"] => Command.help
     ["quit"] => Command.quit
     else => fail BadLine.unknown
   }
+}
+
+fn parse_stuffing(words: [Str]) -> Stuffing? {
+  var coins = List<Coin>()
+  for word in words { coins.push(try Coin.of(try word.to_int())) }
+  Stuffing.of(coins)
+}
+
+fn parse_toy(words: [Str]) -> Toy? {
+  [name] = words else return none
+  Toy.from_name(name)
+}
+
+fn parse_bet(words: [Str]) -> Wager? {
+  [side, slips] = words else return none
+  Wager.bet(try Side.from_name(side), try Slips.of(try slips.to_int()))
 }
 
 fn parse_name(word: Str) -> Name {

@@ -3,6 +3,9 @@ test parse {
   " \t"               => none
   "join ann"          => Command.join("ann", "parlor")
   "  JOIN Ann  Attic" => Command.join("ann", "attic")
+  "stuff 9 1 3 3"     => Command.ask(:play(:stuff([9, 1, 3, 3])))
+  "buy Kite"          => Command.ask(:play(:choose(:kite)))
+  "bet no 3"          => Command.ask(:play(:wager(:bet(:no, 3))))
   "quit"              => Command.quit
 }
 
@@ -12,6 +15,23 @@ test "a name is short and plain" {
   expect parse("join ann {name}") fails :usage(_)
 }
 
-expect parse("join") fails :usage(_)
+test "a move with the wrong words gets a hint" {
+  line = each(
+    "join",
+    "stuff 1 3 5",
+    "stuff 1 3 5 7 9",
+    "stuff 1 3 5 2",
+    "stuff 1 3 5 99999999999999999999",
+    "buy",
+    "buy moon",
+    "bet yes",
+    "bet yes 0",
+    "bet yes 4",
+    "bet no -1",
+    "bet maybe 1",
+  )
+  expect parse(line) fails :usage(_)
+}
+
 expect parse("dance") fails :unknown
 expect parse([0xff, 0xfe]) fails :unknown

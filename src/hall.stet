@@ -2,7 +2,7 @@
 // a draft, so if it's refused or panics, the state stays as it was.
 import shared_state { SharedState, Table, Tx, Visitor }
 import tasks
-import ./command { Name }
+import ./command { Name, Request }
 import ./room { ClientId, Refused, Room }
 
 const max_outbox_size = 64 << 10  // A client that falls further behind than this is disconnected.
@@ -54,6 +54,12 @@ pub fn Hall.join(edit self, edit tx: Tx, client: ClientId, name: Name, room_name
   @rooms.get_or_insert(room_name, room.new()).join(client, name)
   @clients.at_to_edit(client).room = room_name
   @deliver(edit tx, room_name)
+}
+
+pub fn Hall.ask(edit self, edit tx: Tx, client: ClientId, request: Request) {
+  name = @clients.at(client).room else fail Refused { reason: "Take a seat first: join NAME" }
+  @rooms.at_to_edit(name).ask(client, request)
+  @deliver(edit tx, name)
 }
 
 pub fn Hall.has_output(self, client: ClientId) -> Bool { @clients.at(client).outbox.text != "" }

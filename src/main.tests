@@ -16,18 +16,89 @@ fn receive(connection: Str) -> Text { send(connection, "") }
 
 fn join(name: Str, room: Str = "parlor") -> Text { send(name, "join {name} {room}\n") }
 
+const trio: List<Text> = ["ann", "bo", "cy"]
+
+fn skip_output() {
+  for name in trio { _ = receive(name) }
+}
+
+fn start_game() {
+  for name in trio { _ = join(name) }
+  _ = send("ann", "start\n")
+  skip_output()
+}
+
+// Starts a game in which everyone has put in the same coins, and it's ann's turn.
+fn start_stuffed(coins: Str) {
+  start_game()
+  for name in trio { _ = send(name, "stuff {coins}\n") }
+  skip_output()
+}
+
+test "a game needs three players, and takes no more once it's on" with scenarios {
+  with_server(() => {
+    expect send("ann", "help\nstart\n").ends_with("leave\n! Take a seat first: join NAME\n")
+    _ = join("ann")
+    expect send("ann", "start\n") == "! It takes 3 to play. Waiting for 2 more players.\n"
+    expect send("ann", "shake\n") == "! The game hasn't started.\n"
+    start_game()
+    expect send("bo", "start\n") == "! The game has already started.\n"
+    expect join("di").contains("! A game is on in that room.")
+  })
+}
+
+test "a turn goes from naming a toy to the true odds" with scenarios {
+  with_server(() => {
+    start_stuffed("1 1 1 3")
+    _ = send("ann", "buy yoyo\n")
+    expect receive("bo") == """
+      ann wants the yoyo, which costs 4.
+      You put in 1 1 1 3. You have 50 marbles.
+      A slip costs 3 for yes or 7 for no, and pays 10 if it's right.
+      > Will it be paid? Take up to 3 slips: bet yes N, bet no N, or pass
+
+      """
+    _ = send("bo", "bet yes 3\n")
+    _ = send("cy", "bet no 1\n")
+    expect receive("ann").contains("Wagers are closed: bo bets yes x3, cy bets no x1.\n")
+
+    _ = send("ann", "shake\n".repeat(4))
+    seen = receive("cy")
+    expect seen.contains("for the yoyo, and wins 40 marbles.")
+    expect seen.contains("""
+      The true odds were 100%, it couldn't have failed. The shopkeeper guessed 30%.
+        bo wins 21.
+        cy loses 7.
+      Marbles: ann 90, bo 71, cy 43.
+      """)
+  })
+}
+
+test "when bets race with a shake, no coin falls until they're all in" with scenarios {
+  with_server(() => {
+    start_stuffed("7 9 9 9")
+    _ = send("ann", "buy kite\n")
+    lines = ["shake\nshake\n", "bet yes 1\nbet no 3\n", "bet no 2\npass\n"]
+    replies = simulate(only: [], () => tasks.map_index(3, i => send(trio[i], lines[i])))
+    seen = replies[0] + receive("ann")
+    (before, after) = seen.cut_text("Wagers are closed: bo bets yes x1, cy bets no x2.\n")
+    expect not before.contains("Clink!")
+    expect after is some(rest) and not rest.contains("has a word")
+  })
+}
+
 test "players hear who comes and goes in their own room" with scenarios {
   with_server(() => {
     expect receive("ann").starts_with("Welcome to Shaking the China Pig!\n")
     expect send("ann", "join Ann\r\n").starts_with("ann sits down. Seated: ann.\n")
     _ = join("zed", "attic")
     _ = join("bo")
-    expect receive("ann") == "bo sits down. Seated: ann, bo.\n"
+    expect receive("ann") == "bo sits down. Seated: ann, bo.\nWaiting for 1 more player.\n"
     expect send("ann", "join again\n") == "! You already have a seat.\n"
     expect send("twin", "join bo\n").ends_with("! That name is taken here.\n")
 
     close("bo")
-    expect receive("ann") == "bo has left.\n"
+    expect receive("ann") == "bo has left.\nWaiting for 2 more players.\n"
     expect receive("zed") == ""
     expect write_bytes("ann", "quit\n", 1s).is_closed()
   })

@@ -1,7 +1,7 @@
 // One room: who sits in it, and what each of them is told.
-import ./command { Name }
-
-const max_players = 6
+import ./command { Name, Request }
+import ./game { Event, Game, Move, PlayerCount, max_players, min_players }
+import ./words
 
 pub type ClientId = Int
 
@@ -13,7 +13,8 @@ pub data Refused { reason: Text }
 
 type Seat { name: Name, client: ClientId }
 
-pub type Room { seats: List<Seat> = [], letters: List<Letter> = [] }
+// During a game, `seats` is in the order of its players.
+pub type Room { seats: List<Seat> = [], playing: Game? = none, letters: List<Letter> = [] }
 
 pub fn new() -> Room { Room {} }
 
@@ -23,6 +24,10 @@ pub fn Room.is_deserted(self) -> Bool { @seats.is_empty() }
 pub fn Room.take_letters(edit self) -> List<Letter> { replace(edit @letters, []) }
 
 pub fn Room.join(edit self, client: ClientId, name: Name) {
+  if @playing is not none {
+    fail Refused { reason: "A game is on in that room. {try_another_room}" }
+  }
+
   if @seats.size >= max_players {
     fail Refused { reason: "That room is full. {try_another_room}" }
   }
@@ -31,6 +36,7 @@ pub fn Room.join(edit self, client: ClientId, name: Name) {
 
   @seats.push(Seat { name, client })
   @tell_everyone("{name} sits down. Seated: {@names().join(", ")}.")
+  @tell_everyone(@lobby_prompt())
 }
 
 const try_another_room = "Name another: join NAME ROOM."
@@ -38,6 +44,62 @@ const try_another_room = "Name another: join NAME ROOM."
 pub fn Room.leave(edit self, client: ClientId) {
   seat = @seats.remove(@seat_of(client))
   @tell_everyone("{seat.name} has left.")
+  if @playing.take() is not none { @tell_everyone("The game is abandoned.") }
+  @tell_everyone(@lobby_prompt())
+}
+
+fn Room.lobby_prompt(self) -> Text {
+  if @seats.size >= min_players { return "> When everyone is here, type: start" }
+  "Waiting for {(min_players - @seats.size).with_noun("more player", "more players")}."
+}
+
+pub fn Room.ask(edit self, client: ClientId, request: Request) {
+  seat = @seat_of(client)
+  match request {
+    :start => @start(seat)
+    :look => @tell(seat, @look(seat))
+    :play(move) => @play(seat, move)
+  }
+}
+
+fn Room.start(edit self, seat: Size) {
+  if @playing is not none { fail Refused { reason: "The game has already started." } }
+  players = PlayerCount.of(@seats.size)
+    else fail Refused { reason: "It takes {min_players} to play. {@lobby_prompt()}" }
+  @playing = game.new(players)
+  @tell_everyone("{@seats[seat].name} starts the game.")
+  @announce([:round_began(1)])
+}
+
+fn Room.look(self, seat: Size) -> Text {
+  now = @playing else return "Seated: {@names().join(", ")}.\n{@lobby_prompt()}"
+  words.look(now, seat, @names())
+}
+
+fn Room.play(edit self, seat: Size, move: Move) {
+  names = @names()
+  edit now = @playing else fail Refused { reason: "The game hasn't started." }
+  events = now.play(seat, move) catch refusal {
+    fail Refused { reason: words.explain(refusal, now, names) }
+  }
+
+  @announce(events)
+}
+
+// Tells everyone what has happened, and then prompts whoever has a new move to make.
+fn Room.announce(edit self, events: [Event]) {
+  now = @playing else panic("there's no game")
+  names = @names()
+  for event in events { @tell_everyone(words.narrate(event, now, names)) }
+
+  if now.phase is :over {
+    @playing = none
+    @tell_everyone(@lobby_prompt())
+  } else if events.any(event => event is not :stuffed(_) | :wager_sealed(_)) {
+    for seat in 0..@seats.size {
+      if now.is_waiting_for(seat) { @tell(seat, words.prompt(now, seat)) }
+    }
+  }
 }
 
 fn Room.names(self) -> List<Text> { @seats.map(seat => Text(seat.name)) }

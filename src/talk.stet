@@ -6,6 +6,7 @@ import server/listener
 import ./command { Command }
 import ./hall { Shared }
 import ./room { ClientId }
+import ./words
 
 const max_line_size = 256
 
@@ -16,7 +17,8 @@ pub const options: listener.Options = listener.Options {
   limits: tasks.Limits { cpu: :per_slice(10s), memory: 4 << 20 },
 }
 
-const welcome = "Welcome to Shaking the China Pig!\n> Type: join NAME"
+const welcome =
+  "Welcome to Shaking the China Pig!\n> Type join NAME to take a seat, or help for the rules."
 
 // However a connection ends, even in a panic, its Visit is dropped, and that runs the cleanup.
 unique type Visit { client: ClientId } cleanup disconnect(client)
@@ -58,7 +60,7 @@ fn run_line(client: ClientId, line: [u8]) {
 // A player's typo is forgiven, but a stranger may be speaking some other protocol.
 fn refuse_unknown(client: ClientId) {
   if shared_state.read(Shared, state => state.is_seated(client)) {
-    tell(client, "! That isn't a command.")
+    tell(client, "! That isn't a command. Type help to list them.")
   } else {
     dismiss(client, "! That isn't a command. Connect again, and type: join NAME")
   }
@@ -69,6 +71,8 @@ fn run_command(client: ClientId, typed: Command) {
     :join(name, room_name) => {
       shared_state.change(Shared, (state, tx) => state.join(edit tx, client, name, room_name))
     }
+    :ask(request) => shared_state.change(Shared, (state, tx) => state.ask(edit tx, client, request))
+    :help => tell(client, words.help)
     :quit => dismiss(client, "Goodbye.")
   }
 }

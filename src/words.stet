@@ -4,6 +4,22 @@ import ./game { Event, Game, Refusal }
 import ./payment { Coin }
 import ./shop { Toy, Wager }
 
+pub const help = """
+  Everyone slips {game.coins_to_stuff} coins into the pig in secret. On your turn, name a toy and shake coins out
+  one at a time. As soon as some of them make its price exactly, you win the toy and its prize.
+  If {game.max_shakes} coins fall and none do, the pig cracks. The others bet on you first, so remember what you
+  put in: the shopkeeper is only guessing. The most marbles after {game.rounds} rounds wins.
+    join NAME [ROOM]     take a seat
+    start                begin, once {game.min_players} to {game.max_players} players are seated
+    stuff 1 3 3 9        put those coins in the pig
+    buy TOY              name the toy that you'll shake for
+    bet yes N, bet no N  take 1 to {shop.max_slips} slips on whether the price gets paid
+    pass                 make no bet
+    shake                shake out one coin
+    look                 see how things stand
+    quit                 leave
+  """
+
 const cracks: List<Text> = [
   "The pig is whole.",
   "A hairline crack.",
