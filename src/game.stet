@@ -93,8 +93,25 @@ pub fn Game.is_waiting_for(self, seat: Size) -> Bool {
   }
 }
 
-fn Game.is_waiting(self) -> Bool {
-  any seat in 0..@players.size { @is_waiting_for(seat) }
+pub fn Game.awaited_seats(self) -> List<Size> {
+  List.filled_by(@players.size, seat => Size(seat)).filter(seat => @is_waiting_for(seat))
+}
+
+// The move that's made for a player whom the game is waiting for, if they don't make their own.
+pub fn Game.default_move(self, seat: Size) -> Move {
+  match @phase {
+    :stuffing => {
+      // They're drawn at random, or the others would know what went in.
+      var purse = copy @money.purses[seat], coins = List<Coin>()
+      for _ in 0..coins_to_stuff { coins.push(purse.remove(Random.below(purse.size))) }
+      :stuff(coins)
+    }
+    :choosing =>
+      :choose(@shelf.max_by(toy => toy.guess) else panic("there are more toys than players"))
+    :wagering(_) => :wager(:pass)
+    :shaking(_) => :shake
+    :over => panic("a game that's over waits for nobody")
+  }
 }
 
 pub fn Game.play(edit self, seat: Size, move: Move) -> List<Event> fails Refusal {
@@ -116,7 +133,7 @@ fn Game.stuff(edit self, seat: Size, coins: Stuffing) -> List<Event> {
 
   if not @money.stuff(seat, coins) { fail Refusal.coins_not_in_purse }
   @stuffings[seat] = coins.sorted()
-  if @is_waiting() { return [:stuffed(seat)] }
+  if not @awaited_seats().is_empty() { return [:stuffed(seat)] }
 
   @phase = :choosing
   [:stuffed(seat), :turn_began(@shaker())]
@@ -136,7 +153,7 @@ fn Game.place_wager(edit self, seat: Size, toy: Toy, wager: Wager) -> List<Event
   // The marbles only move when it's settled, or the scores would give a sealed wager away.
   if wager.cost(toy) > @players[seat].marbles { fail Refusal.too_few_marbles }
   @wagers[seat] = wager
-  if @is_waiting() { return [:wager_sealed(seat)] }
+  if not @awaited_seats().is_empty() { return [:wager_sealed(seat)] }
 
   @phase = :shaking(toy)
   [:wager_sealed(seat), :wagers_closed(@placed_wagers())]

@@ -73,3 +73,72 @@ test "a player stuffs once, from their own purse" {
   expect game.play(0, :stuff([5, 5, 5, 1])) == [:stuffed(0)]
   expect game.play(0, :stuff([3, 3, 3, 1])) fails :not_now
 }
+
+// What a player at the table can work out from the events alone, by the words of SPEC.md.
+type Onlooker { toy: Toy = :kite, fallen: List<Int> = [], may_wager: Bool = false, turns: Int = 0 }
+
+fn Onlooker.can_pay(self) -> Bool {
+  var totals: List<Int> = [0]
+  for coin in @fallen { totals += totals.map(total => total + coin) }
+  totals.has(@toy.price)
+}
+
+fn Onlooker.watch(edit self, events: [Event]) {
+  for event in events {
+    match event {
+      :toy_named(_, toy) => self = Onlooker { toy, may_wager: true, turns: @turns + 1 }
+      :wager_sealed(_) => expect @may_wager and @fallen.is_empty()
+      :wagers_closed(_) => @may_wager = false
+      :coin_fell(coin, _) => {
+        expect not @may_wager and not @can_pay() and @fallen.size < 4
+        @fallen.push(coin)
+        expect events.any(next => next is :bought(_, _, _)) == @can_pay()
+        expect events.has(:cracked(@toy)) == (@fallen.size == 4 and not @can_pay())
+      }
+      :bought(_, _, made) => {
+        expect made.paid.sum() == @toy.price
+        expect (made.paid + made.spare).sorted().map(coin => Int(coin)) == @fallen.sorted()
+      }
+      else => {}
+    }
+  }
+}
+
+// Makes a move if it's allowed, and checks the events and the coins.
+fn Game.try_move(edit self, edit onlooker: Onlooker, seat: Size, move: Move) -> Bool {
+  pig = @money.pig + @money.shaken
+  events = @play(seat, move) catch _ { return false }
+  onlooker.watch(events)
+  for event in events {
+    if event is :settled(toy, chance, _) { expect chance == odds.of_paying(pig, 4, toy.price) }
+  }
+
+  coins = @money.purses.flat_map(purse => copy purse) + @money.pig + @money.shaken + @money.till
+  for kind in [1, 3, 5, 7, 9] {
+    expect coins.count(coin => coin == kind) == 3 * @players.size
+  }
+
+  true
+}
+
+test "whatever the players try, a game keeps the rules and comes to an end" (
+  players: PlayerCount,
+  tries: List<Move>,
+) {
+  var game = new(players), onlooker = Onlooker {}, step = 0
+  while game.awaited_seats().first() is some(seat) {
+    step += 1
+    expect step < 300
+    if not tries.is_empty() {
+      // Everyone tries this move, whether or not it's their turn.
+      move = tries[step % tries.size]
+      for other in 0..players { _ = game.try_move(edit onlooker, other, move) }
+    }
+
+    if game.is_waiting_for(seat) {
+      expect game.try_move(edit onlooker, seat, game.default_move(seat))
+    }
+  }
+
+  expect game.phase == :over and onlooker.turns == 3 * players
+}

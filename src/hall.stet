@@ -62,6 +62,31 @@ pub fn Hall.ask(edit self, edit tx: Tx, client: ClientId, request: Request) {
   @deliver(edit tx, name)
 }
 
+// Runs until the server stops, and keeps every game moving.
+pub fn enforce_deadlines() {
+  while tasks.sleep(1s) is :woke {
+    now = Clock.monotonic()
+    overdue = shared_state.read(
+      Shared,
+      state => state.rooms.keys_where((_, found) => found.is_overdue(now)),
+    )
+    for name in overdue {
+      // A panic in one room mustn't end the other games.
+      tasks.isolated(
+        () => shared_state.change(Shared, (state, tx) => state.enforce_deadline(edit tx, name, now))
+      ) catch why {
+        Log.line("couldn't move the game on in room {name}: {why}")
+      }
+    }
+  }
+}
+
+fn Hall.enforce_deadline(edit self, edit tx: Tx, name: Name, now: MonotonicTime) {
+  edit found = @rooms.get_to_edit(name) else return  // Its players may have just left.
+  found.enforce_deadline(now)
+  @deliver(edit tx, name)
+}
+
 pub fn Hall.has_output(self, client: ClientId) -> Bool { @clients.at(client).outbox.text != "" }
 
 pub fn Hall.take_outbox(edit self, client: ClientId) -> Outbox {

@@ -1,7 +1,7 @@
 // These tests run the real main on a simulated network and clock. Each connection is named after
 // the player who uses it.
 import tasks
-import server/scenarios { checkpoint, close, send_sigterm, write_bytes }
+import server/scenarios { checkpoint, close, send_sigterm, wait, write_bytes }
 
 fn with_server(scenario: fn()) {
   scenarios.run(main, settings: ["--listen", "127.0.0.1:8090"], scenario)
@@ -55,7 +55,7 @@ test "a turn goes from naming a toy to the true odds" with scenarios {
       ann wants the yoyo, which costs 4.
       You put in 1 1 1 3. You have 50 marbles.
       A slip costs 3 for yes or 7 for no, and pays 10 if it's right.
-      > Will it be paid? Take up to 3 slips: bet yes N, bet no N, or pass
+      > Will it be paid? Take up to 3 slips: bet yes N, bet no N, or pass  [45s]
 
       """
     _ = send("bo", "bet yes 3\n")
@@ -84,6 +84,27 @@ test "when bets race with a shake, no coin falls until they're all in" with scen
     (before, after) = seen.cut_text("Wagers are closed: bo bets yes x1, cy bets no x2.\n")
     expect not before.contains("Clink!")
     expect after is some(rest) and not rest.contains("has a word")
+  })
+}
+
+test "a player who stalls has a move made for them, and a late bet is refused" with scenarios {
+  with_server(() => {
+    start_stuffed("7 9 9 9")
+    _ = send("ann", "buy kite\n")
+    wait(40s)
+    _ = send("bo", "bet no 1\n")
+    expect not send("cy", "look\nbet yes 9\n").contains("out of time")
+    wait(6s)
+    expect receive("cy") == """
+      cy is out of time, so the shopkeeper steps in.
+      cy has a word with the shopkeeper.
+      Wagers are closed: bo bets no x1, cy passes.
+
+      """
+    wait(16s)
+    expect receive("cy").contains("Clink!")
+    expect send("cy", "bet no 3\n")
+      == "! You can't do that now. Waiting for ann to shake. Wagers are closed.\n"
   })
 }
 

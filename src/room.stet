@@ -1,6 +1,6 @@
 // One room: who sits in it, and what each of them is told.
 import ./command { Name, Request }
-import ./game { Event, Game, Move, PlayerCount, max_players, min_players }
+import ./game { Event, Game, Move, Phase, PlayerCount, max_players, min_players }
 import ./words
 
 pub type ClientId = Int
@@ -14,7 +14,20 @@ pub data Refused { reason: Text }
 type Seat { name: Name, client: ClientId }
 
 // During a game, `seats` is in the order of its players.
-pub type Room { seats: List<Seat> = [], playing: Game? = none, letters: List<Letter> = [] }
+pub type Room {
+  seats: List<Seat> = [],
+  playing: Game? = none,
+  deadline: MonotonicTime? = none,  // for the moves that the game is waiting for
+  letters: List<Letter> = [],
+}
+
+table time_to_move(phase: Phase) -> Duration? {
+  :stuffing    => 90s
+  :choosing    => 60s
+  :wagering(_) => 45s
+  :shaking(_)  => 15s
+  :over        => none
+}
 
 pub fn new() -> Room { Room {} }
 
@@ -44,8 +57,8 @@ const try_another_room = "Name another: join NAME ROOM."
 pub fn Room.leave(edit self, client: ClientId) {
   seat = @seats.remove(@seat_of(client))
   @tell_everyone("{seat.name} has left.")
-  if @playing.take() is not none { @tell_everyone("The game is abandoned.") }
-  @tell_everyone(@lobby_prompt())
+  if @playing is not none { @tell_everyone("The game is abandoned.") }
+  @end_game()
 }
 
 fn Room.lobby_prompt(self) -> Text {
@@ -86,20 +99,43 @@ fn Room.play(edit self, seat: Size, move: Move) {
   @announce(events)
 }
 
+pub fn Room.is_overdue(self, now: MonotonicTime) -> Bool { @deadline is some(due) and now >= due }
+
+// If the time is up, moves for everyone who hasn't.
+pub fn Room.enforce_deadline(edit self, now: MonotonicTime) {
+  if not @is_overdue(now) { return }
+  for seat in @current_game().awaited_seats() {
+    @tell_everyone("{@seats[seat].name} is out of time, so the shopkeeper steps in.")
+    @move_for(seat)
+  }
+}
+
+fn Room.move_for(edit self, seat: Size) {
+  @play(seat, @current_game().default_move(seat)) catch _ { panic("a default move was refused") }
+}
+
+fn Room.current_game(self) -> read Game { @playing else panic("there's no game") }
+
 // Tells everyone what has happened, and then prompts whoever has a new move to make.
 fn Room.announce(edit self, events: [Event]) {
-  now = @playing else panic("there's no game")
+  now = copy @current_game()
   names = @names()
   for event in events { @tell_everyone(words.narrate(event, now, names)) }
 
-  if now.phase is :over {
-    @playing = none
-    @tell_everyone(@lobby_prompt())
-  } else if events.any(event => event is not :stuffed(_) | :wager_sealed(_)) {
-    for seat in 0..@seats.size {
-      if now.is_waiting_for(seat) { @tell(seat, words.prompt(now, seat)) }
-    }
+  // After just one of these, the others are still thinking, and their time runs on.
+  if events is [:stuffed(_)] | [:wager_sealed(_)] { return }
+
+  time = time_to_move(now.phase) else return @end_game()
+  @deadline = Clock.monotonic() + time
+  for seat in now.awaited_seats() {
+    @tell(seat, "{words.prompt(now, seat)}  [{time.seconds()}s]")
   }
+}
+
+fn Room.end_game(edit self) {
+  @playing = none
+  @deadline = none
+  @tell_everyone(@lobby_prompt())
 }
 
 fn Room.names(self) -> List<Text> { @seats.map(seat => Text(seat.name)) }

@@ -129,11 +129,7 @@ pub fn explain(refusal: Refusal, now: Game, names: [Text]) -> Text {
 }
 
 fn waiting_for(now: Game, names: [Text]) -> Text {
-  var awaited = List<Text>()
-  for seat, name in names {
-    if now.is_waiting_for(seat) { awaited.push(name) }
-  }
-
+  awaited = now.awaited_seats().map(seat => names[seat])
   action = match now.phase {
     :stuffing => "stuff the pig"
     :choosing => "name a toy"
