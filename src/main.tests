@@ -108,6 +108,33 @@ test "a player who stalls has a move made for them, and a late bet is refused" w
   })
 }
 
+test "a player who leaves can't take back a wager, or hold up the game" with scenarios {
+  with_server(() => {
+    start_stuffed("7 9 9 9")
+    _ = send("ann", "buy kite\n")
+    _ = send("bo", "bet yes 3\n")
+    close("bo")
+    close("ann")
+    seen = send("cy", "bet no 1\n")
+    expect seen.contains("bo has left, so the shopkeeper will play that seat.\n")
+    expect seen.contains("Marbles: ann 50, bo 35, cy 55.\n")
+    expect seen.contains("bo wants the drum")
+
+    wait(20m)
+    rest = receive("cy")
+    expect rest.contains("=== The game is over ===")
+    expect rest.ends_with("Waiting for 2 more players.\n")
+  })
+}
+
+test "a room is free again once all of its players have left" with scenarios {
+  with_server(() => {
+    start_game()
+    _ = simulate(only: [], () => tasks.map(trio, name => send(name, "quit\n")))
+    expect join("di").contains("Seated: di.\n")
+  })
+}
+
 test "players hear who comes and goes in their own room" with scenarios {
   with_server(() => {
     expect receive("ann").starts_with("Welcome to Shaking the China Pig!\n")

@@ -11,7 +11,10 @@ pub data Letter { to: ClientId, text: Text }
 // Why a command changed nothing, in words for the player who typed it.
 pub data Refused { reason: Text }
 
-type Seat { name: Name, client: ClientId }
+type Seat {
+  name: Name,
+  client: ClientId?,  // none if the player has left during a game
+}
 
 // During a game, `seats` is in the order of its players.
 pub type Room {
@@ -31,7 +34,7 @@ table time_to_move(phase: Phase) -> Duration? {
 
 pub fn new() -> Room { Room {} }
 
-pub fn Room.is_deserted(self) -> Bool { @seats.is_empty() }
+pub fn Room.is_deserted(self) -> Bool { @seats.all(seat => seat.client is none) }
 
 // Hands over all that the room has had to say since the last call.
 pub fn Room.take_letters(edit self) -> List<Letter> { replace(edit @letters, []) }
@@ -55,10 +58,18 @@ pub fn Room.join(edit self, client: ClientId, name: Name) {
 const try_another_room = "Name another: join NAME ROOM."
 
 pub fn Room.leave(edit self, client: ClientId) {
-  seat = @seats.remove(@seat_of(client))
-  @tell_everyone("{seat.name} has left.")
-  if @playing is not none { @tell_everyone("The game is abandoned.") }
-  @end_game()
+  seat = @seat_of(client)
+  name = @seats[seat].name
+  if @playing is none {
+    @seats.remove(seat)
+    @tell_everyone("{name} has left.")
+    @tell_everyone(@lobby_prompt())
+  } else {
+    // The seat stays, since its coins are in the pig and its wager stands.
+    @seats[seat].client = none
+    @tell_everyone("{name} has left, so the shopkeeper will play that seat.")
+    @move_for_absent()
+  }
 }
 
 fn Room.lobby_prompt(self) -> Text {
@@ -73,6 +84,8 @@ pub fn Room.ask(edit self, client: ClientId, request: Request) {
     :look => @tell(seat, @look(seat))
     :play(move) => @play(seat, move)
   }
+
+  @move_for_absent()
 }
 
 fn Room.start(edit self, seat: Size) {
@@ -108,6 +121,17 @@ pub fn Room.enforce_deadline(edit self, now: MonotonicTime) {
     @tell_everyone("{@seats[seat].name} is out of time, so the shopkeeper steps in.")
     @move_for(seat)
   }
+
+  @move_for_absent()
+}
+
+// Follows anything that can leave the game waiting for an empty seat.
+fn Room.move_for_absent(edit self) {
+  if @is_deserted() { return }
+  while @playing is some(now)
+      and now.awaited_seats().first_where(seat => @seats[seat].client is none) is some(absent) {
+    @move_for(absent)
+  }
 }
 
 fn Room.move_for(edit self, seat: Size) {
@@ -135,6 +159,7 @@ fn Room.announce(edit self, events: [Event]) {
 fn Room.end_game(edit self) {
   @playing = none
   @deadline = none
+  @seats.retain(seat => seat.client is not none)
   @tell_everyone(@lobby_prompt())
 }
 
@@ -145,7 +170,7 @@ fn Room.seat_of(self, client: ClientId) -> Size {
 }
 
 fn Room.tell(edit self, seat: Size, text: Str) {
-  @letters.push(Letter { to: @seats[seat].client, text })
+  if @seats[seat].client is some(client) { @letters.push(Letter { to: client, text }) }
 }
 
 fn Room.tell_everyone(edit self, text: Str) {
