@@ -13,7 +13,12 @@ pub type Name = Text
 // What a player with a seat can ask of their room.
 pub type Request = start | look | play(Move)
 
-pub type Command = join(name: Name, room: Name) | ask(Request) | help | quit
+pub type Command =
+  | join(name: Name, room: Name)
+  | back(room: Name, key: Text)
+  | ask(Request)
+  | help
+  | quit
 
 // `usage` is for a known command with the wrong words after it.
 pub type BadLine = unknown | usage(Text)
@@ -27,6 +32,8 @@ pub fn parse(line: [u8]) -> Command? {
     ["join", name] => Command.join(parse_name(name), default_room)
     ["join", name, room] => Command.join(parse_name(name), parse_name(room))
     ["join", ..] => fail BadLine.usage("Type: join NAME, or join NAME ROOM.")
+    ["back", room, key] => Command.back(parse_name(room), key)
+    ["back", ..] => fail BadLine.usage("Type the whole line that you were given: back ROOM KEY")
     ["start"] => Command.ask(:start)
     ["look"] => Command.ask(:look)
     ["stuff", ..] => {

@@ -3,7 +3,7 @@
 import shared_state { SharedState, Table, Tx, Visitor }
 import tasks
 import ./command { Name, Request }
-import ./room { ClientId, Refused, Room }
+import ./room { ClientId, Refused, Room, WrongKey }
 
 const max_outbox_size = 64 << 10  // A client that falls further behind than this is disconnected.
 
@@ -51,7 +51,19 @@ pub fn Hall.is_seated(self, client: ClientId) -> Bool { @clients.at(client).room
 
 pub fn Hall.join(edit self, edit tx: Tx, client: ClientId, name: Name, room_name: Name) {
   if @is_seated(client) { fail Refused { reason: "You already have a seat." } }
-  @rooms.get_or_insert(room_name, room.new()).join(client, name)
+  @rooms.get_or_insert(room_name, room.new(room_name)).join(client, name)
+  @clients.at_to_edit(client).room = room_name
+  @deliver(edit tx, room_name)
+}
+
+pub fn Hall.come_back(edit self, edit tx: Tx, client: ClientId, room_name: Name, key: Str) {
+  if @is_seated(client) { fail Refused { reason: "You already have a seat." } }
+  edit found = @rooms.get_to_edit(room_name) else fail WrongKey {}
+  if found.come_back(client, key) is some(replaced) {
+    @clients.at_to_edit(replaced).room = none
+    @dismiss(edit tx, replaced, "! You've come back on another connection.")
+  }
+
   @clients.at_to_edit(client).room = room_name
   @deliver(edit tx, room_name)
 }

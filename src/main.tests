@@ -127,6 +127,45 @@ test "a player who leaves can't take back a wager, or hold up the game" with sce
   })
 }
 
+// Starts a game, and returns the line that would bring bo back to it.
+fn start_and_get_key() -> Text {
+  for name in trio { _ = join(name) }
+  _ = send("ann", "start\n")
+  line = receive("bo").cut_text("and type: ").1?.cut('\n').0 else panic("bo got no key")
+  expect not (receive("ann") + receive("cy")).contains(line)
+  "{line}\n"
+}
+
+test "only its key brings a player back to a seat" with scenarios {
+  with_server(() => {
+    back = start_and_get_key()
+    _ = send("bo", "stuff 1 1 5 9\n")
+    close("bo")
+    for guess in ["back parlor {"0".repeat(32)}\n", back.replace("parlor", "attic")] {
+      expect send("thief", guess + back)
+        .ends_with("! No seat has that key. The game may have ended.\n")
+      close("thief")
+    }
+
+    expect send("ann", back).ends_with("! You already have a seat.\n")
+    expect send("bo", back).ends_with("You put in 1 1 5 9. Waiting for ann, cy to stuff the pig.\n")
+    expect receive("ann") == "bo is back.\n"
+  })
+}
+
+test "when several connections claim a seat at once, one keeps it" with scenarios {
+  with_server(() => {
+    back = start_and_get_key()
+    was_closed = simulate(only: [], () => tasks.map_index(3, i => {
+      write_bytes("bo{i}", back, 1s).is_closed() or write_bytes("bo{i}", "", 1s).is_closed()
+    }))
+
+    expect was_closed.sorted() == [false, true, true]
+    expect receive("bo") == "! You've come back on another connection.\n"
+    expect not receive("ann").contains("has left")
+  })
+}
+
 test "a room is free again once all of its players have left" with scenarios {
   with_server(() => {
     start_game()

@@ -1,4 +1,6 @@
 // One room: who sits in it, and what each of them is told.
+import codec
+import sha256
 import ./command { Name, Request }
 import ./game { Event, Game, Move, Phase, PlayerCount, max_players, min_players }
 import ./words
@@ -13,11 +15,13 @@ pub data Refused { reason: Text }
 
 type Seat {
   name: Name,
+  key: Text,          // lets its player come back on a new connection
   client: ClientId?,  // none if the player has left during a game
 }
 
 // During a game, `seats` is in the order of its players.
 pub type Room {
+  name: Name,
   seats: List<Seat> = [],
   playing: Game? = none,
   deadline: MonotonicTime? = none,  // for the moves that the game is waiting for
@@ -32,7 +36,7 @@ table time_to_move(phase: Phase) -> Duration? {
   :over        => none
 }
 
-pub fn new() -> Room { Room {} }
+pub fn new(name: Name) -> Room { Room { name } }
 
 pub fn Room.is_deserted(self) -> Bool { @seats.all(seat => seat.client is none) }
 
@@ -50,7 +54,7 @@ pub fn Room.join(edit self, client: ClientId, name: Name) {
 
   if @seats.any(seat => seat.name == name) { fail Refused { reason: "That name is taken here." } }
 
-  @seats.push(Seat { name, client })
+  @seats.push(Seat { name, key: codec.hex(Random.bytes(16)), client })
   @tell_everyone("{name} sits down. Seated: {@names().join(", ")}.")
   @tell_everyone(@lobby_prompt())
 }
@@ -70,6 +74,18 @@ pub fn Room.leave(edit self, client: ClientId) {
     @tell_everyone("{name} has left, so the shopkeeper will play that seat.")
     @move_for_absent()
   }
+}
+
+pub data WrongKey {}
+
+// Gives a client the seat that has this key. Returns the client that still held it, if any, since a
+// connection can be dead for a long time before the server finds out.
+pub fn Room.come_back(edit self, client: ClientId, key: Str) -> ClientId? {
+  seat = @seats.find_where(it => sha256.constant_time_eq(it.key, key)) else fail WrongKey {}
+  replaced = replace(edit @seats[seat].client, client)
+  @tell_everyone("{@seats[seat].name} is back.")
+  @tell(seat, @look(seat))
+  replaced
 }
 
 fn Room.lobby_prompt(self) -> Text {
@@ -94,6 +110,10 @@ fn Room.start(edit self, seat: Size) {
     else fail Refused { reason: "It takes {min_players} to play. {@lobby_prompt()}" }
   @playing = game.new(players)
   @tell_everyone("{@seats[seat].name} starts the game.")
+  for other in 0..@seats.size {
+    @tell(other, "If you're cut off, connect again and type: back {@name} {@seats[other].key}")
+  }
+
   @announce([:round_began(1)])
 }
 

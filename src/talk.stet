@@ -5,7 +5,7 @@ import tasks
 import server/listener
 import ./command { Command }
 import ./hall { Shared }
-import ./room { ClientId }
+import ./room { ClientId, WrongKey }
 import ./words
 
 const max_line_size = 256
@@ -70,6 +70,14 @@ fn run_command(client: ClientId, typed: Command) {
   match typed {
     :join(name, room_name) => {
       shared_state.change(Shared, (state, tx) => state.join(edit tx, client, name, room_name))
+    }
+    :back(room_name, key) => {
+      shared_state.change(
+        Shared,
+        (state, tx) => state.come_back(edit tx, client, room_name, key),
+      ) catch WrongKey(_) {
+        dismiss(client, "! No seat has that key. The game may have ended.")
+      }
     }
     :ask(request) => shared_state.change(Shared, (state, tx) => state.ask(edit tx, client, request))
     :help => tell(client, words.help)

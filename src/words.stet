@@ -10,6 +10,7 @@ pub const help = """
   If {game.max_shakes} coins fall and none do, the pig cracks. The others bet on you first, so remember what you
   put in: the shopkeeper is only guessing. The most marbles after {game.rounds} rounds wins.
     join NAME [ROOM]     take a seat
+    back ROOM KEY        return to your game after being cut off
     start                begin, once {game.min_players} to {game.max_players} players are seated
     stuff 1 3 3 9        put those coins in the pig
     buy TOY              name the toy that you'll shake for
