@@ -21,8 +21,8 @@ pub const help = """
     quit                 leave
   """
 
-const cracks: List<Text> = [
-  "The pig is whole.",
+// One for each shake that the pig survives.
+const cracks: [Str; game.max_shakes - 1] = [
   "A hairline crack.",
   "The crack spreads.",
   "The pig is about to go!",
@@ -38,12 +38,18 @@ pub fn narrate(event: Event, now: Game, names: [Text]) -> Text {
     :toy_named(shaker, toy) => "{names[shaker]} wants the {toy.name}, which costs {toy.price}."
     :wager_sealed(seat) => "{names[seat]} has a word with the shopkeeper."
     :wagers_closed(wagers) => {
-      "Wagers are closed: {wagers.map(((seat, wager)) => "{names[seat]} {describe_wager(wager)}").join(", ")}."
+      described = wagers.map(((seat, wager)) => "{names[seat]} {describe_wager(wager)}")
+      "Wagers are closed: {described.join(", ")}."
     }
-    :coin_fell(coin, shaken) => "Clink! Out falls a {coin}. On the table: {list_coins(shaken)}."
+    :coin_fell(coin, shaken) => {
+      fall = "Clink! Out falls a {coin}. On the table: {list_coins(shaken)}."
+      :shaking(toy) = now.phase else return fall
+      "{fall}\n  {cracks[shaken.size - 1]} {hint(shaken, toy)}"
+    }
     :bought(shaker, toy, made) => {
       spare = if made.spare.is_empty() { "" } else { " Back in the pig: {list_coins(made.spare)}." }
-      "SOLD! {names[shaker]} pays {made.paid.map(coin => "{coin}").join(" + ")} for the {toy.name}, and wins {toy.prize} marbles.{spare}"
+      paid = list_coins(made.paid, " + ")
+      "SOLD! {names[shaker]} pays {paid} for the {toy.name}, and wins {toy.prize} marbles.{spare}"
     }
     :cracked(toy) =>
       "CRACK! Nothing there makes {toy.price}. The coins go back, and the pig is glued."
@@ -72,15 +78,19 @@ pub fn prompt(now: Game, seat: Size) -> Text {
   reminder = "You put in {list_coins(secrets.stuffing)}."
   match now.phase {
     :stuffing => {
-      example = list_coins(secrets.purse.last_items(game.coins_to_stuff))
-      "Your purse: {list_coins(secrets.purse)}\n> Pick {game.coins_to_stuff} coins in secret, as in: stuff {example}"
+      request = "> Pick your secret coins: stuff{" COIN".repeat(game.coins_to_stuff)}"
+      "Your purse: {list_coins(secrets.purse)}\n{request}"
     }
     :choosing => "{shelf(now)}\n{reminder}\n> Name a toy: buy TOY"
     :wagering(toy) => {
-      terms = "A slip costs {toy.slip_cost(:yes)} for yes or {toy.slip_cost(:no)} for no, and pays {shop.slip_payout} if it's right."
-      "{reminder} You have {marbles(now.players[seat].marbles)}.\n{terms}\n> Will it be paid? Take up to {shop.max_slips} slips: bet yes N, bet no N, or pass"
+      costs = "{toy.slip_cost(:yes)} for yes or {toy.slip_cost(:no)} for no"
+      """
+        {reminder} You have {marbles(now.players[seat].marbles)}.
+        A slip costs {costs}, and pays {shop.slip_payout} if it's right.
+        > Will it be paid? Take up to {shop.max_slips} slips: bet yes N, bet no N, or pass
+        """
     }
-    :shaking(toy) => "{cracks[now.shaken().size]} {hint(now.shaken(), toy)}\n> Type: shake"
+    :shaking(_) => "> Type: shake"
     :over => panic("a game that's over waits for nobody")
   }
 }
@@ -93,7 +103,7 @@ fn hint(shaken: [Coin], toy: Toy) -> Text {
   "A {winners.map(coin => "{coin}").join(" or a ")} would do it."
 }
 
-// Answers `look` for the player in this seat.
+// Answers `look` for the player in this seat. It leaves out what their prompt will show anyway.
 pub fn look(now: Game, seat: Size, names: [Text]) -> Text {
   secrets = now.secrets(seat)
   var lines: List<Text> = ["Round {now.round} of {game.rounds}. {scores(now, names)}"]
@@ -145,16 +155,17 @@ fn waiting_for(now: Game, names: [Text]) -> Text {
 fn shelf(now: Game) -> Text {
   var text = "  toy      price  prize  shopkeeper's guess"
   for toy in now.shelf {
-    text.add(
-      "\n  {toy.name.pad_end(9)}{"{toy.price}".pad_start(5)}{"{toy.prize}".pad_start(7)}  {toy.guess * 10}%"
-    )
+    price = "{toy.price}".pad_start(5)
+    prize = "{toy.prize}".pad_start(5)
+    text.add("\n  {toy.name.pad_end(9)}{price}  {prize}  {toy.guess * 10}%")
   }
 
   text
 }
 
 fn scores(now: Game, names: [Text]) -> Text {
-  "Marbles: {List.filled_by(names.size, seat => "{names[seat]} {now.players[seat].marbles}").join(", ")}."
+  counts = List.filled_by(names.size, seat => "{names[seat]} {now.players[seat].marbles}")
+  "Marbles: {counts.join(", ")}."
 }
 
 fn standings(now: Game, names: [Text]) -> Text {
@@ -184,4 +195,7 @@ fn describe_wager(wager: Wager) -> Text {
 }
 
 fn marbles(count: Size) -> Text { count.with_noun("marble", "marbles") }
-fn list_coins(coins: [Coin]) -> Text { coins.map(coin => "{coin}").join(" ") }
+
+fn list_coins(coins: [Coin], separator: Str = " ") -> Text {
+  coins.map(coin => "{coin}").join(separator)
+}

@@ -28,3 +28,18 @@ test "looking shows a player their own coins and sealed wager" {
     """)
   expect look(now, 2, names).ends_with("bet yes N, bet no N, or pass")
 }
+
+test "the whole room is told how the pig is holding up, until it cracks" {
+  var now = game.new(3), heard = List<Text>()
+  for seat in 0..3 { _ = now.play(seat, :stuff([7, 9, 9, 9])) }
+  _ = now.play(0, :choose(:kite))
+  for seat in 1..3 { _ = now.play(seat, :wager(:pass)) }
+  for _ in 0..4 {
+    events = now.play(0, :shake)
+    heard.push(narrate(events[0], now, names))
+  }
+
+  expect heard[0].ends_with("\n  A hairline crack. No one coin will make 6.")
+  expect heard[2].ends_with("\n  The pig is about to go! No one coin will make 6.")
+  expect heard[3].lines().size == 1
+}
