@@ -212,6 +212,16 @@ test "a player's typo is forgiven, and a stranger's ends the connection" with sc
   })
 }
 
+test "a silent client is told why it's disconnected" with scenarios {
+  with_server(() => {
+    _ = join("ann")
+    wait(29m)
+    expect receive("ann") == ""
+    wait(2m)
+    expect receive("ann") == "! You were silent for too long.\n"
+  })
+}
+
 test "a shutdown tells the players, and doesn't wait for them" with scenarios {
   with_server(() => {
     _ = join("ann")

@@ -14,6 +14,7 @@ pub const options: listener.Options = listener.Options {
   idle_timeout: 30m,  // Players wait for friends, and for each other's turns.
   shutdown_timeout: 4s,
   files_per_connection: 0,
+  memory_per_connection: 128 << 10,  // a full outbox, and a share of a game
   limits: tasks.Limits { cpu: :per_slice(10s), memory: 4 << 20 },
 }
 
