@@ -118,6 +118,13 @@ pub fn Game.play(edit self, seat: Size, move: Move) -> List<Event> fails Refusal
   claim if fails { identical(self, old self) }
   claim if move is :wager(_) and not (old @money.shaken).is_empty() { fails }
 
+  // A wager that's in time and affordable is taken, as it was made.
+  claim if move is :wager(wager)
+      and old @phase is :wagering(toy)
+      and (old self).is_waiting_for(seat) {
+    if wager.cost(toy) <= (old @players)[seat].marbles { succeeds and @wagers[seat] == wager }
+  }
+
   if not @is_waiting_for(seat) { fail Refusal.not_now }
   match (move, @phase) {
     (:stuff(coins), :stuffing) => @stuff(seat, coins)

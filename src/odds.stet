@@ -21,12 +21,16 @@ pub fn of_paying(pig: [Coin], shakes: Size, price: Int) -> Chance {
 // Counts the ways to add `more` coins of these kinds to `handful` so that it can pay. Counting by
 // kind takes at most 70 searches for a payment, where a full pig has 10,626 handfuls of four.
 fn count_paying(pig: [Coin], kinds: [Coin], handful: [Coin], more: Size, price: Int) -> Int {
+  claim terminates
+
   if more == 0 { return Int(payment.find(handful, price) is not none) }
   kind = kinds.first() else return 0
   available = pig.count(coin => coin == kind)
   var ways = 0
   for taken in 0..=min(available, more) {
     larger = handful + List.filled(taken, kind)
+
+    // allow(deep-input): it goes one level deeper for each of the five denominations
     ways += choose(available, taken) * count_paying(pig, kinds[1..], larger, more - taken, price)
   }
 

@@ -4,6 +4,9 @@ pub type Coin = Int where it is 1 | 3 | 5 | 7 | 9
 
 pub const denominations: List<Coin> = [1, 3, 5, 7, 9]
 
+// The search for a payment doubles with each coin, so it's not for a whole pig.
+const max_handful = 8
+
 // How some coins divide into those that pay a price and those that are left over.
 pub data Payment { paid: List<Coin>, spare: List<Coin> }
 
@@ -21,8 +24,10 @@ pub spec fn can_pay(coins: [Coin], price: Int) -> Bool {
   can_pay(rest, price) or can_pay(rest, price - last)
 }
 
-// Finds the payment that uses the fewest coins. It tries every selection, which suits a handful.
+// Finds the payment that uses the fewest coins. It tries every selection.
 pub fn find(coins: [Coin], price: Int) -> Payment? {
+  require coins.size <= max_handful
+  claim terminates
   claim (result is not none) == can_pay(coins, price)
   claim if result is some(payment) { payment.paid.sum() == price }
   claim if result is some(payment) {
@@ -35,6 +40,8 @@ pub fn find(coins: [Coin], price: Int) -> Payment? {
 
   last = coins.last() else return if price == 0 { Payment { paid: [], spare: [] } } else { none }
   rest = coins[..coins.size - 1]
+
+  // allow(deep-input): it goes one level deeper for each coin of a handful
   keeping = find(rest, price)
   spending = find(rest, price - last)
   if spending is some(spent) and not (keeping is some(kept) and kept.paid.size <= spent.paid.size) {
