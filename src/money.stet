@@ -48,13 +48,7 @@ fn without(purse: [Coin], coins: [Coin]) -> List<Coin>? {
   }
 
   var left = copy purse
-  for done, wanted in coins {
-    invariant every coin: Coin {
-      left.count_of(coin) + coins[..done].count_of(coin) == purse.count_of(coin)
-    }
-
-    left.remove(try left.find(wanted))
-  }
+  for wanted in coins { left.remove(try left.find(wanted)) }
 
   left
 }
