@@ -12,6 +12,22 @@
 2. Every coin in the pig has the same chance of falling next.
 3. Coins are never created or lost.
 4. Nobody can place or change a wager once a coin has fallen.
-5. Nobody is told what I put in the pig until the round is over.
+5. Nobody is told what I put in the pig until the round is over. Players may still work some of it
+   out from the coins that fall and from the true odds.
 6. The odds shown after an attempt are the true ones.
-7. A player who stalls or leaves can't hold up my game.
+7. A player who stalls or leaves can't hold up my game beyond the time limit of each move.
+
+## Other rules
+- If several selections pay, the one with the fewest coins is used.
+- Each round's first turn moves on by one seat. Players who tie for the most marbles share the win.
+- A wager is final, and can't cost more marbles than its player has. The shaker can't wager.
+- Players get 90 seconds to stuff, 60 to name a toy, 45 to wager and 15 for each shake. Time is
+  checked once a second, and a move that arrives before the check counts.
+- The shopkeeper stuffs random coins, names the toy with the best guess, passes and shakes. For a
+  player who has left, that happens at once. Their wager stands, and they can still win.
+- A key works while its seat lasts, and disconnects whoever held the seat. An empty seat is given up
+  when the game ends, and a game is dropped when its last player leaves.
+- Nobody can join a game that's on. When it ends, those who are left stay seated for another.
+- Names of players and rooms are 1 to 16 ASCII letters or digits. Case is ignored in all commands.
+- A connection is closed after 30 silent minutes, a line of over 256 bytes, 64 KB of output that's
+  backed up in the server, or a wrong key. An unknown command closes it only if it has no seat.
