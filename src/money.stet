@@ -23,17 +23,36 @@ pub type Money {
 
 pub fn deal(players: Size) -> Money {
   claim result.purses.size == players
-  claim result.pig.is_empty() and result.shaken.is_empty()
+  claim result.pig.is_empty() and result.shaken.is_empty() and result.till.is_empty()
+  claim every purse in result.purses { purse == [1, 1, 1, 3, 3, 3, 5, 5, 5, 7, 7, 7, 9, 9, 9] }
 
   Money { purses: List.filled(players, starting_purse) }
+}
+
+// Whether the purse has all of these coins, counting repeats.
+pub spec fn holds(purse: [Coin], coins: [Coin]) -> Bool {
+  every coin: Coin { coins.count_of(coin) <= purse.count_of(coin) }
+}
+
+// Whether `left` is the purse with just these coins taken out.
+pub spec fn is_remainder(left: [Coin], purse: [Coin], coins: [Coin]) -> Bool {
+  left.size == purse.size - coins.size and every coin: Coin {
+    left.count_of(coin) == purse.count_of(coin) - coins.count_of(coin)
+  }
 }
 
 // Moves coins from a purse to the pig. Returns false, and moves none, unless the purse has them
 // all.
 pub fn Money.stuff(edit self, seat: Size, coins: [Coin]) -> Bool {
   require seat < @purses.size
+  claim result == holds((old @purses)[seat], coins)
+  claim result or identical(self, old self)
   claim @pig == if result { old @pig + coins } else { old @pig }
-  claim @shaken == old @shaken and @purses.size == old @purses.size
+  claim @shaken == old @shaken and @till == old @till and @purses.size == old @purses.size
+
+  // The coins come out of this seat's purse, and no other.
+  claim if result { is_remainder(@purses[seat], (old @purses)[seat], coins) }
+  claim every other in 0..@purses.size { other == seat or @purses[other] == (old @purses)[other] }
 
   @purses[seat] = without(@purses[seat], coins) else return false
   @pig.extend(coins)
@@ -41,11 +60,8 @@ pub fn Money.stuff(edit self, seat: Size, coins: [Coin]) -> Bool {
 }
 
 fn without(purse: [Coin], coins: [Coin]) -> List<Coin>? {
-  claim if result is some(left) {
-    every coin: Coin {
-      left.count_of(coin) + coins.count_of(coin) == purse.count_of(coin)
-    }
-  }
+  claim (result is not none) == holds(purse, coins)
+  claim if result is some(left) { is_remainder(left, purse, coins) }
 
   var left = copy purse
   for wanted in coins { left.remove(try left.find(wanted)) }
@@ -63,7 +79,7 @@ pub fn Money.shake(edit self) -> Coin {
     count == (old @pig).size and result == (old @pig)[at] and @pig == (old @pig).without(at)
   }
 
-  claim @shaken == old @shaken + [result] and @purses == old @purses
+  claim @shaken == old @shaken + [result] and @purses == old @purses and @till == old @till
 
   coin = @pig.remove(Random.below(@pig.size))
   @shaken.push(coin)
@@ -75,6 +91,7 @@ pub fn Money.pay(edit self, price: Int) -> Payment? {
   claim (result is not none) == payment.can_pay(old @shaken, price)
   claim match result {
     some(made) => made.paid.sum() == price
+      and is_permutation(made.paid + made.spare, old @shaken)
       and @till == old @till + made.paid
       and @pig == old @pig + made.spare
       and @shaken.is_empty()
@@ -91,11 +108,17 @@ pub fn Money.pay(edit self, price: Int) -> Payment? {
 }
 
 pub fn Money.put_back_shaken(edit self) {
+  claim @pig == old @pig + old @shaken and @shaken.is_empty()
+  claim @purses == old @purses and @till == old @till
+
   @pig.extend(@shaken)
   @shaken.clear()
 }
 
 pub fn Money.empty_pig_into_till(edit self) {
+  claim @till == old @till + old @pig and @pig.is_empty()
+  claim @purses == old @purses and @shaken == old @shaken
+
   @till.extend(@pig)
   @pig.clear()
 }
