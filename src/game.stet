@@ -1,4 +1,6 @@
 // The rules of one game. A move goes in, and out come the events that the whole room may hear.
+part promises
+
 import ./money { Money }
 import ./odds { Chance }
 import ./payment { Coin, Payment }
@@ -47,6 +49,10 @@ pub type Game {
   wagers: List<Wager?>,         // each seat's, on this attempt
 }
   claim min_players <= @players.size <= max_players and 1 <= @round <= rounds
+  claim @money.purses.size == @stuffings.size == @wagers.size == @players.size
+
+  // The pig never survives a fourth coin.
+  claim @money.shaken.size < 4
 
   // Coins are only out of the pig once the wagers have closed.
   claim @money.shaken.is_empty() or @phase is :shaking(_)
@@ -115,6 +121,7 @@ pub fn Game.default_move(self, seat: Size) -> Move {
 }
 
 pub fn Game.play(edit self, seat: Size, move: Move) -> List<Event> fails Refusal {
+  claim succeeds == is_allowed(old self, seat, move)
   claim if fails { identical(self, old self) }
   claim if move is :wager(_) and not (old @money.shaken).is_empty() { fails }
 
@@ -123,6 +130,20 @@ pub fn Game.play(edit self, seat: Size, move: Move) -> List<Event> fails Refusal
       and old @phase is :wagering(toy)
       and (old self).is_waiting_for(seat) {
     if wager.cost(toy) <= (old @players)[seat].marbles { succeeds and @wagers[seat] == wager }
+  }
+
+  // Where the coins go.
+  claim if succeeds {
+    match move {
+      :stuff(coins) => stuffs_own_coins(old self, self, seat, coins)
+      :choose(_) | :wager(_) => identical(@money, old @money)
+      :shake => @money.purses == old @money.purses
+    }
+  }
+
+  claim Money.shake.calls.size == Int(succeeds and move is :shake)
+  claim if succeeds and old @phase is :shaking(toy) {
+    every Money.shake returned coin { shakes_out(old self, self, toy, coin, result) }
   }
 
   if not @is_waiting_for(seat) { fail Refusal.not_now }
@@ -186,6 +207,9 @@ fn Game.shake(edit self, toy: Toy) -> List<Event> {
         + if payment.can_pay(old @money.shaken + [fallen], toy.price) { [toy] } else { [] }
   }
 
+  claim every Money.shake returned fallen { shakes_out(old self, self, toy, fallen, result) }
+  claim @money.purses == old @money.purses
+
   coin = @money.shake()
   var events: List<Event> = [:coin_fell(coin, @money.shaken)]
   pig_at_start = @money.pig + @money.shaken
@@ -220,6 +244,13 @@ fn Game.settle_wagers(edit self, toy: Toy, was_bought: Bool) -> List<(Size, Int)
 
 fn Game.end_turn(edit self) -> List<Event> {
   require @money.shaken.is_empty()
+  claim @phase is :choosing | :stuffing | :over
+  claim @money.purses == old @money.purses and @money.shaken.is_empty()
+  claim if @phase is :choosing {
+    identical(@money, old @money)
+  } else {
+    @money.pig.is_empty() and @money.till == old @money.till + old @money.pig
+  }
 
   @wagers = List.filled(@players.size, none)
   @turns_taken += 1

@@ -1,0 +1,77 @@
+// What `Game.play` is proved to do with each move. These restate README.md's rules, with its
+// numbers, and are kept apart from the code so that one slip can't change both.
+part of game
+
+// A move is accepted exactly when this is true.
+spec fn is_allowed(game: Game, seat: Size, move: Move) -> Bool {
+  if seat >= game.players.size { return false }
+  match (move, game.phase) {
+    (:stuff(coins), :stuffing) =>
+      game.stuffings[seat].is_empty() and money.holds(game.money.purses[seat], coins)
+    (:choose(toy), :choosing) => seat == game.shaker() and game.shelf.has(toy)
+    (:wager(wager), :wagering(toy)) => seat != game.shaker()
+      and game.wagers[seat] is none
+      and wager.cost(toy) <= game.players[seat].marbles
+    (:shake, :shaking(_)) => seat == game.shaker()
+    else => false
+  }
+}
+
+// The coins go from the player's own purse into the pig, and are noted as theirs.
+spec fn stuffs_own_coins(before: Game, after: Game, seat: Size, coins: [Coin]) -> Bool {
+  after.money.pig == before.money.pig + coins
+    and after.money.till == before.money.till
+    and every other in 0..before.money.purses.size {
+      if other == seat {
+        money.is_remainder(after.money.purses[seat], before.money.purses[seat], coins)
+          and is_permutation(after.stuffings[seat], coins)
+      } else {
+        after.money.purses[other] == before.money.purses[other]
+          and after.stuffings[other] == before.stuffings[other]
+      }
+    }
+}
+
+type Outcome = undecided | bought | cracked
+
+// How an attempt stands once these coins have fallen.
+spec fn outcome_of(fallen: [Coin], toy: Toy) -> Outcome {
+  if payment.can_pay(fallen, toy.price) { return :bought }
+  if fallen.size == 4 { :cracked } else { :undecided }
+}
+
+// The room hears of the coin, and of the sale or the crack if there is one. Coins that pay go to
+// the till, and all the others go back in the pig when the attempt ends.
+spec fn shakes_out(before: Game, after: Game, toy: Toy, coin: Coin, events: [Event]) -> Bool {
+  fallen = before.money.shaken + [coin]
+  events.first() is some(:coin_fell(told, on_table))
+    and told == coin
+    and on_table == fallen
+    and match outcome_of(fallen, toy) {
+      :undecided => events.size == 1
+        and after.phase == before.phase
+        and after.money.shaken == fallen
+        and after.money.till == before.money.till
+      :bought => events.get(1) is some(:bought(buyer, sold, made))
+        and buyer == before.shaker()
+        and sold == toy
+        and made.paid.sum() == toy.price
+        and is_permutation(made.paid + made.spare, fallen)
+        and ends_attempt(before, after, made.paid)
+      :cracked => events.get(1) == Event.cracked(toy) and ends_attempt(before, after, [])
+    }
+}
+
+// The pig has all that it had before the attempt, except what was paid. If that was the round's
+// last turn, the shop keeps the rest too.
+spec fn ends_attempt(before: Game, after: Game, paid: [Coin]) -> Bool {
+  whole_pig = before.money.pig + before.money.shaken
+  after.phase is not :shaking(_)
+    and after.money.shaken.is_empty()
+    and if after.phase is :choosing {
+      after.money.till == before.money.till + paid
+        and is_permutation(after.money.pig + paid, whole_pig)
+    } else {
+      after.money.pig.is_empty() and is_permutation(after.money.till, before.money.till + whole_pig)
+    }
+}
