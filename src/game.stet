@@ -50,6 +50,7 @@ pub type Game {
 }
   claim min_players <= @players.size <= max_players and 1 <= @round <= rounds
   claim @money.purses.size == @stuffings.size == @wagers.size == @players.size
+  claim @turns_taken < @players.size or @phase is :over
 
   // The pig never survives a fourth coin.
   claim @money.shaken.size < 4
@@ -69,6 +70,8 @@ pub type Game {
   }
 
 pub fn new(players: PlayerCount) -> Game {
+  claim result.phase is :stuffing and result.round == 1 and result.shaker() == 0
+
   Game {
     players: List.filled(players, Player {}),
     money: money.deal(players),
@@ -131,6 +134,8 @@ pub fn Game.play(edit self, seat: Size, move: Move) -> List<Event> fails Refusal
       and (old self).is_waiting_for(seat) {
     if wager.cost(toy) <= (old @players)[seat].marbles { succeeds and @wagers[seat] == wager }
   }
+
+  claim if succeeds { moves_on(old self, self, move) }
 
   // Where the coins go.
   claim if succeeds {
@@ -209,6 +214,7 @@ fn Game.shake(edit self, toy: Toy) -> List<Event> {
 
   claim every Money.shake returned fallen { shakes_out(old self, self, toy, fallen, result) }
   claim @money.purses == old @money.purses
+  claim moves_on(old self, self, :shake)
 
   coin = @money.shake()
   var events: List<Event> = [:coin_fell(coin, @money.shaken)]
@@ -243,7 +249,8 @@ fn Game.settle_wagers(edit self, toy: Toy, was_bought: Bool) -> List<(Size, Int)
 }
 
 fn Game.end_turn(edit self) -> List<Event> {
-  require @money.shaken.is_empty()
+  require @money.shaken.is_empty() and @phase is :shaking(_)
+  claim passes_turn(old self, self)
   claim @phase is :choosing | :stuffing | :over
   claim @money.purses == old @money.purses and @money.shaken.is_empty()
   claim if @phase is :choosing {

@@ -74,6 +74,23 @@ test "a player stuffs once, from their own purse" {
   expect game.play(0, :stuff([3, 3, 3, 1])) fails :not_now
 }
 
+// The seats whose turns are announced in a whole game, in order.
+fn turn_order(players: PlayerCount) -> List<Size> {
+  var game = new(players), order = List<Size>()
+  while game.awaited_seats().first() is some(seat) {
+    for event in game.play(seat, game.default_move(seat)) {
+      if event is :turn_began(shaker) { order.push(shaker) }
+    }
+  }
+
+  order
+}
+
+test "each round's first turn moves on by one seat" {
+  expect turn_order(3) == [0, 1, 2, 1, 2, 0, 2, 0, 1]
+  expect turn_order(6) == [0, 1, 2, 3, 4, 5, 1, 2, 3, 4, 5, 0, 2, 3, 4, 5, 0, 1]
+}
+
 // What a player at the table can work out from the events alone, by the words of SPEC.md.
 type Onlooker { toy: Toy = :kite, fallen: List<Int> = [], may_wager: Bool = false, turns: Int = 0 }
 

@@ -75,3 +75,47 @@ spec fn ends_attempt(before: Game, after: Game, paid: [Coin]) -> Bool {
       after.money.pig.is_empty() and is_permutation(after.money.till, before.money.till + whole_pig)
     }
 }
+
+// The game moves on as soon as everyone has stuffed or wagered, and not before. Only the end of an
+// attempt changes whose turn it is, or what's on the shelf.
+spec fn moves_on(before: Game, after: Game, move: Move) -> Bool {
+  if before.phase is :shaking(_) and after.phase is not :shaking(_) {
+    return passes_turn(before, after)
+  }
+
+  after.round == before.round
+    and after.shaker() == before.shaker()
+    and after.shelf == before.shelf
+    and match move {
+      :stuff(_) => if after.stuffings.all(coins => not coins.is_empty()) {
+        after.phase is :choosing
+      } else {
+        after.phase is :stuffing
+      }
+      :choose(toy) => after.phase == :wagering(toy)
+      :wager(_) => before.phase is :wagering(toy)
+        and after.phase == if has_all_wagers(after) { Phase.shaking(toy) } else { before.phase }
+      :shake => after.phase == before.phase
+    }
+}
+
+spec fn has_all_wagers(game: Game) -> Bool {
+  every seat, wager in game.wagers { seat == game.shaker() or wager is not none }
+}
+
+// Round 1 begins with seat 0, round 2 with seat 1 and round 3 with seat 2. The turn goes to the
+// next seat, until it would be back where the round began.
+spec fn passes_turn(before: Game, after: Game) -> Bool {
+  next = if before.shaker() + 1 == before.players.size { 0 } else { before.shaker() + 1 }
+  if next != before.round - 1 {
+    after.phase is :choosing and after.round == before.round and after.shaker() == next
+  } else if before.round < 3 {
+    after.phase is :stuffing
+      and after.round == before.round + 1
+      and after.shaker() == before.round
+      and after.shelf == Toy.all
+      and after.stuffings.all(coins => coins.is_empty())
+  } else {
+    after.phase is :over
+  }
+}
