@@ -52,6 +52,11 @@ pub type Game {
   claim @money.purses.size == @stuffings.size == @wagers.size == @players.size
   claim @turns_taken < @players.size or @phase is :over
 
+  // Wagers are only held during an attempt, and never for the shaker.
+  claim every seat, wager in @wagers {
+    wager is none or (@phase is :wagering(_) | :shaking(_) and seat != @shaker())
+  }
+
   // The pig never survives a fourth coin.
   claim @money.shaken.size < 4
 
@@ -71,6 +76,8 @@ pub type Game {
 
 pub fn new(players: PlayerCount) -> Game {
   claim result.phase is :stuffing and result.round == 1 and result.shaker() == 0
+  claim result.players.size == players
+  claim every player in result.players { player.marbles == 50 and player.toys.is_empty() }
 
   Game {
     players: List.filled(players, Player {}),
@@ -137,6 +144,11 @@ pub fn Game.play(edit self, seat: Size, move: Move) -> List<Event> fails Refusal
 
   claim if succeeds { moves_on(old self, self, move) }
 
+  // Nobody's move changes a wager of another's, short of settling it.
+  claim if @phase is :wagering(_) | :shaking(_) {
+    every other, wager in @wagers { other == seat or wager == (old @wagers)[other] }
+  }
+
   // Where the coins go.
   claim if succeeds {
     match move {
@@ -149,6 +161,12 @@ pub fn Game.play(edit self, seat: Size, move: Move) -> List<Event> fails Refusal
   claim Money.shake.calls.size == Int(succeeds and move is :shake)
   claim if succeeds and old @phase is :shaking(toy) {
     every Money.shake returned coin { shakes_out(old self, self, toy, coin, result) }
+  }
+
+  // Where the marbles and the toys go.
+  claim move is :shake or @players == old @players
+  claim if succeeds and old @phase is :shaking(toy) {
+    every Money.shake returned coin { pays_out(old self, self, toy, coin) }
   }
 
   if not @is_waiting_for(seat) { fail Refusal.not_now }
@@ -181,7 +199,7 @@ fn Game.choose(edit self, toy: Toy) -> List<Event> {
 }
 
 fn Game.place_wager(edit self, seat: Size, toy: Toy, wager: Wager) -> List<Event> {
-  require @phase is :wagering(_)
+  require @phase is :wagering(_) and seat != @shaker()
 
   // The marbles only move when it's settled, or the scores would give a sealed wager away.
   if wager.cost(toy) > @players[seat].marbles { fail Refusal.too_few_marbles }
@@ -213,6 +231,7 @@ fn Game.shake(edit self, toy: Toy) -> List<Event> {
   }
 
   claim every Money.shake returned fallen { shakes_out(old self, self, toy, fallen, result) }
+  claim every Money.shake returned fallen { pays_out(old self, self, toy, fallen) }
   claim @money.purses == old @money.purses
   claim moves_on(old self, self, :shake)
 
@@ -238,8 +257,17 @@ fn Game.shake(edit self, toy: Toy) -> List<Event> {
 }
 
 fn Game.settle_wagers(edit self, toy: Toy, was_bought: Bool) -> List<(Size, Int)> {
+  claim identical(self, Game { ..old self, players: @players })
+  claim every seat, player in @players {
+    player.toys == (old @players)[seat].toys
+      and player.marbles
+        == (old @players)[seat].marbles
+          + if seat == @shaker() { 0 } else { winnings(old self, seat, toy, was_bought) }
+  }
+
   var gains = List<(Size, Int)>()
-  for (seat, wager) in @placed_wagers() {
+  for seat in 0..@players.size {
+    wager = @wagers[seat] else continue
     gain = wager.gain(toy, was_bought)
     @players[seat].marbles += gain
     if wager is :bet(_, _) { gains.push((seat, gain)) }
@@ -251,6 +279,7 @@ fn Game.settle_wagers(edit self, toy: Toy, was_bought: Bool) -> List<(Size, Int)
 fn Game.end_turn(edit self) -> List<Event> {
   require @money.shaken.is_empty() and @phase is :shaking(_)
   claim passes_turn(old self, self)
+  claim @players == old @players and (@phase is :stuffing or @shelf == old @shelf)
   claim @phase is :choosing | :stuffing | :over
   claim @money.purses == old @money.purses and @money.shaken.is_empty()
   claim if @phase is :choosing {

@@ -1,3 +1,6 @@
+import random
+import ./shop { Side }
+
 // Starts a game of three in which each player has put in the same four coins.
 fn stuffed_with(coins: Stuffing) -> Game {
   var game = new(3)
@@ -121,11 +124,52 @@ fn Onlooker.watch(edit self, events: [Event]) {
   }
 }
 
-// Makes a move if it's allowed, and checks the events and the coins.
-fn Game.try_move(edit self, edit onlooker: Onlooker, seat: Size, move: Move) -> Bool {
+// Keeps every player's marbles from the wagers that they made, by the words of README.md.
+type Scorer { marbles: List<Int>, wagers: List<(Size, Wager)> = [] }
+
+fn Scorer.watch(edit self, seat: Size, move: Move, events: [Event]) {
+  if move is :wager(wager) { @wagers.push((seat, wager)) }
+  @wagers.sort_by(made => made.0)
+  var was_bought = false
+  for event in events {
+    match event {
+      :wagers_closed(wagers) => expect wagers == @wagers and wagers.size == @marbles.size - 1
+      :bought(_, toy, _) => {
+        was_bought = true
+        @marbles[seat] += toy.prize
+      }
+      :settled(toy, _, gains) => expect gains == @settle(toy, was_bought)
+      else => {}
+    }
+  }
+}
+
+fn Scorer.settle(edit self, toy: Toy, was_bought: Bool) -> List<(Size, Int)> {
+  var gains = List<(Size, Int)>()
+  for (seat, wager) in replace(edit @wagers, []) {
+    :bet(side, slips) = wager else continue
+    cost = if side == :yes { Int(toy.guess) } else { 10 - toy.guess }
+    payout = if (side == :yes) == was_bought { 10 } else { 0 }
+    gains.push((seat, slips * (payout - cost)))
+    @marbles[seat] += slips * (payout - cost)
+  }
+
+  gains
+}
+
+// Makes a move if it's allowed, and checks the events, the marbles and the coins.
+fn Game.try_move(
+  edit self,
+  edit onlooker: Onlooker,
+  edit scorer: Scorer,
+  seat: Size,
+  move: Move,
+) -> Bool {
   pig = @money.pig + @money.shaken
   events = @play(seat, move) catch _ { return false }
   onlooker.watch(events)
+  scorer.watch(seat, move, events)
+  expect @scores() == scorer.marbles
   for event in events {
     if event is :settled(toy, chance, _) { expect chance == odds.of_paying(pig, 4, toy.price) }
   }
@@ -143,19 +187,42 @@ test "whatever the players try, a game keeps the rules and comes to an end" (
   tries: List<Move>,
 ) {
   var game = new(players), onlooker = Onlooker {}, step = 0
+  var scorer = Scorer { marbles: List.filled(players, 50) }
   while game.awaited_seats().first() is some(seat) {
     step += 1
     expect step < 300
     if not tries.is_empty() {
       // Everyone tries this move, whether or not it's their turn.
       move = tries[step % tries.size]
-      for other in 0..players { _ = game.try_move(edit onlooker, other, move) }
+      for other in 0..players { _ = game.try_move(edit onlooker, edit scorer, other, move) }
     }
 
     if game.is_waiting_for(seat) {
-      expect game.try_move(edit onlooker, seat, game.default_move(seat))
+      expect game.try_move(edit onlooker, edit scorer, seat, game.default_move(seat))
     }
   }
 
   expect game.phase == :over and onlooker.turns == 3 * players
+}
+
+// Generated moves are mostly out of turn. Here everyone bets on every turn, some until they're
+// broke.
+test "every player's marbles follow their wagers and prizes through a game" (
+  players: PlayerCount,
+  seed: u64,
+) {
+  var game = new(players), onlooker = Onlooker {}, rng = random.new(seed)
+  var scorer = Scorer { marbles: List.filled(players, 50) }
+  while rng.choice(game.awaited_seats()) is some(seat) {
+    move = match game.phase {
+      :choosing => Move.choose(game.shelf[rng.below(game.shelf.size)])
+      :wagering(_) => Move.wager(:bet(Side.all[rng.below(2)], 1 + rng.below(3)))
+      else => game.default_move(seat)
+    }
+
+    if not game.try_move(edit onlooker, edit scorer, seat, move) {
+      expect game.phase is :wagering(_) and scorer.marbles[seat] < 24
+      expect game.try_move(edit onlooker, edit scorer, seat, :wager(:pass))
+    }
+  }
 }

@@ -119,3 +119,37 @@ spec fn passes_turn(before: Game, after: Game) -> Bool {
     after.phase is :over
   }
 }
+
+// What an attempt is worth to one seat. A slip pays 10 if it's right, and costs the shopkeeper's
+// guess, in tenths, that it will be.
+spec fn winnings(game: Game, seat: Int, toy: Toy, was_bought: Bool) -> Int {
+  if seat == game.shaker() {
+    return if was_bought { toy.prize } else { 0 }
+  }
+
+  some(some(:bet(side, slips))) = game.wagers.get(seat) else return 0
+  match (side, was_bought) {
+    (:yes, true) => slips * (10 - toy.guess)
+    (:yes, false) => -slips * toy.guess
+    (:no, true) => -slips * (10 - toy.guess)
+    (:no, false) => slips * toy.guess
+  }
+}
+
+// When an attempt ends, every player gets just their winnings, and a toy that was bought goes from
+// the shelf to the shaker. Until then, nobody's marbles or toys change.
+spec fn pays_out(before: Game, after: Game, toy: Toy, coin: Coin) -> Bool {
+  outcome = outcome_of(before.money.shaken + [coin], toy)
+  if outcome is :undecided { return after.players == before.players }
+  was_bought = outcome is :bought
+  after.players.size == before.players.size
+    and every seat, player in after.players {
+      player.marbles == before.players[seat].marbles + winnings(before, seat, toy, was_bought)
+        and player.toys
+          == before.players[seat].toys
+            + if was_bought and seat == before.shaker() { [toy] } else { [] }
+    }
+    and if after.phase is :choosing {
+      after.shelf == before.shelf.filter(other => other != toy or not was_bought)
+    }
+}
