@@ -93,6 +93,17 @@ pub fn Game.shaker(self) -> Size { (@round - 1 + @turns_taken) % @players.size }
 pub fn Game.shaken(self) -> [Coin] { @money.shaken }
 pub fn Game.coins_in_pig(self) -> Size { @money.pig.size }
 
+// The seats that win if the game ends now. Players who tie for the most marbles share the win.
+pub fn Game.winners(self) -> List<Size> {
+  claim not result.is_empty()
+  claim every seat in 0..@players.size {
+    result.has(seat) == @players.all(other => other.marbles <= @players[seat].marbles)
+  }
+
+  most = @players.map(player => player.marbles).max() else panic("a game has players")
+  @seats().filter(seat => @players[seat].marbles == most)
+}
+
 // What only the player in one seat may be told.
 pub data Secrets { purse: List<Coin>, stuffing: List<Coin>, wager: Wager? }
 
@@ -109,9 +120,9 @@ pub fn Game.is_waiting_for(self, seat: Size) -> Bool {
   }
 }
 
-pub fn Game.awaited_seats(self) -> List<Size> {
-  List.filled_by(@players.size, seat => Size(seat)).filter(seat => @is_waiting_for(seat))
-}
+pub fn Game.awaited_seats(self) -> List<Size> { @seats().filter(seat => @is_waiting_for(seat)) }
+
+fn Game.seats(self) -> List<Size> { List.filled_by(@players.size, seat => Size(seat)) }
 
 // The move that's made for a player whom the game is waiting for, if they don't make their own.
 pub fn Game.default_move(self, seat: Size) -> Move {

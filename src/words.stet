@@ -182,7 +182,7 @@ fn standings(now: Game, names: [Text]) -> Text {
     text.add("\n  {names[seat]}: {marbles(player.marbles)} ({toys})")
   }
 
-  winners = seats.filter(seat => now.players[seat].marbles == now.players[seats[0]].marbles)
+  winners = now.winners()
   verb = if winners.size == 1 { "wins" } else { "share the win" }
   "{text}\n{winners.map(seat => names[seat]).join(" and ")} {verb}!"
 }
