@@ -1,5 +1,7 @@
 // The exact chance that an attempt succeeds.
-import ./payment { Coin, denominations }
+part proofs/handfuls
+
+import ./payment { Coin, can_pay, denominations }
 
 // A fraction in its lowest terms.
 pub data Chance { wins: Int, out_of: Int }
@@ -11,7 +13,12 @@ pub data Chance { wins: Int, out_of: Int }
 // matter.
 pub fn of_paying(pig: [Coin], shakes: Size, price: Int) -> Chance {
   require shakes <= pig.size
+  claim result.out_of > 0
+  claim result.wins * binomial(pig.size, shakes)
+    == paying_handfuls(pig, [], shakes, price) * result.out_of
 
+  proof grouping_keeps_every_coin(pig)
+  proof handfuls_ignore_pig_order(grouped(pig, denominations), pig, [], shakes, price)
   wins = count_paying(pig, denominations, [], shakes, price)
   out_of = choose(pig.size, shakes)
   divisor = wins.gcd(out_of)
@@ -22,25 +29,40 @@ pub fn of_paying(pig: [Coin], shakes: Size, price: Int) -> Chance {
 // kind takes at most 70 searches for a payment, where a full pig has 10,626 handfuls of four.
 fn count_paying(pig: [Coin], kinds: [Coin], handful: [Coin], more: Size, price: Int) -> Int {
   claim terminates
+  claim result == paying_handfuls(grouped(pig, kinds), handful, more, price)
 
   if more == 0 { return Int(payment.find(handful, price) is not none) }
   kind = kinds.first() else return 0
   available = pig.count(coin => coin == kind)
+  prove available == pig.count_of(kind)
+  spec others = grouped(pig, kinds[1..])
   var ways = 0
   for taken in 0..=min(available, more) {
+    invariant ways == handfuls_by_kind(others, kind, available, handful, more, price, taken)
+
     larger = handful + List.filled(taken, kind)
+    prove larger == handful + copies(kind, taken)
 
     // allow(deep-input): it goes one level deeper for each of the five denominations
     ways += choose(available, taken) * count_paying(pig, kinds[1..], larger, more - taken, price)
   }
 
+  proof kinds_add_up(others, kind, available, handful, more, price, min(available, more) + 1)
   ways
 }
 
 // The number of ways to choose `count` things from `total`.
 fn choose(total: Size, count: Size) -> Int {
+  claim result == binomial(total, count)
+
   var ways = 1
-  for i in 0..count { ways = ways * (total - i) / (i + 1) }
+  for i in 0..count {
+    invariant ways == binomial(total, i)
+
+    proof next_binomial(total, i)
+    ways = ways * (total - i) / (i + 1)
+  }
+
   ways
 }
 
