@@ -180,6 +180,8 @@ pub fn Game.play(edit self, seat: Size, move: Move) -> List<Event> fails Refusal
     every Money.shake returned coin { pays_out(old self, self, toy, coin) }
   }
 
+  claim if succeeds and old @phase is :shaking(toy) { shows_true_odds(old self, self, toy, result) }
+
   if not @is_waiting_for(seat) { fail Refusal.not_now }
   match (move, @phase) {
     (:stuff(coins), :stuffing) => @stuff(seat, coins)
@@ -245,6 +247,7 @@ fn Game.shake(edit self, toy: Toy) -> List<Event> {
   claim every Money.shake returned fallen { pays_out(old self, self, toy, fallen) }
   claim @money.purses == old @money.purses
   claim moves_on(old self, self, :shake)
+  claim shows_true_odds(old self, self, toy, result)
 
   coin = @money.shake()
   var events: List<Event> = [:coin_fell(coin, @money.shaken)]
@@ -263,7 +266,15 @@ fn Game.shake(edit self, toy: Toy) -> List<Event> {
   }
 
   gains = @settle_wagers(toy, made is not none)
-  events.push(:settled(toy, odds.of_paying(pig_at_start, max_shakes, toy.price), gains))
+  chance = odds.of_paying(pig_at_start, max_shakes, toy.price)
+  proof odds.chance_ignores_order(
+    chance,
+    pig_at_start,
+    old @money.pig + old @money.shaken,
+    4,
+    toy.price,
+  )
+  events.push(:settled(toy, chance, gains))
   events + @end_turn()
 }
 

@@ -1,10 +1,34 @@
 // The exact chance that an attempt succeeds.
-part proofs/handfuls
+part proofs/handfuls, proofs/orders
 
 import ./payment { Coin, can_pay, denominations }
 
 // A fraction in its lowest terms.
 pub data Chance { wins: Int, out_of: Int }
+
+// The orders in which `shakes` coins can fall from a pig of this size. They're all equally likely.
+pub spec fn all_orders(size: Int, shakes: Int) -> Int {
+  if shakes <= 0 { 1 } else { size * all_orders(size - 1, shakes - 1) }
+}
+
+// How many of those orders pay, played out a shake at a time. Any coin may fall next, and once the
+// fallen coins can pay, it no longer matters which would have followed.
+pub spec fn paying_orders(pig: [Coin], fallen: [Coin], shakes: Int, price: Int) -> Int {
+  decreases shakes
+
+  if can_pay(fallen, price) { return all_orders(pig.size, shakes) }
+  if shakes <= 0 { return 0 }
+  range_list(0, pig.size)
+    .sum(at => paying_orders(pig.without(at), fallen + [pig[at]], shakes - 1, price))
+}
+
+// Whether this is exactly the share of the orders that pay.
+pub spec fn is_true(chance: Chance, pig: [Coin], shakes: Int, price: Int) -> Bool {
+  chance.out_of > 0
+    and all_orders(pig.size, shakes) > 0
+    and chance.wins * all_orders(pig.size, shakes)
+      == paying_orders(pig, [], shakes, price) * chance.out_of
+}
 
 // The chance of paying `price` within `shakes` shakes of this pig.
 //
@@ -13,10 +37,10 @@ pub data Chance { wins: Int, out_of: Int }
 // matter.
 pub fn of_paying(pig: [Coin], shakes: Size, price: Int) -> Chance {
   require shakes <= pig.size
-  claim result.out_of > 0
-  claim result.wins * binomial(pig.size, shakes)
-    == paying_handfuls(pig, [], shakes, price) * result.out_of
+  claim is_true(result, pig, shakes, price)
 
+  proof orders_by_handful(pig.size, shakes)
+  proof paying_orders_by_handful(pig, [], shakes, price)
   proof grouping_keeps_every_coin(pig)
   proof handfuls_ignore_pig_order(grouped(pig, denominations), pig, [], shakes, price)
   wins = count_paying(pig, denominations, [], shakes, price)

@@ -10,6 +10,21 @@ expect Chance { wins: 494, out_of: 495 }.describe() == "over 99%, or 494 in 495"
 expect Chance { wins: 0, out_of: 1 }.describe().starts_with("0%")
 expect Chance { wins: 1, out_of: 1 }.describe().starts_with("100%")
 
+test "a chance is shown as its exact fraction, and the nearest percent" {
+  out_of = each(2, 8, 70, 495, 10_626)
+  for wins in 1..out_of {
+    (rounded, exact) = Chance { wins, out_of }.describe().cut_text("%, or ")
+    expect exact == "{wins} in {out_of}"
+    match rounded {
+      "under 1" => expect 200 * wins < out_of
+      "over 99" => expect 200 * (out_of - wins) <= out_of
+      else => expect rounded.to_int() is some(percent)
+        and 1 <= percent <= 99
+        and 2 * (percent * out_of - 100 * wins).abs() <= out_of
+    }
+  }
+}
+
 // The model shakes out one coin at a time in every order, and counts the orders that pay and all
 // the orders. `totals` has what each selection of the coins so far adds up to.
 fn play_out(pig: [Coin], shakes: Int, totals: [Int], price: Int) -> (Int, Int) {

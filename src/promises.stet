@@ -51,6 +51,7 @@ spec fn shakes_out(before: Game, after: Game, toy: Toy, coin: Coin, events: [Eve
       :undecided => events.size == 1
         and after.phase == before.phase
         and after.money.shaken == fallen
+        and is_permutation(after.money.pig + [coin], before.money.pig)
         and after.money.till == before.money.till
       :bought => events.get(1) is some(:bought(buyer, sold, made))
         and buyer == before.shaker()
@@ -152,4 +153,14 @@ spec fn pays_out(before: Game, after: Game, toy: Toy, coin: Coin) -> Bool {
     and if after.phase is :choosing {
       after.shelf == before.shelf.filter(other => other != toy or not was_bought)
     }
+}
+
+// An attempt ends with the odds that it had before its first shake, when all of its coins were in
+// the pig.
+spec fn shows_true_odds(before: Game, after: Game, toy: Toy, events: [Event]) -> Bool {
+  whole_pig = before.money.pig + before.money.shaken
+  if after.phase is :shaking(_) { return true }
+  events.get(2) is some(:settled(named, chance, _))
+    and named == toy
+    and odds.is_true(chance, whole_pig, 4, toy.price)
 }
