@@ -120,7 +120,11 @@ pub fn Game.is_waiting_for(self, seat: Size) -> Bool {
   }
 }
 
-pub fn Game.awaited_seats(self) -> List<Size> { @seats().filter(seat => @is_waiting_for(seat)) }
+pub fn Game.awaited_seats(self) -> List<Size> {
+  claim result == @seats().filter(seat => has_to_move(self, seat))
+
+  @seats().filter(seat => @is_waiting_for(seat))
+}
 
 fn Game.seats(self) -> List<Size> { List.filled_by(@players.size, seat => Size(seat)) }
 
@@ -154,6 +158,7 @@ pub fn Game.play(edit self, seat: Size, move: Move) -> List<Event> fails Refusal
   }
 
   claim if succeeds { moves_on(old self, self, move) }
+  claim if succeeds { keeps_secrets(old self, self, seat, move, result) }
 
   // Nobody's move changes a wager of another's, short of settling it.
   claim if @phase is :wagering(_) | :shaking(_) {
@@ -247,6 +252,7 @@ fn Game.shake(edit self, toy: Toy) -> List<Event> {
   claim every Money.shake returned fallen { pays_out(old self, self, toy, fallen) }
   claim @money.purses == old @money.purses
   claim moves_on(old self, self, :shake)
+  claim keeps_secrets(old self, self, (old self).shaker(), :shake, result)
   claim shows_true_odds(old self, self, toy, result)
 
   coin = @money.shake()

@@ -164,3 +164,76 @@ spec fn shows_true_odds(before: Game, after: Game, toy: Toy, events: [Event]) ->
     and named == toy
     and odds.is_true(chance, whole_pig, 4, toy.price)
 }
+
+// A stuffing is heard of without its coins, and a wager without its terms. The wagers are told only
+// once they're closed, and who put in what only once the round is over.
+spec fn keeps_secrets(before: Game, after: Game, seat: Size, move: Move, events: [Event]) -> Bool {
+  turn: List<Event> = if after.phase is :choosing { [:turn_began(after.shaker())] } else { [] }
+  match move {
+    :stuff(_) => events == [Event.stuffed(seat)] + turn
+    :choose(toy) => events == [Event.toy_named(seat, toy)]
+    :wager(_) => if after.phase is :shaking(_) {
+      events is [:wager_sealed(who), :wagers_closed(_)] and who == seat
+    } else {
+      events == [Event.wager_sealed(seat)]
+    }
+    :shake => match after.phase {
+      :shaking(_) => events is [:coin_fell(_, _)]
+      :choosing => events.size == 4 and events[3..] == turn
+      else => events.size == 5
+        and events[3] == :pig_opened(before.stuffings)
+        and events[4]
+          == if after.phase is :over { Event.game_ended } else { :round_began(after.round) }
+    }
+  }
+}
+
+// Whether two games differ only in their secrets: which coins are in the pig, the till and each
+// purse, which ones each player put in, and the terms of each wager.
+pub spec fn look_alike(a: Game, b: Game) -> Bool {
+  a.players == b.players
+    and a.phase == b.phase
+    and a.round == b.round
+    and a.turns_taken == b.turns_taken
+    and a.shelf == b.shelf
+    and a.money.shaken == b.money.shaken
+    and a.money.pig.size == b.money.pig.size
+    and every seat in 0..a.players.size {
+      a.stuffings[seat].size == b.stuffings[seat].size
+        and (a.wagers[seat] is none) == (b.wagers[seat] is none)
+    }
+}
+
+// Whether one player's own secrets are the same in both.
+pub spec fn agree_on_seat(a: Game, b: Game, seat: Size) -> Bool {
+  a.money.purses.get(seat) == b.money.purses.get(seat)
+    and a.stuffings.get(seat) == b.stuffings.get(seat)
+    and a.wagers.get(seat) == b.wagers.get(seat)
+}
+
+// Nobody can learn another's secret by trying a move to see if it's refused.
+pub proof fn refusals_keep_secrets(a: Game, b: Game, seat: Size, move: Move) {
+  require look_alike(a, b), agree_on_seat(a, b, seat)
+  claim is_allowed(a, seat, move) == is_allowed(b, seat, move)
+}
+
+// Who the game is waiting for is no secret.
+pub proof fn waiting_keeps_secrets(a: Game, b: Game) {
+  require look_alike(a, b)
+  claim every seat in 0..a.players.size { a.is_waiting_for(seat) == b.is_waiting_for(seat) }
+  claim a.awaited_seats() == b.awaited_seats()
+
+  prove a.seats() == b.seats()
+  prove every seat in a.seats() { has_to_move(a, seat) == has_to_move(b, seat) }
+
+  filter_same(a.seats(), seat => has_to_move(a, seat), seat => has_to_move(b, seat))
+}
+
+spec fn has_to_move(game: Game, seat: Int) -> Bool {
+  0 <= seat < game.players.size and match game.phase {
+    :stuffing => game.stuffings[seat].size == 0
+    :choosing | :shaking(_) => seat == game.shaker()
+    :wagering(_) => seat != game.shaker() and game.wagers[seat] is none
+    :over => false
+  }
+}

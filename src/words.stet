@@ -1,5 +1,7 @@
 // All that players are told about a game. Only the functions that take a seat may use its secrets,
 // and their text goes to that seat alone.
+part secrecy
+
 import ./game { Event, Game, Refusal }
 import ./payment { Coin }
 import ./shop { Toy, Wager }
