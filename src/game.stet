@@ -130,19 +130,39 @@ fn Game.seats(self) -> List<Size> { List.filled_by(@players.size, seat => Size(s
 
 // The move that's made for a player whom the game is waiting for, if they don't make their own.
 pub fn Game.default_move(self, seat: Size) -> Move {
+  claim if has_to_move(self, seat) { is_allowed(self, seat, result) }
+  claim if result is :wager(wager) { wager is :pass }
+  claim if result is :choose(toy) { @shelf.all(other => other.guess <= toy.guess) }
+
+  // The coins are drawn at random, or the others would know what went in.
+  claim if result is :stuff(coins) {
+    is_drawn_from(@money.purses[seat], coins, Random.below.calls)
+  }
+
   match @phase {
-    :stuffing => {
-      // They're drawn at random, or the others would know what went in.
-      var purse = copy @money.purses[seat], coins = List<Coin>()
-      for _ in 0..coins_to_stuff { coins.push(purse.remove(Random.below(purse.size))) }
-      :stuff(coins)
-    }
+    :stuffing => :stuff(draw_stuffing(@money.purses[seat]))
     :choosing =>
       :choose(@shelf.max_by(toy => toy.guess) else panic("there are more toys than players"))
     :wagering(_) => :wager(:pass)
     :shaking(_) => :shake
     :over => panic("a game that's over waits for nobody")
   }
+}
+
+fn draw_stuffing(purse: [Coin]) -> Stuffing {
+  claim is_drawn_from(purse, result, Random.below.calls)
+  claim money.holds(purse, result)
+
+  var left = copy purse, coins = List<Coin>()
+  for drawn in 0..coins_to_stuff {
+    invariant coins.size == drawn and money.is_remainder(left, purse, coins)
+    invariant is_drawn_from(purse, coins, Random.below.calls)
+    invariant left == left_after(purse, Random.below.calls)
+
+    coins.push(left.remove(Random.below(left.size)))
+  }
+
+  coins
 }
 
 pub fn Game.play(edit self, seat: Size, move: Move) -> List<Event> fails Refusal {

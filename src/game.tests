@@ -77,6 +77,37 @@ test "a player stuffs once, from their own purse" {
   expect game.play(0, :stuff([3, 3, 3, 1])) fails :not_now
 }
 
+test "the shopkeeper picks each stuffing as often as chance would, from the player's own purse" {
+  var game = new(3), picks = Map<List<Coin>, Int>()
+  _ = game.play(1, :stuff([1, 1, 1, 5]))
+  while game.round == 1 and game.awaited_seats().first() is some(seat) {
+    _ = game.play(seat, game.default_move(seat))
+  }
+
+  for _ in 0..6600 {
+    :stuff(coins) = game.default_move(1) else panic("it's time to stuff")
+    picks.increment(coins.sorted())
+  }
+
+  // There are 330 ways to take four of the coins that seat 1 has left.
+  purse: List<Coin> = [3, 3, 3, 5, 5, 7, 7, 7, 9, 9, 9]
+  var ways = Map<List<Coin>, Int>()
+  for a in 0..11 {
+    for b in a + 1..11 {
+      for c in b + 1..11 {
+        for d in c + 1..11 { ways.increment([purse[a], purse[b], purse[c], purse[d]]) }
+      }
+    }
+  }
+
+  expect picks.size == ways.size
+  for coins, count in ways {
+    // The variance is just under the expected count, so this allows five standard deviations.
+    miss = (picks.get(coins) else 0) - 20 * count
+    expect miss * miss < 25 * 20 * count
+  }
+}
+
 // The seats whose turns are announced in a whole game, in order.
 fn turn_order(players: PlayerCount) -> List<Size> {
   var game = new(players), order = List<Size>()

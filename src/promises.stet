@@ -237,3 +237,21 @@ spec fn has_to_move(game: Game, seat: Int) -> Bool {
     :over => false
   }
 }
+
+// Each coin comes from a random draw of its own, over all that was left in the purse.
+spec fn is_drawn_from(purse: [Coin], coins: [Coin], draws: [CallOf<Random.below>]) -> Bool {
+  draw = draws.last() else return coins.is_empty()
+  earlier = draws[..draws.size - 1]
+  left = left_after(purse, earlier)
+  coins.size == draws.size
+    and draw.args.n == left.size
+    and draw.result is some(at)
+    and left.get(at) == coins[coins.size - 1]
+    and is_drawn_from(purse, coins[..coins.size - 1], earlier)
+}
+
+spec fn left_after(purse: [Coin], draws: [CallOf<Random.below>]) -> [Coin] {
+  draw = draws.last() else return purse
+  left = left_after(purse, draws[..draws.size - 1])
+  if draw.result is some(at) and 0 <= at < left.size { left.without(at) } else { left }
+}
