@@ -153,6 +153,38 @@ test "only its key brings a player back to a seat" with scenarios {
   })
 }
 
+// Expects the shopkeeper to step in for the player after just this long. Time is checked once a
+// second, and the last few lines took up to a second of it.
+fn expect_time_out(name: Str, time_left: Duration) {
+  wait(time_left - 2s)
+  expect not receive("cy").contains("out of time")
+  wait(3s)
+  expect receive("cy").contains("{name} is out of time, so the shopkeeper steps in.\n")
+}
+
+test "players get 90 seconds to stuff" with scenarios {
+  with_server(() => {
+    start_game()
+    expect_time_out("bo", 90s)
+  })
+}
+
+test "the shaker gets 60 seconds to name a toy" with scenarios {
+  with_server(() => {
+    start_stuffed("7 9 9 9")
+    expect_time_out("ann", 60s)
+  })
+}
+
+test "coming back doesn't win a player more time" with scenarios {
+  with_server(() => {
+    back = start_and_get_key()
+    wait(60s)
+    expect send("bo again", back + "look\n").contains("> Pick your secret coins")
+    expect_time_out("bo", 30s)
+  })
+}
+
 test "when several connections claim a seat at once, one keeps it" with scenarios {
   with_server(() => {
     back = start_and_get_key()

@@ -81,6 +81,9 @@ pub data WrongKey {}
 // Gives a client the seat that has this key. Returns the client that still held it, if any, since a
 // connection can be dead for a long time before the server finds out.
 pub fn Room.come_back(edit self, client: ClientId, key: Str) -> ClientId? {
+  // Coming back wins no more time, and changes nothing in the game.
+  claim @deadline == old @deadline and identical(@playing, old @playing)
+
   seat = @seats.find_where(it => sha256.constant_time_eq(it.key, key)) else fail WrongKey {}
   replaced = replace(edit @seats[seat].client, client)
   @tell_everyone("{@seats[seat].name} is back.")
@@ -136,6 +139,9 @@ pub fn Room.is_overdue(self, now: MonotonicTime) -> Bool { @deadline is some(due
 
 // If the time is up, moves for everyone who hasn't.
 pub fn Room.enforce_deadline(edit self, now: MonotonicTime) {
+  // Nobody is moved for early.
+  claim (old @deadline is some(due) and now >= due) or identical(self, old self)
+
   if not @is_overdue(now) { return }
   for seat in @current_game().awaited_seats() {
     @tell_everyone("{@seats[seat].name} is out of time, so the shopkeeper steps in.")

@@ -1,13 +1,15 @@
+import random
+import tasks
 import ./game { Stuffing }
-import ./payment
-import ./shop { Wager }
+import ./payment { Coin }
+import ./shop { Side, Toy, Wager }
 
 const ann = 0
 const bo = 1
 const cy = 2
 
 // A stuffing that any starting purse can supply.
-type FirstStuffing = List<payment.Coin> where it.size == 4 and it.any(coin => coin != it[0])
+type FirstStuffing = List<Coin> where it.size == 4 and it.any(coin => coin != it[0])
 
 fn started() -> Room {
   var room = new("parlor")
@@ -67,4 +69,113 @@ test "a turn doesn't give away who put in which coins" (anns: FirstStuffing, cys
   heard = whole_turn(anns, cys)
   expect heard.any(letter => letter.text.contains("The true odds"))
   expect heard == whole_turn(cys, anns)
+}
+
+// A game whose players act at random: in turn or out of it, on time or late, leaving and coming
+// back. Their names are p0, p1 and so on.
+type Session { room: Room, rng: random.Rng, next_client: ClientId }
+
+type Step =
+  | send(seat: Size, request: Request)
+  | leave(seat: Size)
+  | come_back(seat: Size)
+  | wait(Duration)
+
+fn Session.new(players: PlayerCount, seed: u64) -> Session {
+  var room = new("parlor")
+  for seat in 0..players { room.join(seat, "p{seat}") }
+  room.ask(0, :start)
+  Session { room, rng: random.new(seed), next_client: players }
+}
+
+fn Session.pick_step(edit self, now: Game) -> Step {
+  awaited = now.awaited_seats()
+  anyone = @rng.below(now.players.size)
+  seat = if @rng.chance(0.6) { awaited[@rng.below(awaited.size)] } else { anyone }
+  present = @room.seats.count(it => it.client is not none)
+  if @room.seats[seat].client is none { return :come_back(seat) }
+  match @rng.below(12) {
+    0 if present > 1 => :leave(seat)
+    1 => :come_back(seat)
+    2 | 3 => :wait(Duration.from_seconds(@rng.between(1, 70)))
+    4 => :send(seat, :look)
+    5 => :send(seat, :start)
+    6 => {
+      phases: List<Phase> = [:stuffing, :choosing, :wagering(:kite), :shaking(:kite)]
+      :send(seat, :play(@pick_move(phases[@rng.below(4)], now.secrets(seat).purse)))
+    }
+    else => :send(seat, :play(@pick_move(now.phase, now.secrets(seat).purse)))
+  }
+}
+
+// A move of the right kind for this phase, though it may be refused.
+fn Session.pick_move(edit self, phase: Phase, purse: [Coin]) -> Move {
+  match phase {
+    :stuffing => :stuff(@rng.sample(purse + [9], 4))
+    :choosing => :choose(Toy.all[@rng.below(Toy.all.size)])
+    :wagering(_) => :wager(:bet(Side.all[@rng.below(2)], @rng.between(1, 3)))
+    :shaking(_) | :over => :shake
+  }
+}
+
+// Takes a step, and returns what it made the room say, with any refusal.
+fn Session.take_step(edit self, step: Step) -> List<Letter> {
+  match step {
+    :send(seat, request) => {
+      client = @client_in(seat)
+      @room.ask(client, request) catch refused {
+        @room.letters.push(Letter { to: client, text: refused.reason })
+      }
+    }
+    :leave(seat) => @room.leave(@client_in(seat))
+    :come_back(seat) => {
+      _ = @room.come_back(@next_client, @room.seats[seat].key)
+      @next_client += 1
+    }
+    :wait(time) => {
+      _ = tasks.sleep(time)
+      @room.enforce_deadline(Clock.monotonic())
+    }
+  }
+
+  @room.take_letters()
+}
+
+fn Session.client_in(self, seat: Size) -> ClientId {
+  @room.seats[seat].client else panic("that player has left")
+}
+
+// This changes whenever a game begins to wait for something new.
+fn stage(now: Game) -> (Int, Int, Phase, Int) {
+  (now.round, now.shaker(), now.phase, now.shaken().size)
+}
+
+// The limits in NOTES.md.
+table promised_time(phase: Phase) -> Duration {
+  :stuffing            => 90s
+  :choosing            => 60s
+  :wagering(_)         => 45s
+  :shaking(_) or :over => 15s
+}
+
+test "whatever the players do, each move gets its own time and no more" (
+  players: PlayerCount,
+  seed: u64,
+) {
+  var session = Session(players, seed), due = Clock.monotonic() + 90s
+  while copy session.room.playing is some(before) {
+    expect session.room.is_overdue(due) and not session.room.is_overdue(due - 1ms)
+    expect before.awaited_seats().all(seat => session.room.seats[seat].client is not none)
+
+    step = session.pick_step(before)
+    _ = session.take_step(step)
+    after = session.room.playing else break
+    if step is :wait(_) {
+      expect if Clock.monotonic() < due { after == before } else { stage(after) != stage(before) }
+    }
+
+    if stage(after) != stage(before) { due = Clock.monotonic() + promised_time(after.phase) }
+  }
+
+  expect not session.room.is_overdue(due + 24h)
 }
