@@ -1,3 +1,4 @@
+import clock { FakeRandom }
 import random
 import tasks
 import ./game { Stuffing }
@@ -73,7 +74,13 @@ test "a turn doesn't give away who put in which coins" (anns: FirstStuffing, cys
 
 // A game whose players act at random: in turn or out of it, on time or late, leaving and coming
 // back. Their names are p0, p1 and so on.
-type Session { room: Room, rng: random.Rng, next_client: ClientId }
+type Session {
+  room: Room,
+  rng: random.Rng,
+  next_client: ClientId,
+  fewest_present: Int = 1,
+  planned: List<Step> = [],  // These are taken, last first, before any random step.
+}
 
 type Step =
   | send(seat: Size, request: Request)
@@ -89,13 +96,13 @@ fn Session.new(players: PlayerCount, seed: u64) -> Session {
 }
 
 fn Session.pick_step(edit self, now: Game) -> Step {
+  if @planned.pop() is some(step) { return step }
   awaited = now.awaited_seats()
   anyone = @rng.below(now.players.size)
   seat = if @rng.chance(0.6) { awaited[@rng.below(awaited.size)] } else { anyone }
-  present = @room.seats.count(it => it.client is not none)
   if @room.seats[seat].client is none { return :come_back(seat) }
   match @rng.below(12) {
-    0 if present > 1 => :leave(seat)
+    0 if @can_spare_a_player() => :leave(seat)
     1 => :come_back(seat)
     2 | 3 => :wait(Duration.from_seconds(@rng.between(1, 70)))
     4 => :send(seat, :look)
@@ -141,6 +148,10 @@ fn Session.take_step(edit self, step: Step) -> List<Letter> {
   @room.take_letters()
 }
 
+fn Session.can_spare_a_player(self) -> Bool {
+  @room.seats.count(seat => seat.client is not none) > @fewest_present
+}
+
 fn Session.client_in(self, seat: Size) -> ClientId {
   @room.seats[seat].client else panic("that player has left")
 }
@@ -178,4 +189,127 @@ test "whatever the players do, each move gets its own time and no more" (
   }
 
   expect not session.room.is_overdue(due + 24h)
+}
+
+type Round = Int where 1 <= it <= 3
+type SecretKind = own_stuffing | shopkeepers_stuffing | wager
+
+// The one thing that differs between two runs of a session. `seat` and `turn` wrap around.
+data Secret { kind: SecretKind, round: Round, seat: u8, turn: u8 }
+
+// Has the owner make the secret move, one way or the other, if now is its time.
+fn Session.act_in_secret(
+  edit self,
+  now: Game,
+  secret: Secret,
+  is_other_way: Bool,
+) -> List<Letter>? {
+  players = now.players.size
+  owner = secret.seat % players
+  if now.round != secret.round or not now.is_waiting_for(owner) { return none }
+  match (secret.kind, now.phase) {
+    (:own_stuffing, :stuffing) => {
+      // The two ways often share some coins, so that the same ones can go on falling.
+      coins = @rng.sample(now.secrets(owner).purse, 7)
+      shared = 1 + @rng.below(3)
+      moves: List<Move> = if is_other_way {
+        [:stuff([9, 9, 9, 9]), :stuff(coins[..shared] + coins[4..8 - shared])]
+      } else {
+        [:stuff(copy coins[..4])]
+      }
+
+      moves.flat_map(move => @take_step(:send(owner, :play(move))))
+    }
+    (:shopkeepers_stuffing, :stuffing) if @can_spare_a_player() => {
+      for at in [0, 0, 0, if is_other_way { 3 } else { 0 }] { Random.below.answer_next(at) }
+      @take_step(:leave(owner))
+    }
+    (:wager, :wagering(_))
+        if now.shaker() == secret.turn % players and now.players[owner].marbles >= 24 => {
+      wager = if is_other_way { Wager.bet(Side.all[secret.turn / 8 % 2], 3) } else { Wager.pass }
+      @take_step(:send(owner, :play(:wager(wager))))
+    }
+    else => none
+  }
+}
+
+// Random steps seldom do all this before a secret is out: everyone comes back and so has a look,
+// and then the owner leaves.
+fn Session.plan_prying(edit self, owner: Size) {
+  if @rng.chance(0.5) { return }
+  @planned = [Step.leave(owner)] + List.filled_by(@room.seats.size, seat => Step.come_back(seat))
+}
+
+// The lines that one step sent to each seat.
+type Heard { lines: List<List<Text>> }
+
+// What everyone but the secret's owner hears at each step, until the secret's round is over.
+fn overhear(players: PlayerCount, seed: u64, secret: Secret, is_other_way: Bool) -> List<Heard> {
+  with Random = FakeRandom { seed } {
+    var session = Session(players, seed), steps = List<Heard>()
+    var seat_of_client = List.filled_by(players, seat => seat)
+    session.fewest_present = 2  // so that someone besides the owner is always listening
+    keys = session.room.seats.map(seat => copy seat.key)
+    while copy session.room.playing is some(now) and now.round <= secret.round {
+      letters = if session.act_in_secret(now, secret, is_other_way) is some(sent) {
+        session.plan_prying(secret.seat % players)
+        sent
+      } else {
+        step = session.pick_step(now)
+        if step is :come_back(seat) { seat_of_client.push(seat) }
+        session.take_step(step)
+      }
+
+      var lines = List.filled(players, List<Text>())
+      for letter in letters {
+        seat = seat_of_client[letter.to]
+        expect keys.all(key => key == keys[seat] or not letter.text.contains(key))
+        lines[seat] += letter.text.lines().map(line => without_odds(line))
+      }
+
+      lines[secret.seat % players] = []
+      steps.push(Heard { lines })
+    }
+
+    steps
+  }
+}
+
+// The true odds are meant to be a clue.
+fn without_odds(line: Str) -> Text {
+  if line.starts_with("The true odds were ") { line.cut('.').1 else "" } else { line }
+}
+
+// Checks the first line that differs between what one player heard in the two runs.
+fn expect_fair_difference(a: [Text], b: [Text], kind: SecretKind, owner: Int) {
+  if a == b { return }
+  var at = 0
+  while at < a.size and a.get(at) == b.get(at) { at += 1 }
+  (line, other_line) = (a.get(at) else "", b.get(at) else "")
+  if kind is :wager {
+    expect line.starts_with("Wagers are closed: ") and other_line.starts_with("Wagers are closed: ")
+  } else if line.starts_with("Clink! ") {
+    expect other_line.starts_with("Clink! ") and line.cut('.').0 != other_line.cut('.').0
+    expect [line, other_line].all(it => it.cut('.').0.size == "Clink! Out falls a 1".size)
+  } else {
+    expect line.starts_with("  p{owner} put in ")
+    expect at > owner and a[at - owner - 1].ends_with("Now it can be told:")
+  }
+}
+
+test "a secret changes nothing that others hear, until another coin falls or it's time to tell" (
+  players: PlayerCount,
+  seed: u64,
+  secret: Secret,
+) {
+  one_way = overhear(players, seed, secret, false)
+  other_way = overhear(players, seed, secret, true)
+  for step, heard in one_way {
+    if heard == other_way[step] { continue }
+    for seat, lines in heard.lines {
+      expect_fair_difference(lines, other_way[step].lines[seat], secret.kind, secret.seat % players)
+    }
+
+    return
+  }
 }
