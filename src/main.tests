@@ -74,6 +74,17 @@ test "a turn goes from naming a toy to the true odds" with scenarios {
   })
 }
 
+test "a refusal or a look reaches only the player who asked" with scenarios {
+  with_server(() => {
+    start_game()
+    expect send("bo", "stuff 9 9 9 9\nstuff 2\nstuf 1 1 5 9\n").count("! ") == 3
+    expect send("bo", "stuff 1 1 5 9\nlook\nstuff 3 3 3 7\n").contains("You put in 1 1 5 9.")
+    for name in ["ann", "cy"] {
+      expect receive(name) == "bo slips some coins into the pig.\n"
+    }
+  })
+}
+
 test "when bets race with a shake, no coin falls until they're all in" with scenarios {
   with_server(() => {
     start_stuffed("7 9 9 9")

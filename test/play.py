@@ -76,12 +76,57 @@ def audit_round(text, players):
             assert len(fallen) == 4 and "CRACK!" in turn
 
 
+def audit_marbles(transcript, players):
+    """Follows the turns and everyone's marbles through a game, and checks who wins."""
+    shelf = re.findall(r"^  ([a-z]+) +\d+ +(\d+)  (\d)0%$", transcript, re.M)
+    terms = {toy: (int(prize), int(guess)) for toy, prize, guess in shelf}
+    seated = re.findall(r"Seated: (.*)\.", transcript)[-1].split(", ")  # in the order they arrived
+    marbles = {name: 50 for name in seated}
+    for number, turn in enumerate(transcript.split("\n--- ")[1:]):
+        shaker = seated[(number // players + number) % players]
+        assert turn.startswith(f"{shaker} picks up the pig"), turn
+        prize, guess = terms[re.search(r"wants the (\w+)", turn)[1]]
+        was_sold = "SOLD!" in turn
+        if was_sold:
+            assert f"and wins {prize} marbles" in turn
+            marbles[shaker] += prize
+        for name, side, slips in re.findall(r"(p\d) bets (yes|no) x(\d)", turn):
+            cost = guess if side == "yes" else 10 - guess
+            gain = int(slips) * ((10 if (side == "yes") == was_sold else 0) - cost)
+            assert f"  {name} {'wins' if gain > 0 else 'loses'} {abs(gain)}." in turn
+            marbles[name] += gain
+        scores = ", ".join(f"{name} {count}" for name, count in marbles.items())
+        assert f"Marbles: {scores}." in turn, turn
+
+    for name, count in marbles.items():
+        assert re.search(rf"^  {name}: {count} marbles? ", transcript, re.M)
+    winners = [name for name, count in marbles.items() if count == max(marbles.values())]
+    assert re.findall(r"p\d", transcript.splitlines()[-1]) == winners
+
+
+def audit_secrets(transcripts):
+    """Everyone hears the same, apart from their own prompts, purse and coins."""
+    shelf = r"  toy |  [a-z]+ +\d+ +\d+  \d0%$"
+    private = re.compile(rf"> |Your purse|You put in|A slip costs|If you're cut off|{shelf}")
+    games = [text.split("starts the game.")[1] for text in transcripts]
+    public = [[line for line in game.splitlines() if not private.match(line)] for game in games]
+    assert all(lines == public[0] for lines in public)
+
+    for bot, game in enumerate(games):
+        purse = Counter([1, 3, 5, 7, 9] * 3)
+        for text in game.split("=== Round")[1:]:
+            own = re.search(rf"^  p{bot} put in (.*)$", text, re.M)[1]
+            assert set(re.findall(r"You put in (.*?)\.", text)) == {own}
+            assert [Counter(numbers(it)) for it in re.findall(r"Your purse.*", text)] == [purse]
+            purse -= Counter(numbers(own))
+
+
 async def run_room(number):
     players = 3 + number % 4
     ended = await asyncio.gather(*(play(f"room{number}", seat, players) for seat in range(players)))
     for _, writer in ended:
         writer.close()
-    return "\n".join(ended[0][0]), players
+    return ["\n".join(lines) for lines, _ in ended]
 
 
 async def run_rooms():
@@ -93,11 +138,14 @@ def main():
     server = subprocess.Popen(command, stdout=subprocess.PIPE)
     try:
         assert server.stdout.readline().startswith(b"listening on")
-        for transcript, players in asyncio.run(run_rooms()):
+        for transcripts in asyncio.run(run_rooms()):
+            transcript, players = transcripts[0], len(transcripts)
             rounds = transcript.split("=== Round")[1:]
             assert len(rounds) == 3
             for text in rounds:
                 audit_round(text, players)
+            audit_marbles(transcript, players)
+            audit_secrets(transcripts)
         server.send_signal(signal.SIGTERM)
         assert server.wait(10) == 0
     finally:
