@@ -72,6 +72,21 @@ test "a turn doesn't give away who put in which coins" (anns: FirstStuffing, cys
   expect heard == whole_turn(cys, anns)
 }
 
+test "when a game ends, an empty seat's key stops working, and the rest can play afresh" {
+  var room = started()
+  key = copy room.seats[bo].key
+  room.leave(bo)
+  while room.deadline is some(due) { room.enforce_deadline(due) }
+
+  expect room.names() == ["ann", "cy"]
+  expect room.come_back(7, key) fails WrongKey {}
+  room.join(7, "bo")
+  expect room.come_back(8, key) fails WrongKey {}
+  room.ask(cy, :start)
+  expect room.playing == game.new(3)
+  expect room.deadline == Clock.monotonic() + 90s
+}
+
 // A game whose players act at random: in turn or out of it, on time or late, leaving and coming
 // back. Their names are p0, p1 and so on.
 type Session {
