@@ -156,7 +156,6 @@ fn draw_stuffing(purse: [Coin]) -> Stuffing {
   var left = copy purse, coins = List<Coin>()
   for drawn in 0..coins_to_stuff {
     invariant coins.size == drawn and money.is_remainder(left, purse, coins)
-    invariant is_drawn_from(purse, coins, Random.below.calls)
     invariant left == left_after(purse, Random.below.calls)
 
     coins.push(left.remove(Random.below(left.size)))

@@ -58,14 +58,12 @@ fn count_paying(pig: [Coin], kinds: [Coin], handful: [Coin], more: Size, price: 
   if more == 0 { return Int(payment.find(handful, price) is not none) }
   kind = kinds.first() else return 0
   available = pig.count(coin => coin == kind)
-  prove available == pig.count_of(kind)
   spec others = grouped(pig, kinds[1..])
   var ways = 0
   for taken in 0..=min(available, more) {
     invariant ways == handfuls_by_kind(others, kind, available, handful, more, price, taken)
 
     larger = handful + List.filled(taken, kind)
-    prove larger == handful + copies(kind, taken)
 
     // allow(deep-input): it goes one level deeper for each of the five denominations
     ways += choose(available, taken) * count_paying(pig, kinds[1..], larger, more - taken, price)
@@ -81,6 +79,7 @@ fn choose(total: Size, count: Size) -> Int {
 
   var ways = 1
   for i in 0..count {
+    // `ways` is always an entry of Pascal's triangle, so each division is exact.
     invariant ways == binomial(total, i)
 
     proof next_binomial(total, i)

@@ -222,11 +222,6 @@ pub proof fn waiting_keeps_secrets(a: Game, b: Game) {
   require look_alike(a, b)
   claim every seat in 0..a.players.size { a.is_waiting_for(seat) == b.is_waiting_for(seat) }
   claim a.awaited_seats() == b.awaited_seats()
-
-  prove a.seats() == b.seats()
-  prove every seat in a.seats() { has_to_move(a, seat) == has_to_move(b, seat) }
-
-  filter_same(a.seats(), seat => has_to_move(a, seat), seat => has_to_move(b, seat))
 }
 
 spec fn has_to_move(game: Game, seat: Int) -> Bool {

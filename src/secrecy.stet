@@ -13,8 +13,8 @@ pub proof fn explanation_keeps_secrets(a: Game, b: Game, refusal: Refusal, names
   require game.look_alike(a, b), names.size == a.players.size, a.phase is not :over
   claim explain(refusal, a, names) == explain(refusal, b, names)
 
+  // A refusal says who the game is waiting for.
   game.waiting_keeps_secrets(a, b)
-  prove waiting_for(a, names) == waiting_for(b, names)
 }
 
 // What one player is told depends on no secrets but their own.

@@ -42,7 +42,6 @@ proof fn pays_with_or_without(coins: [Coin], at: Int, price: Int) {
   if at < coins.size - 1 {
     rest = coins[..coins.size - 1]
     last = coins[coins.size - 1]
-    prove coins.without(at) == rest.without(at) + [last]
     pays_with_or_without(rest, at, price)
     pays_with_or_without(rest, at, price - last)
   }
@@ -53,9 +52,7 @@ proof fn paying_ignores_order(a: [Coin], b: [Coin], price: Int) {
   claim can_pay(a, price) == can_pay(b, price)
   decreases a.size
 
-  permutation_size(a, b)
   if a.last() is some(last) {
-    prove b.has(last)
     if b.find(last) is some(at) {
       pays_with_or_without(b, at, price)
       paying_ignores_order(a[..a.size - 1], b.without(at), price)
@@ -86,7 +83,6 @@ proof fn handfuls_with_or_without(pig: [Coin], at: Int, hand: [Coin], more: Int,
   if at < pig.size - 1 {
     rest = pig[..pig.size - 1]
     last = pig[pig.size - 1]
-    prove pig.without(at) == rest.without(at) + [last]
     handfuls_with_or_without(rest, at, hand, more, price)
     handfuls_with_or_without(rest, at, hand + [last], more - 1, price)
     handfuls_ignore_hand_order(
@@ -104,9 +100,7 @@ proof fn handfuls_ignore_pig_order(a: [Coin], b: [Coin], hand: [Coin], more: Int
   claim paying_handfuls(a, hand, more, price) == paying_handfuls(b, hand, more, price)
   decreases a.size
 
-  permutation_size(a, b)
   if a.last() is some(last) {
-    prove b.has(last)
     if b.find(last) is some(at) {
       handfuls_with_or_without(b, at, hand, more, price)
       handfuls_ignore_pig_order(a[..a.size - 1], b.without(at), hand, more, price)
@@ -161,10 +155,6 @@ proof fn one_more_of_a_kind(
   if limit > 0 {
     one_more_of_a_kind(others, kind, available, hand, more, price, limit - 1)
   }
-
-  if limit > 1 {
-    prove hand + [kind] + copies(kind, limit - 2) == hand + copies(kind, limit - 1)
-  }
 }
 
 proof fn none_of_a_kind(
@@ -200,7 +190,6 @@ proof fn kinds_add_up(
   if available == 0 {
     none_of_a_kind(others, kind, hand, more, price, limit)
   } else {
-    prove others + copies(kind, available) == others + copies(kind, available - 1) + [kind]
     one_more_of_a_kind(others, kind, available, hand, more, price, limit)
     kinds_add_up(others, kind, available - 1, hand, more, price, limit)
     kinds_add_up(others, kind, available - 1, hand + [kind], more - 1, price, limit - 1)

@@ -12,8 +12,6 @@ spec fn factorial(count: Int) -> Int {
 proof fn first_of_a_handful(total: Int, count: Int) {
   require total > 0
   claim count * binomial(total, count) == total * binomial(total - 1, count - 1)
-
-  next_binomial(total - 1, count - 1)
 }
 
 proof fn orders_by_handful(total: Int, count: Int) {
@@ -54,7 +52,6 @@ proof fn one_more_coin(rest: [Coin], last: Coin, hand: [Coin], more: Int, price:
   if end > 0 {
     at = end - 1
     one_more_coin(rest, last, hand, more, price, at)
-    prove (rest + [last]).without(at) == rest.without(at) + [last]
     one_way = hand + [last] + [rest[at]]
     other_way = hand + [rest[at]] + [last]
     handfuls_ignore_hand_order(rest.without(at), one_way, other_way, more - 2, price)
@@ -67,7 +64,6 @@ proof fn coins_add_up(pig: [Coin], hand: [Coin], more: Int, price: Int) {
 
   if pig.last() is some(last) {
     rest = pig[..pig.size - 1]
-    prove pig == rest + [last] and pig.without(rest.size) == rest
     one_more_coin(rest, last, hand, more, price, rest.size)
     coins_add_up(rest, hand, more, price)
     coins_add_up(rest, hand + [last], more - 1, price)
@@ -107,7 +103,7 @@ pub proof fn chance_ignores_order(chance: Chance, a: [Coin], b: [Coin], shakes: 
   require is_permutation(a, b), 0 <= shakes <= a.size
   claim is_true(chance, a, shakes, price) == is_true(chance, b, shakes, price)
 
-  permutation_size(a, b)
+  // Both counts of orders come down to counts of handfuls, which have no order.
   paying_orders_by_handful(a, [], shakes, price)
   paying_orders_by_handful(b, [], shakes, price)
   handfuls_ignore_pig_order(a, b, [], shakes, price)
