@@ -12,8 +12,8 @@
 2. Every coin in the pig has the same chance of falling next.
 3. Coins are never created or lost.
 4. Nobody can place or change a wager once a coin has fallen.
-5. Nobody is told what I put in the pig until the round is over. Players may still work some of it
-   out from the coins that fall and from the true odds.
+5. Nobody is told what I put in the pig until the round is over, or my wager until the wagers close.
+   Players may still work out some of my coins from those that fall and from the true odds.
 6. The odds shown after an attempt are the true ones.
 7. A player who stalls or leaves can't hold up my game beyond the time limit of each move.
 

@@ -49,26 +49,54 @@ shopkeeper moves for you. Games live in memory and end with the server, and conn
 encrypted.
 
 ## What's proved and what's tested
-Proved, of the game's rules:
-- A shake wins the toy exactly when some selection of the fallen coins equals its price.
-- A payment takes only fallen coins, adds up to the price, and returns the rest to the pig.
-- Coins are never created or lost: the purses, the pig, the table and the shop's till always hold
-  as many of each kind as were dealt.
-- A shake draws one random position from the whole pig, and that coin falls. That each position is
-  equally likely is the system generator's promise, and is only tested.
-- No wager is accepted once a coin has fallen, and the wagers don't change until the attempt ends.
-  A refused move changes nothing.
-- A right wager is worth a gain, and a wrong one the loss of just what it cost. Crediting that to
-  the player is only tested.
+The proofs are about a game's moves and the events that they cause, in every round and for any
+number of players. They cover calls that return, and don't rule out a panic.
+
+Proved:
+- **Moves.** A move is accepted exactly when the rules allow it, and a refused one changes nothing.
+- **Buying.** A shake wins the toy exactly when some selection of the fallen coins equals its price.
+  The pig cracks exactly when a fourth coin falls and none does.
+- **Coins** are never created or lost, and each goes to the right place. A stuffing comes out of
+  that player's own purse. A payment takes only fallen coins, adds up to the price, and returns the
+  rest to the pig. A cracked pig gets all its coins back, and the shop empties it only after a
+  round.
+- **Chance.** A shake draws one random position from the whole pig, and that coin falls. When the
+  shopkeeper stuffs for a player, each coin is drawn in that way from what's left in their purse.
+  That each position is equally likely is the system generator's promise, and is only tested.
+- **Wagers** close when everyone but the shaker has made one, and no coin falls before that. None is
+  accepted or changed afterward.
+- **The true odds** after an attempt are exactly the share of all orders of shakes that would have
+  paid, from the pig as it was before the first shake. Printing and rounding them is only tested.
+- **Marbles** change only when an attempt ends, by just the shaker's prize and what each wager won
+  or lost. The winners are those with the most. Printing these amounts and names is only tested.
+- **Turns** go round the table once in each of three rounds, and each round starts one seat on.
+- **Secrets.** No event tells who put in which coins before the round is over, or what was wagered
+  before the wagers close. The words for an event, a prompt, `look` and a refused move don't depend
+  on anyone else's coins or sealed wager, and nor does whether a move is refused. The coins that
+  fall and the true odds are clues, as they're meant to be. The proof stops before the room, which
+  sends those words to each player and adds its own lines about time-outs, leaving and keys.
+- **Time.** Coming back changes neither the game nor its deadline, and the check for time-outs does
+  nothing before that deadline. Setting it is only tested.
 
 Only tested:
-- The true odds, against a model that shakes out every order of coins.
-- That nobody is told another's coins or sealed wager early.
-- Whose turn it is, when the pig cracks, the prizes, time limits, leaving and coming back.
-- Reading commands, and all that's printed. In test/play.py, bots play 40 games at once on the built
-  server, and each sale and each statement of the odds is checked against the coins revealed later.
+- That the room and the connections keep secrets. A random game is run twice with one stuffing or
+  wager changed, through refusals, time-outs, leaving and coming back, and what the others hear is
+  compared. How long a reply takes isn't checked.
+- The four time limits, and that a stalled or absent player can't hold up a game. Random games check
+  the deadline after each step.
+- That a payment uses the fewest coins, and that the coins revealed after a round are the ones put
+  in.
+- Seats, keys, the limits on connections, reading commands, and all that's printed. In test/play.py,
+  bots play 40 games at once on the built server, and audit each sale, the odds, the turns,
+  everyone's marbles, the winners and who heard what.
+
+Checked at run time, and tested in whole games: that the pig and the purses never run dry, and that
+nobody's marbles go below zero.
 
 ## The code
 In src/, `payment`, `money`, `odds`, `shop` and `game` are the rules. `command` reads what players
 type, and `words` writes what they're told. A `room` runs one game for its seats, the `hall` holds
 all the rooms and outboxes, and `talk` serves one connection.
+
+`promises` states what each move is proved to do, `secrecy` proves that the words keep secrets, and
+src/proofs/ has the steps for the odds.
