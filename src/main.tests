@@ -209,6 +209,19 @@ test "when several connections claim a seat at once, one keeps it" with scenario
   })
 }
 
+test "when two connections keep claiming a seat, it isn't left empty" with scenarios {
+  with_server(() => {
+    back = start_and_get_key()
+    connections = ["bo", "bo again"]
+    was_closed = simulate(only: [], () => tasks.map(connections, name => {
+      write_bytes(name, back.repeat(200), 1s).is_closed() or write_bytes(name, "", 1s).is_closed()
+    }))
+
+    expect not receive("ann").contains("has left")
+    expect was_closed.sorted() == [false, true]
+  })
+}
+
 test "a room is free again once all of its players have left" with scenarios {
   with_server(() => {
     start_game()
