@@ -31,3 +31,4 @@
 - Names of players and rooms are 1 to 16 ASCII letters or digits. Case is ignored in all commands.
 - A connection is closed after 30 silent minutes, a line of over 256 bytes, 64 KB of output that's
   backed up in the server, or a wrong key. An unknown command closes it only if it has no seat.
+  Lines that it has sent but that haven't been run by then are ignored.

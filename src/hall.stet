@@ -101,6 +101,9 @@ fn Hall.enforce_deadline(edit self, edit tx: Tx, name: Name, now: MonotonicTime)
 
 pub fn Hall.has_output(self, client: ClientId) -> Bool { @clients.at(client).outbox.text != "" }
 
+// Whether the client's connection will end as soon as its outbox is sent.
+pub fn Hall.is_dismissed(self, client: ClientId) -> Bool { @clients.at(client).outbox.is_last }
+
 pub fn Hall.take_outbox(edit self, client: ClientId) -> Outbox {
   replace(edit @clients.at_to_edit(client).outbox, Outbox {})
 }

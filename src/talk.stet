@@ -48,6 +48,9 @@ pub fn handle_connection(edit connection: listener.Connection) {
 }
 
 fn run_line(client: ClientId, line: [u8]) {
+  // Another task may have dismissed the client while this line was being read.
+  if shared_state.read(Shared, state => state.is_dismissed(client)) { return }
+
   parsed = command.parse(line) catch bad {
     return match bad {
       :usage(hint) => tell(client, "! {hint}")
