@@ -268,6 +268,13 @@ test "a player's typo is forgiven, and a stranger's ends the connection" with sc
   })
 }
 
+test "a newcomer who asks for help in their own words stays connected" with scenarios {
+  with_server(() => {
+    expect send("ann", "help join\n").ends_with("! Type help by itself.\n")
+    expect join("ann").starts_with("ann sits down.")
+  })
+}
+
 test "a silent client is told why it's disconnected" with scenarios {
   with_server(() => {
     _ = join("ann")
