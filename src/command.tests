@@ -1,3 +1,5 @@
+import ./words
+
 test parse {
   ""                  => none
   " \t"               => none
@@ -31,6 +33,18 @@ test "a move with the wrong words gets a hint" {
     "bet maybe 1",
   )
   expect parse(line) fails :usage(_)
+}
+
+// The first word of each line in the help's list of commands.
+fn listed_commands() -> List<Text> {
+  words.help.lines().filter_map(line => line.strip_prefix("  ").map(it => Text(it.cut(' ').0)))
+}
+
+test "a command that the help lists is never called unknown, whatever follows it" (rest: Text) {
+  expect listed_commands().size == 10
+  for name in listed_commands() + ["help"] {
+    _ = parse("{name} {rest}") catch bad { expect bad is :usage(_) }
+  }
 }
 
 expect parse("dance") fails :unknown
