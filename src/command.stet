@@ -57,6 +57,8 @@ pub fn parse(line: [u8]) -> Command? {
     ["shake"] => Command.ask(:play(:shake))
     ["help"] => Command.help
     ["quit"] => Command.quit
+    ["start" | "look" | "pass" | "shake" | "help" | "quit", ..] =>
+      fail BadLine.usage("Type {words[0]} by itself.")
     else => fail BadLine.unknown
   }
 }
