@@ -167,6 +167,7 @@ fn draw_stuffing(purse: [Coin]) -> Stuffing {
 pub fn Game.play(edit self, seat: Size, move: Move) -> List<Event> fails Refusal {
   claim succeeds == is_allowed(old self, seat, move)
   claim if fails { identical(self, old self) }
+  claim if fails refusal { refusal == reason_against(old self, seat, move) }
   claim if move is :wager(_) and not (old @money.shaken).is_empty() { fails }
 
   // A wager that's in time and affordable is taken, as it was made.

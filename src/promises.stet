@@ -17,6 +17,17 @@ spec fn is_allowed(game: Game, seat: Size, move: Move) -> Bool {
   }
 }
 
+// Why a move that isn't allowed is refused.
+spec fn reason_against(game: Game, seat: Size, move: Move) -> Refusal {
+  if not has_to_move(game, seat) { return :not_now }
+  match (move, game.phase) {
+    (:stuff(_), :stuffing) => :coins_not_in_purse
+    (:choose(_), :choosing) => :toy_is_sold
+    (:wager(_), :wagering(_)) => :too_few_marbles
+    else => :not_now
+  }
+}
+
 // The coins go from the player's own purse into the pig, and are noted as theirs.
 spec fn stuffs_own_coins(before: Game, after: Game, seat: Size, coins: [Coin]) -> Bool {
   after.money.pig == before.money.pig + coins
@@ -211,10 +222,11 @@ pub spec fn agree_on_seat(a: Game, b: Game, seat: Size) -> Bool {
     and a.wagers.get(seat) == b.wagers.get(seat)
 }
 
-// Nobody can learn another's secret by trying a move to see if it's refused.
+// Nobody can learn another's secret by trying a move to see if it's refused, or why.
 pub proof fn refusals_keep_secrets(a: Game, b: Game, seat: Size, move: Move) {
   require look_alike(a, b), agree_on_seat(a, b, seat)
   claim is_allowed(a, seat, move) == is_allowed(b, seat, move)
+  claim reason_against(a, seat, move) == reason_against(b, seat, move)
 }
 
 // Who the game is waiting for is no secret.
