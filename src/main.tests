@@ -152,7 +152,14 @@ test "only its key brings a player back to a seat" with scenarios {
     back = start_and_get_key()
     _ = send("bo", "stuff 1 1 5 9\n")
     close("bo")
-    for guess in ["back parlor {"0".repeat(32)}\n", back.replace("parlor", "attic")] {
+    guesses = [
+      "back parlor {"0".repeat(32)}\n",
+      back.replace("parlor", "attic"),
+      back.replace("\n", "0\n"),
+      "{back[..back.size - 2]}\n",
+      "{back[..back.size - 2]}x\n",
+    ]
+    for guess in guesses {
       expect send("thief", guess + back)
         .ends_with("! No seat has that key. The game may have ended.\n")
       close("thief")

@@ -44,6 +44,12 @@ pub fn Room.is_deserted(self) -> Bool { @seats.all(seat => seat.client is none) 
 pub fn Room.take_letters(edit self) -> List<Letter> { replace(edit @letters, []) }
 
 pub fn Room.join(edit self, client: ClientId, name: Name) {
+  // Nobody can guess a seat's key, since it's 16 random bytes that were drawn for that seat.
+  claim if succeeds { Random.bytes.calls.size == 1 }
+  claim every Random.bytes(count) returned drawn {
+    count == 16 and @seats.last() is some(seat) and seat.key == codec.hex(drawn)
+  }
+
   if @playing is not none {
     fail Refused { reason: "A game is on in that room. {try_another_room}" }
   }
@@ -83,6 +89,12 @@ pub data WrongKey {}
 pub fn Room.come_back(edit self, client: ClientId, key: Str) -> ClientId? {
   // Coming back wins no more time, and changes nothing in the game.
   claim @deadline == old @deadline and identical(@playing, old @playing)
+
+  // Only a seat's whole key opens it, and no other seat changes hands.
+  claim succeeds == (old @seats).any(it => it.key == key)
+  claim if succeeds { @seats.any(it => it.key == key and it.client == client) }
+  claim @seats.size == old @seats.size
+    and every at, before in old @seats { before.key == key or @seats[at] == before }
 
   seat = @seats.find_where(it => sha256.constant_time_eq(it.key, key)) else fail WrongKey {}
   replaced = replace(edit @seats[seat].client, client)
