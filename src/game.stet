@@ -180,6 +180,11 @@ pub fn Game.play(edit self, seat: Size, move: Move) -> List<Event> fails Refusal
   claim if succeeds { moves_on(old self, self, move) }
   claim if succeeds { keeps_secrets(old self, self, seat, move, result) }
 
+  // What each player put in stays on record until the pig is opened.
+  claim if move is not :stuff(_) and @phase is not :stuffing | :over {
+    @stuffings == old @stuffings
+  }
+
   // Nobody's move changes a wager of another's, short of settling it.
   claim if @phase is :wagering(_) | :shaking(_) {
     every other, wager in @wagers { other == seat or wager == (old @wagers)[other] }
@@ -271,6 +276,7 @@ fn Game.shake(edit self, toy: Toy) -> List<Event> {
   claim every Money.shake returned fallen { shakes_out(old self, self, toy, fallen, result) }
   claim every Money.shake returned fallen { pays_out(old self, self, toy, fallen) }
   claim @money.purses == old @money.purses
+  claim @phase is :stuffing | :over or @stuffings == old @stuffings
   claim moves_on(old self, self, :shake)
   claim keeps_secrets(old self, self, (old self).shaker(), :shake, result)
   claim shows_true_odds(old self, self, toy, result)

@@ -184,7 +184,9 @@ spec fn keeps_secrets(before: Game, after: Game, seat: Size, move: Move, events:
     :stuff(_) => events == [Event.stuffed(seat)] + turn
     :choose(toy) => events == [Event.toy_named(seat, toy)]
     :wager(_) => if after.phase is :shaking(_) {
-      events is [:wager_sealed(who), :wagers_closed(_)] and who == seat
+      events is [:wager_sealed(who), :wagers_closed(told)]
+        and who == seat
+        and tells_wagers(after, told)
     } else {
       events == [Event.wager_sealed(seat)]
     }
@@ -197,6 +199,12 @@ spec fn keeps_secrets(before: Game, after: Game, seat: Size, move: Move, events:
           == if after.phase is :over { Event.game_ended } else { :round_began(after.round) }
     }
   }
+}
+
+// The room is told of each wager that will be settled, and of no other.
+spec fn tells_wagers(game: Game, told: [(Size, Wager)]) -> Bool {
+  told.all(((seat, wager)) => game.wagers.get(seat) is some(some(made)) and made == wager)
+    and every seat, wager in game.wagers { wager is none or told.any(it => it.0 == seat) }
 }
 
 // Whether two games differ only in their secrets: which coins are in the pig, the till and each
