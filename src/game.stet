@@ -78,6 +78,7 @@ pub fn new(players: PlayerCount) -> Game {
   claim result.phase is :stuffing and result.round == 1 and result.shaker() == 0
   claim result.players.size == players
   claim every player in result.players { player.marbles == 50 and player.toys.is_empty() }
+  claim is_funded(result)
 
   Game {
     players: List.filled(players, Player {}),
@@ -212,6 +213,9 @@ pub fn Game.play(edit self, seat: Size, move: Move) -> List<Event> fails Refusal
 
   claim if succeeds and old @phase is :shaking(toy) { shows_true_odds(old self, self, toy, result) }
 
+  // A new game is funded, and only a move changes one, so every game always is.
+  claim stays_funded(old self, self)
+
   if not @is_waiting_for(seat) { fail Refusal.not_now }
   match (move, @phase) {
     (:stuff(coins), :stuffing) => @stuff(seat, coins)
@@ -223,7 +227,8 @@ pub fn Game.play(edit self, seat: Size, move: Move) -> List<Event> fails Refusal
 }
 
 fn Game.stuff(edit self, seat: Size, coins: Stuffing) -> List<Event> {
-  require @phase is :stuffing
+  require @phase is :stuffing and @stuffings[seat].is_empty()
+  claim stays_funded(old self, self)
 
   if not @money.stuff(seat, coins) { fail Refusal.coins_not_in_purse }
   @stuffings[seat] = coins.sorted()
@@ -235,6 +240,7 @@ fn Game.stuff(edit self, seat: Size, coins: Stuffing) -> List<Event> {
 
 fn Game.choose(edit self, toy: Toy) -> List<Event> {
   require @phase is :choosing
+  claim stays_funded(old self, self)
 
   if not @shelf.has(toy) { fail Refusal.toy_is_sold }
   @phase = :wagering(toy)
@@ -242,7 +248,8 @@ fn Game.choose(edit self, toy: Toy) -> List<Event> {
 }
 
 fn Game.place_wager(edit self, seat: Size, toy: Toy, wager: Wager) -> List<Event> {
-  require @phase is :wagering(_) and seat != @shaker()
+  require @phase == :wagering(toy) and seat != @shaker()
+  claim stays_funded(old self, self)
 
   // The marbles only move when it's settled, or the scores would give a sealed wager away.
   if wager.cost(toy) > @players[seat].marbles { fail Refusal.too_few_marbles }
@@ -280,6 +287,11 @@ fn Game.shake(edit self, toy: Toy) -> List<Event> {
   claim moves_on(old self, self, :shake)
   claim keeps_secrets(old self, self, (old self).shaker(), :shake, result)
   claim shows_true_odds(old self, self, toy, result)
+
+  // This is stays_funded, which is only proved here a part at a time.
+  claim if pig_will_last(old self) { pig_will_last(self) }
+  claim if purses_will_last(old self) { purses_will_last(self) }
+  claim if wagers_are_covered(old self) { wagers_are_covered(self) }
 
   coin = @money.shake()
   var events: List<Event> = [:coin_fell(coin, @money.shaken)]

@@ -166,6 +166,52 @@ spec fn pays_out(before: Game, after: Game, toy: Toy, coin: Coin) -> Bool {
     }
 }
 
+// Whether there are coins and marbles enough for all that may still happen.
+spec fn is_funded(game: Game) -> Bool {
+  pig_will_last(game) and purses_will_last(game) and wagers_are_covered(game)
+}
+
+spec fn stays_funded(before: Game, after: Game) -> Bool {
+  (not pig_will_last(before) or pig_will_last(after))
+    and (not purses_will_last(before) or purses_will_last(after))
+    and (not wagers_are_covered(before) or wagers_are_covered(after))
+}
+
+// The pig has four coins for each turn that's left in the round, or will once it's stuffed.
+spec fn pig_will_last(game: Game) -> Bool {
+  coins = game.money.pig.size + game.money.shaken.size
+  match game.phase {
+    :stuffing =>
+      game.turns_taken == 0 and coins >= 4 * game.stuffings.count(stuffing => stuffing.size > 0)
+    :over => true
+    else => coins >= 4 * (game.players.size - game.turns_taken)
+  }
+}
+
+// Each purse has four coins for each stuffing that its player has yet to make.
+spec fn purses_will_last(game: Game) -> Bool {
+  every seat, purse in game.money.purses {
+    is_due = game.phase is :stuffing and game.stuffings[seat].size == 0
+    purse.size >= 4 * (3 - game.round + Int(is_due))
+  }
+}
+
+// However the attempt ends, nobody loses more marbles than they have.
+spec fn wagers_are_covered(game: Game) -> Bool {
+  :wagering(toy) | :shaking(toy) = game.phase else return true
+  every seat, player in game.players {
+    player.marbles + winnings(game, seat, toy, true) >= 0
+      and player.marbles + winnings(game, seat, toy, false) >= 0
+  }
+}
+
+// Whoever has to shake has a coin to shake out, and whoever has to stuff has four to put in.
+pub proof fn nothing_runs_dry(game: Game, seat: Size) {
+  require is_funded(game), has_to_move(game, seat)
+  claim if game.phase is :shaking(_) { game.money.pig.size >= 4 - game.money.shaken.size >= 1 }
+  claim if game.phase is :stuffing { game.money.purses[seat].size >= 4 }
+}
+
 // An attempt ends with the odds that it had before its first shake, when all of its coins were in
 // the pig.
 spec fn shows_true_odds(before: Game, after: Game, toy: Toy, events: [Event]) -> Bool {
