@@ -60,11 +60,13 @@ Proved:
   that player's own purse. A payment takes only fallen coins, adds up to the price, and returns the
   rest to the pig. A cracked pig gets all its coins back, and the shop empties it only after a
   round.
+- **Nothing runs out.** There's always a coin in the pig for a player who has to shake, and four in
+  the purse of one who has to stuff. No wager can lose more marbles than its player has.
 - **Chance.** A shake draws one random position from the whole pig, and that coin falls. When the
   shopkeeper stuffs for a player, each coin is drawn in that way from what's left in their purse.
   That each position is equally likely is the system generator's promise, and is only tested.
 - **Wagers** close when everyone but the shaker has made one, and no coin falls before that. None is
-  accepted or changed afterward.
+  accepted or changed afterward, and the event that closes them lists the ones that were made.
 - **The true odds** after an attempt are exactly the share of all orders of shakes that would have
   paid, from the pig as it was before the first shake. Printing and rounding them is only tested.
 - **Marbles** change only when an attempt ends, by just the shaker's prize and what each wager won
@@ -72,9 +74,13 @@ Proved:
 - **Turns** go round the table once in each of three rounds, and each round starts one seat on.
 - **Secrets.** No event tells who put in which coins before the round is over, or what was wagered
   before the wagers close. The words for an event, a prompt, `look` and a refused move don't depend
-  on anyone else's coins or sealed wager, and nor does whether a move is refused. The coins that
-  fall and the true odds are clues, as they're meant to be. The proof stops before the room, which
-  sends those words to each player and adds its own lines about time-outs, leaving and keys.
+  on anyone else's coins or sealed wager, and nor does whether a move is refused, or why. The coins
+  revealed after a round are the ones that each player put in. The coins that fall and the true odds
+  are clues, as they're meant to be. The proof stops before the room, which sends those words to
+  each player and adds its own lines about time-outs, leaving and keys.
+- **Keys.** A seat's key is made from 16 random bytes when its player sits down. A room lets a
+  player back exactly when they give the whole key of a seat, and no other seat changes hands. That
+  a key is told only to its owner, and stops working with its seat, is only tested.
 - **Time.** Coming back changes neither the game nor its deadline, and the check for time-outs does
   nothing before that deadline. Setting it is only tested.
 
@@ -84,14 +90,11 @@ Only tested:
   compared. How long a reply takes isn't checked.
 - The four time limits, and that a stalled or absent player can't hold up a game. Random games check
   the deadline after each step.
-- That a payment uses the fewest coins, and that the coins revealed after a round are the ones put
-  in.
-- Seats, keys, the limits on connections, reading commands, and all that's printed. In test/play.py,
-  bots play 40 games at once on the built server, and audit each sale, the odds, the turns,
-  everyone's marbles, the winners and who heard what.
-
-Checked at run time, and tested in whole games: that the pig and the purses never run dry, and that
-nobody's marbles go below zero.
+- That a payment uses the fewest coins.
+- That a connection which is being closed can't take a seat or make a move.
+- Seats, the limits on connections, reading commands, and all that's printed. In test/play.py, bots
+  play 40 games at once on the built server, and audit each sale, the odds, the turns, everyone's
+  marbles, the winners and who heard what.
 
 ## The code
 In src/, `payment`, `money`, `odds`, `shop` and `game` are the rules. `command` reads what players
