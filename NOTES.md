@@ -6,6 +6,24 @@
 - **Where do the spare coins return to?** To the pig, since their owners are a secret.
 - **When does the pig crack?** Just after the fourth coin, which still counts. The shaker can't stop
   early, so nobody can throw an attempt, and the true odds depend on the pig and the price alone.
+- **Should the true odds be an exact fraction?** They are, and that's a strong clue. Take the first
+  turn of a game of three, where the others stuffed at random. From the fraction for the boat, a
+  player who works it out can name the pig's whole contents 78% of the time, against 2% with no
+  clue. A whole percent alone would give about 42%. Neither says who put in which coins.
+- **Should a player who is cut off get time to come back?** They get none: the shopkeeper moves at
+  once, and the game is dropped when its last connection ends. So if friends share a network that
+  resets their connections, no key brings their game back. The alternative is to hold a seat until
+  its move's deadline, which makes the others wait for a player who has really gone.
+- **Should a bet name its toy?** It doesn't, so it goes to whichever attempt is open when it
+  arrives. If two shakers in a row have left, the next attempt opens at once, and a bet that's late
+  or sent twice is placed on a toy that its player hasn't seen. The alternative is `bet yes 2 kite`.
+- **Should waiting for a game count as silence?** It does, so a player who has waited almost 30
+  minutes can be disconnected during their 90 seconds to stuff. The alternative is to count from the
+  start of the game.
+- **Is the server for friends on a trusted network?** It's built that way. Anyone can sit in any
+  room whose game hasn't begun, and start it. Keys and secret coins travel unencrypted, and a
+  restart ends every game. The alternatives are passwords for rooms, TLS (which plain `nc` can't
+  speak) and saving.
 
 ## What must always hold
 1. I get my toy exactly when some selection of the coins I shook out equals its price.
@@ -30,5 +48,5 @@
 - Nobody can join a game that's on. When it ends, those who are left stay seated for another.
 - Names of players and rooms are 1 to 16 ASCII letters or digits. Case is ignored in all commands.
 - A connection is closed after 30 silent minutes, a line of over 256 bytes, 64 KB of output that's
-  backed up in the server, or a wrong key. An unknown command closes it only if it has no seat.
-  Lines that it has sent but that haven't been run by then are ignored.
+  backed up in the server, a minute in which it takes none of its output, or a wrong key. An unknown
+  command closes it only if it has no seat. Any lines of its that haven't been run are ignored.
