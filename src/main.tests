@@ -229,6 +229,141 @@ test "when two connections keep claiming a seat, it isn't left empty" with scena
   })
 }
 
+// The date in milliseconds when something began, and the line that brings each player back.
+type Started { at: Int, back: Map<Text, Text> }
+
+fn start_timed() -> Started {
+  for name in trio { _ = join(name) }
+  at = checkpoint().at
+  back = Map.of(trio, name => {
+    told = send(name, if name == "ann" { "start\n" } else { "" })
+    line = told.cut_text("and type: ").1?.cut('\n').0 else panic("{name} got no key")
+    (name, "{line}\n")
+  })
+
+  Started { at, back }
+}
+
+// Begins ann's turn, with everyone's coins the same. Times count from the start of that turn.
+fn start_timed_turn(coins: Str) -> Started {
+  var started = start_timed()
+  for name in trio {
+    started.at = checkpoint().at
+    _ = send(name, "stuff {coins}\n")
+  }
+
+  skip_output()
+  started
+}
+
+fn Started.wait_until(self, time: Duration) { wait(time - Duration.from_ms(checkpoint().at - @at)) }
+
+fn Started.come_back(self, name: Str) -> Text {
+  send(name, @back.get(name) else panic("{name} isn't playing"))
+}
+
+// Expects cy to hear nothing before this time, and returns what cy hears within a second of it.
+fn Started.heard_at(self, time: Duration) -> Text {
+  @wait_until(time - 300ms)
+  expect receive("cy") == ""
+  @wait_until(time + 1s)
+  receive("cy")
+}
+
+fn cut_off_notice(name: Str) -> Text { "{name} is cut off. The seat is held for 90 seconds.\n" }
+
+const no_seat = "! No seat has that key. The game may have ended.\n"
+
+test "a player who is cut off can come back and make their own move" with scenarios {
+  with_server(() => {
+    started = start_timed()
+    started.wait_until(10s)
+    close("bo")
+    for name in ["ann", "cy"] { expect receive(name) == cut_off_notice("bo") }
+
+    started.wait_until(40s)
+    _ = started.come_back("bo")
+    expect receive("cy") == "bo is back.\n"
+    expect send("bo", "stuff 1 1 1 3\n") == "bo slips some coins into the pig.\n"
+  })
+}
+
+test "being cut off doesn't change a move's time limit" with scenarios {
+  with_server(() => {
+    started = start_timed()
+    started.wait_until(10s)
+    close("bo")
+    started.wait_until(40s)
+    _ = started.come_back("bo")
+    expect receive("cy") == cut_off_notice("bo") + "bo is back.\n"
+    expect started.heard_at(90s)
+      .contains("bo is out of time, so the shopkeeper steps in.\nbo slips some coins")
+  })
+}
+
+test "a held seat is waited for, until its hold runs out and the player has left" with scenarios {
+  with_server(() => {
+    turn = start_timed_turn("1 3 5 7")
+    turn.wait_until(5s)
+    close("ann")
+    expect receive("cy") == cut_off_notice("ann")
+    expect turn.heard_at(60s)
+      .starts_with("ann is out of time, so the shopkeeper steps in.\nann wants the drum")
+    expect turn.heard_at(95s) == "ann has left, so the shopkeeper will play that seat.\n"
+
+    turn.wait_until(100s)
+    _ = send("bo", "pass\n")
+    expect send("cy", "pass\n").contains("--- bo picks up the pig")
+    turn.wait_until(110s)
+    expect turn.come_back("ann").contains("ann is back.\n")
+  })
+}
+
+test "a game outlasts all of its connections, for as long as a seat is held" with scenarios {
+  is_in_time = each(true, false)
+  with_server(() => {
+    started = start_timed()
+    _ = send("ann", "stuff 1 3 5 7\n")
+    for name in trio { close(name) }
+    started.wait_until(if is_in_time { 30s } else { 95s })
+    expect started.come_back("ann").ends_with(
+      if is_in_time {
+        "You put in 1 3 5 7. Waiting for bo, cy to stuff the pig.\n"
+      } else {
+        no_seat
+      }
+    )
+  })
+}
+
+test "a player who quits leaves at once, and doesn't end another's hold" with scenarios {
+  with_server(() => {
+    started = start_timed()
+    expect send("bo", "quit\n") == "Goodbye.\n"
+    for name in ["ann", "cy"] {
+      expect receive(name)
+        == "bo has left, so the shopkeeper will play that seat.\nbo slips some coins into the pig.\n"
+    }
+
+    close("ann")
+    _ = send("cy", "quit\n")
+    wait(30s)
+    expect started.come_back("ann").contains("> Pick your secret coins")
+  })
+}
+
+test "when all the players reconnect at once, no move is made for any of them" with scenarios {
+  with_server(() => {
+    started = start_timed()
+    _ = simulate(only: [], () => tasks.map(trio, name => {
+      close(name)
+      started.come_back(name)
+    }))
+
+    expect send("ann", "stuff 1 3 5 7\nlook\n").ends_with("Waiting for bo, cy to stuff the pig.\n")
+  })
+}
+
 test "a room is free again once all of its players have left" with scenarios {
   with_server(() => {
     start_game()
