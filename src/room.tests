@@ -2,6 +2,7 @@ import clock { FakeRandom }
 import random
 import tasks
 import ./game { Stuffing }
+import ./model { promised_time, stage }
 import ./payment { Coin }
 import ./shop { Side, Toy, Wager }
 
@@ -169,19 +170,6 @@ fn Session.can_spare_a_player(self) -> Bool {
 
 fn Session.client_in(self, seat: Size) -> ClientId {
   @room.seats[seat].client else panic("that player has left")
-}
-
-// This changes whenever a game begins to wait for something new.
-fn stage(now: Game) -> (Int, Int, Phase, Int) {
-  (now.round, now.shaker(), now.phase, now.shaken().size)
-}
-
-// The limits in NOTES.md.
-table promised_time(phase: Phase) -> Duration {
-  :stuffing            => 90s
-  :choosing            => 60s
-  :wagering(_)         => 45s
-  :shaking(_) or :over => 15s
 }
 
 test "whatever the players do, each move gets its own time and no more" (

@@ -1,3 +1,8 @@
+import random
+import tasks
+import ./game { Move, PlayerCount }
+import ./model { Model }
+
 const ann = 0
 const bo = 1
 const stranger = 4
@@ -5,21 +10,24 @@ const stranger = 4
 // Connects five clients: three who start a game, one who waits in another room, and a stranger.
 // Returns bo's line for coming back.
 fn start_game() -> Text {
-  for _ in ann..=stranger {
-    _ = shared_state.change(Shared, (state, _) => state.connect())
-  }
+  for _ in ann..=stranger { _ = connect() }
 
   for client, line in ["join ann", "join bo", "join cy", "join di attic"] { run_line(client, line) }
   run_line(ann, "start")
-  take_outboxes()[bo].text.cut_text("and type: ").1?.cut('\n').0 else panic("bo got no key")
+  back_line(take_outboxes()[bo].text)
 }
 
-fn take_outboxes() -> List<hall.Outbox> {
-  List.filled_by(
-    stranger + 1,
-    client => shared_state.change(Shared, (state, _) => state.take_outbox(client)),
-  )
+fn connect() -> ClientId { shared_state.change(Shared, (state, _) => state.connect()) }
+
+fn back_line(told: Str) -> Text {
+  told.cut_text("and type: ").1?.cut('\n').0 else panic("the player got no key")
 }
+
+fn take_outbox(client: ClientId) -> hall.Outbox {
+  shared_state.change(Shared, (state, _) => state.take_outbox(client))
+}
+
+fn take_outboxes() -> List<hall.Outbox> { List.filled_by(stranger + 1, take_outbox) }
 
 type Dismissal = replaced | quit | fell_behind | wrong_key | unknown_command
 
@@ -52,4 +60,124 @@ test "once a client is dismissed, nothing that it sends has any effect" with Sha
     each(back[..], "join eve attic", "stuff 1 3 5 7", "start", "look", "help", "quit"),
   )
   expect take_outboxes() == unread
+}
+
+// Makes the same coins go in and fall in the server's game as in the model's.
+shared type AlwaysFirst {}
+
+AlwaysFirst is Random {
+  fn below(self, _n: Int) -> Int { 0 }
+  forward bytes
+}
+
+// One game, played both on the server and in the model.
+type Match { model: Model, clients: List<ClientId>, back_lines: List<Text> }
+
+fn Match.new(players: PlayerCount) -> Match {
+  clients = List.filled_by(players, _ => connect())
+  for seat, client in clients { run_line(client, "join p{seat}") }
+  run_line(clients[0], "start")
+  back_lines = clients.map(client => back_line(take_outbox(client).text))
+  Match { model: model.start(players), clients, back_lines }
+}
+
+type Action = move | quit | lose_connection | come_back
+
+fn Match.act(edit self, seat: Size, action: Action) {
+  client = @clients[seat]
+  match action {
+    :come_back => @come_back(seat)
+    _ if @model.players[seat] is not :here => {}
+    :move => if @model.game.is_waiting_for(seat) {
+      move = @model.game.default_move(seat)
+      run_line(client, line_for(move))
+      @model.play(seat, move)
+      @model.play_for_those_gone()
+    }
+    :quit => {
+      run_line(client, "quit")
+      disconnect(client)
+      @model.leave(seat)
+      @model.play_for_those_gone()
+    }
+    :lose_connection => {
+      disconnect(client)
+      @model.cut_off(seat)
+    }
+  }
+
+  @expect_same_news()
+}
+
+fn line_for(move: Move) -> Text {
+  match move {
+    :stuff(coins) => "stuff {coins.map(coin => "{coin}").join(" ")}"
+    :choose(toy) => "buy {toy.name}"
+    :wager(_) => "pass"
+    :shake => "shake"
+  }
+}
+
+// The player's look shows all that has happened while nobody was there to hear it.
+fn Match.come_back(edit self, seat: Size) {
+  replaced = replace(edit @clients[seat], connect())
+  run_line(@clients[seat], @back_lines[seat])
+  if @model.players[seat] is :here { disconnect(replaced) }
+  @model.come_back(seat)
+  look = words.look(@model.game, seat, @model.names())
+  expect take_outbox(@clients[seat]).text == "p{seat} is back.\n{look}\n"
+  @expect_same_news(except: seat)
+}
+
+fn Match.wait(edit self, seconds: Int) {
+  for _ in 0..seconds {
+    _ = tasks.sleep(500ms)
+    @model.check_time()
+    _ = tasks.sleep(500ms)
+    @expect_same_news()
+  }
+}
+
+fn Match.expect_same_news(edit self, except: Size? = none) {
+  expected = news(replace(edit @model.said, []).join("\n"))
+  for seat, client in @clients {
+    if @model.players[seat] is :here and seat != except {
+      expect news(take_outbox(client).text) == expected
+    }
+  }
+}
+
+// The lines that tell of a move, a time-out, or who comes and goes.
+fn news(told: Str) -> List<Text> {
+  told.lines()
+    .filter(line => line.starts_with("p") or line.starts_with("Clink!"))
+    .map(it => Text(it))
+}
+
+test "however players stall, leave, are cut off and come back, the server agrees with the model" (
+  players: PlayerCount,
+  seed: u64,
+) with Random = AlwaysFirst {}, Shared = hall.new() {
+  tasks.cancel_when(() => {
+    _ = tasks.sleep(500ms)  // Players act halfway between two checks of the time.
+    var both = Match(players), rng = random.new(seed)
+    while both.model.is_on() {
+      anyone = rng.below(players)
+      match rng.below(16) {
+        0 | 1 => both.act(anyone, :quit)
+        2 | 3 | 4 => both.act(anyone, :lose_connection)
+        5 | 6 | 7 | 8 => both.act(anyone, :come_back)
+        9 => both.wait(rng.between(1, 100))
+        10 | 11 => both.wait(rng.between(1, 6))
+        else => both.act(both.model.game.awaited_seats()[0], :move)
+      }
+    }
+
+    // Only the players who are still connected keep their seats.
+    for seat, line in both.back_lines {
+      client = connect()
+      run_line(client, line)
+      expect take_outbox(client).is_last == (both.model.players[seat] is not :here)
+    }
+  }, hall.enforce_deadlines)
 }
