@@ -10,10 +10,6 @@
   turn of a game of three, where the others stuffed at random. From the fraction for the boat, a
   player who works it out can name the pig's whole contents 78% of the time, against 2% with no
   clue. A whole percent alone would give about 42%. Neither says who put in which coins.
-- **Should a player who is cut off get time to come back?** They get none: the shopkeeper moves at
-  once, and the game is dropped when its last connection ends. So if friends share a network that
-  resets their connections, no key brings their game back. The alternative is to hold a seat until
-  its move's deadline, which makes the others wait for a player who has really gone.
 - **Should a bet name its toy?** It doesn't, so it goes to whichever attempt is open when it
   arrives. If two shakers in a row have left, the next attempt opens at once, and a bet that's late
   or sent twice is placed on a toy that its player hasn't seen. The alternative is `bet yes 2 kite`.
@@ -33,7 +29,9 @@
 5. Nobody is told what I put in the pig until the round is over, or my wager until the wagers close.
    Players may still work out some of my coins from those that fall and from the true odds.
 6. The odds shown after an attempt are the true ones.
-7. A player who stalls or leaves can't hold up my game beyond the time limit of each move.
+7. However a player stalls, leaves, is cut off or comes back, no move waits beyond its time limit.
+8. While my seat is held, my key brings me back, and no move is made for me before its time limit is
+   up.
 
 ## Other rules
 - If several selections pay, the one with the fewest coins is used.
@@ -43,9 +41,15 @@
   checked once a second, and a move that arrives before the check counts.
 - The shopkeeper stuffs random coins, names the toy with the best guess, passes and shakes. For a
   player who has left, that happens at once. Their wager stands, and they can still win.
-- A key works while its seat lasts, and disconnects whoever held the seat. An empty seat is given up
-  when the game ends, and a game is dropped when its last player leaves.
-- Nobody can join a game that's on. When it ends, those who are left stay seated for another.
+- During a game, a player whose connection ends for any reason but `quit` is cut off, and their seat
+  is held for 90 seconds. `back` ends the hold, and being cut off again starts a new one.
+- A player has left when they type `quit`, when their hold runs out, or when their connection ends
+  outside a game. If a move's time and a hold run out at the same check, the time-out comes first.
+- A key works while its seat lasts, even if its player has left. It disconnects whoever was in the
+  seat, and that isn't being cut off. A seat that's held or left is given up when the game ends.
+- A game with nobody connected is kept, with its clock running, while any seat is held, and is then
+  dropped.
+- Nobody can join a game that's on. When it ends, those who are connected stay seated for another.
 - Names of players and rooms are 1 to 16 ASCII letters or digits. Case is ignored in all commands.
 - A connection is closed after 30 silent minutes, a line of over 256 bytes, 64 KB of output that's
   backed up in the server, a minute in which it takes none of its output, or a wrong key. An unknown

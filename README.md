@@ -45,8 +45,8 @@ most marbles at the end wins.
 
 A line from the server that starts with `>` asks you for something, and one with `!` is a refusal
 or says why you're being disconnected. Each move has a time limit. If you miss it or leave, the
-shopkeeper moves for you. Games live in memory and end with the server, and connections aren't
-encrypted.
+shopkeeper moves for you. If you're cut off, your seat is held for 90 seconds, and the time for your
+move runs on. Games live in memory and end with the server, and connections aren't encrypted.
 
 ## What's proved and what's tested
 The proofs are about a game's moves and the events that they cause, in every round and for any

@@ -17,7 +17,7 @@ pub data Outbox { text: Text = "", is_last: Bool = false }
 
 type Client { outbox: Outbox = Outbox {}, room: Name? = none }
 
-// A room lasts only while a client is in it, so the listener's limit on connections bounds both.
+// A room lasts only while a client is in it, or one of its seats is held.
 pub type Hall {
   clients: Table<ClientId, Client> = Table(),
   rooms: Table<Name, Room> = Table(),
@@ -40,11 +40,19 @@ pub fn Hall.connect(edit self) -> ClientId {
 
 pub fn Hall.disconnect(edit self, edit tx: Tx, client: ClientId) {
   if @clients.at(client).room is some(name) {
-    @rooms.at_to_edit(name).leave(client)
+    @rooms.at_to_edit(name).cut_off(client)
     @deliver(edit tx, name)
   }
 
   @clients.remove(client)
+}
+
+// The player leaves now, however long their connection then takes to end.
+pub fn Hall.quit(edit self, edit tx: Tx, client: ClientId) {
+  @dismiss(edit tx, client, "Goodbye.")
+  name = @clients.at_to_edit(client).room.take() else return
+  @rooms.at_to_edit(name).leave(client)
+  @deliver(edit tx, name)
 }
 
 pub fn Hall.is_seated(self, client: ClientId) -> Bool { @clients.at(client).room is not none }
@@ -80,12 +88,12 @@ pub fn enforce_deadlines() {
     now = Clock.monotonic()
     overdue = shared_state.read(
       Shared,
-      state => state.rooms.keys_where((_, found) => found.is_overdue(now)),
+      state => state.rooms.keys_where((_, found) => found.has_work_due(now)),
     )
     for name in overdue {
       // A panic in one room mustn't end the other games.
       tasks.isolated(
-        () => shared_state.change(Shared, (state, tx) => state.enforce_deadline(edit tx, name, now))
+        () => shared_state.change(Shared, (state, tx) => state.keep_time(edit tx, name, now))
       ) catch why {
         Log.line("couldn't move the game on in room {name}: {why}")
       }
@@ -93,9 +101,9 @@ pub fn enforce_deadlines() {
   }
 }
 
-fn Hall.enforce_deadline(edit self, edit tx: Tx, name: Name, now: MonotonicTime) {
+fn Hall.keep_time(edit self, edit tx: Tx, name: Name, now: MonotonicTime) {
   edit found = @rooms.get_to_edit(name) else return  // Its players may have just left.
-  found.enforce_deadline(now)
+  found.keep_time(now)
   @deliver(edit tx, name)
 }
 

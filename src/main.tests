@@ -124,8 +124,8 @@ test "a player who leaves can't take back a wager, or hold up the game" with sce
     start_stuffed("7 9 9 9")
     _ = send("ann", "buy kite\n")
     _ = send("bo", "bet yes 3\n")
-    close("bo")
-    close("ann")
+    _ = send("bo", "quit\n")
+    _ = send("ann", "quit\n")
     seen = send("cy", "bet no 1\n")
     expect seen.contains("bo has left, so the shopkeeper will play that seat.\n")
     expect seen.contains("Marbles: ann 50, bo 35, cy 55.\n")
@@ -212,7 +212,7 @@ test "when several connections claim a seat at once, one keeps it" with scenario
 
     expect was_closed.sorted() == [false, true, true]
     expect receive("bo") == "! You've come back on another connection.\n"
-    expect not receive("ann").contains("has left")
+    expect receive("ann").lines().all(line => line == "bo is back.")
   })
 }
 
@@ -224,7 +224,7 @@ test "when two connections keep claiming a seat, it isn't left empty" with scena
       write_bytes(name, back.repeat(200), 1s).is_closed() or write_bytes(name, "", 1s).is_closed()
     }))
 
-    expect not receive("ann").contains("has left")
+    expect receive("ann").lines().all(line => line == "bo is back.")
     expect was_closed.sorted() == [false, true]
   })
 }
@@ -349,6 +349,14 @@ test "a player who quits leaves at once, and doesn't end another's hold" with sc
     _ = send("cy", "quit\n")
     wait(30s)
     expect started.come_back("ann").contains("> Pick your secret coins")
+  })
+}
+
+test "a player whom the server disconnects is cut off too" with scenarios {
+  with_server(() => {
+    start_game()
+    _ = send("bo", "x".repeat(300))
+    expect receive("cy") == cut_off_notice("bo")
   })
 }
 

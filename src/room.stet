@@ -13,10 +13,23 @@ pub data Letter { to: ClientId, text: Text }
 // Why a command changed nothing, in words for the player who typed it.
 pub data Refused { reason: Text }
 
+const hold_time = 90s
+
+// Outside a game, every seat's player is connected.
+type Presence = connected(ClientId) | held(until: MonotonicTime) | left
+
 type Seat {
   name: Name,
-  key: Text,          // lets its player come back on a new connection
-  client: ClientId?,  // none if the player has left during a game
+  key: Text,  // lets its player come back on a new connection
+  presence: Presence,
+}
+
+fn Seat.client(self) -> ClientId? {
+  if @presence is :connected(client) { client } else { none }
+}
+
+fn Seat.hold_has_run_out(self, now: MonotonicTime) -> Bool {
+  @presence is :held(until) and now >= until
 }
 
 // During a game, `seats` is in the order of its players.
@@ -38,7 +51,7 @@ table time_to_move(phase: Phase) -> Duration? {
 
 pub fn new(name: Name) -> Room { Room { name } }
 
-pub fn Room.is_deserted(self) -> Bool { @seats.all(seat => seat.client is none) }
+pub fn Room.is_deserted(self) -> Bool { @seats.all(seat => seat.presence is :left) }
 
 // Hands over all that the room has had to say since the last call.
 pub fn Room.take_letters(edit self) -> List<Letter> { replace(edit @letters, []) }
@@ -60,7 +73,7 @@ pub fn Room.join(edit self, client: ClientId, name: Name) {
 
   if @seats.any(seat => seat.name == name) { fail Refused { reason: "That name is taken here." } }
 
-  @seats.push(Seat { name, key: codec.hex(Random.bytes(16)), client })
+  @seats.push(Seat { name, key: codec.hex(Random.bytes(16)), presence: :connected(client) })
   @tell_everyone("{name} sits down. Seated: {@names().join(", ")}.")
   @tell_everyone(@lobby_prompt())
 }
@@ -69,17 +82,30 @@ const try_another_room = "Name another: join NAME ROOM."
 
 pub fn Room.leave(edit self, client: ClientId) {
   seat = @seat_of(client)
-  name = @seats[seat].name
   if @playing is none {
-    @seats.remove(seat)
+    name = @seats.remove(seat).name
     @tell_everyone("{name} has left.")
     @tell_everyone(@lobby_prompt())
   } else {
-    // The seat stays, since its coins are in the pig and its wager stands.
-    @seats[seat].client = none
-    @tell_everyone("{name} has left, so the shopkeeper will play that seat.")
+    @hand_to_shopkeeper(seat)
     @move_for_absent()
   }
+}
+
+// The seat stays, since its coins are in the pig and its wager stands.
+fn Room.hand_to_shopkeeper(edit self, seat: Size) {
+  @seats[seat].presence = :left
+  @tell_everyone("{@seats[seat].name} has left, so the shopkeeper will play that seat.")
+}
+
+// For a client whose connection has ended without a `quit`.
+pub fn Room.cut_off(edit self, client: ClientId) {
+  if @playing is none { return @leave(client) }
+  seat = @seat_of(client)
+  @seats[seat].presence = :held(Clock.monotonic() + hold_time)
+  @tell_everyone(
+    "{@seats[seat].name} is cut off. The seat is held for {hold_time.seconds()} seconds."
+  )
 }
 
 pub data WrongKey {}
@@ -92,12 +118,16 @@ pub fn Room.come_back(edit self, client: ClientId, key: Str) -> ClientId? {
 
   // Only a seat's whole key opens it, and no other seat changes hands.
   claim succeeds == (old @seats).any(it => it.key == key)
-  claim if succeeds { @seats.any(it => it.key == key and it.client == client) }
+  claim if succeeds {
+    @seats.any(it => it.key == key and it.presence == :connected(client))
+  }
+
   claim @seats.size == old @seats.size
     and every at, before in old @seats { before.key == key or @seats[at] == before }
 
   seat = @seats.find_where(it => sha256.constant_time_eq(it.key, key)) else fail WrongKey {}
-  replaced = replace(edit @seats[seat].client, client)
+  replaced = @seats[seat].client()
+  @seats[seat].presence = :connected(client)
   @tell_everyone("{@seats[seat].name} is back.")
   @tell(seat, @look(seat))
   replaced
@@ -147,10 +177,24 @@ fn Room.play(edit self, seat: Size, move: Move) {
   @announce(events)
 }
 
-pub fn Room.is_overdue(self, now: MonotonicTime) -> Bool { @deadline is some(due) and now >= due }
+// Whether `keep_time` has anything to do.
+pub fn Room.has_work_due(self, now: MonotonicTime) -> Bool {
+  @is_overdue(now) or @seats.any(seat => seat.hold_has_run_out(now))
+}
+
+pub fn Room.keep_time(edit self, now: MonotonicTime) {
+  @enforce_deadline(now)
+  for seat in 0..@seats.size {
+    if @seats[seat].hold_has_run_out(now) { @hand_to_shopkeeper(seat) }
+  }
+
+  @move_for_absent()
+}
+
+fn Room.is_overdue(self, now: MonotonicTime) -> Bool { @deadline is some(due) and now >= due }
 
 // If the time is up, moves for everyone who hasn't.
-pub fn Room.enforce_deadline(edit self, now: MonotonicTime) {
+fn Room.enforce_deadline(edit self, now: MonotonicTime) {
   // Nobody is moved for early.
   claim (old @deadline is some(due) and now >= due) or identical(self, old self)
 
@@ -159,15 +203,13 @@ pub fn Room.enforce_deadline(edit self, now: MonotonicTime) {
     @tell_everyone("{@seats[seat].name} is out of time, so the shopkeeper steps in.")
     @move_for(seat)
   }
-
-  @move_for_absent()
 }
 
-// Follows anything that can leave the game waiting for an empty seat.
+// Follows anything that can leave the game waiting for a player who has left.
 fn Room.move_for_absent(edit self) {
   if @is_deserted() { return }
   while @playing is some(now)
-      and now.awaited_seats().first_where(seat => @seats[seat].client is none) is some(absent) {
+      and now.awaited_seats().first_where(seat => @seats[seat].presence is :left) is some(absent) {
     @move_for(absent)
   }
 }
@@ -197,18 +239,18 @@ fn Room.announce(edit self, events: [Event]) {
 fn Room.end_game(edit self) {
   @playing = none
   @deadline = none
-  @seats.retain(seat => seat.client is not none)
+  @seats.retain(seat => seat.presence is :connected(_))
   @tell_everyone(@lobby_prompt())
 }
 
 fn Room.names(self) -> List<Text> { @seats.map(seat => Text(seat.name)) }
 
 fn Room.seat_of(self, client: ClientId) -> Size {
-  @seats.find_where(seat => seat.client == client) else panic("the client isn't in this room")
+  @seats.find_where(seat => seat.client() == client) else panic("the client isn't in this room")
 }
 
 fn Room.tell(edit self, seat: Size, text: Str) {
-  if @seats[seat].client is some(client) { @letters.push(Letter { to: client, text }) }
+  if @seats[seat].client() is some(client) { @letters.push(Letter { to: client, text }) }
 }
 
 fn Room.tell_everyone(edit self, text: Str) {

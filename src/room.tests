@@ -77,7 +77,7 @@ test "when a game ends, an empty seat's key stops working, and the rest can play
   var room = started()
   key = copy room.seats[bo].key
   room.leave(bo)
-  while room.deadline is some(due) { room.enforce_deadline(due) }
+  while room.deadline is some(due) { room.keep_time(due) }
 
   expect room.names() == ["ann", "cy"]
   expect room.come_back(7, key) fails WrongKey {}
@@ -88,8 +88,8 @@ test "when a game ends, an empty seat's key stops working, and the rest can play
   expect room.deadline == Clock.monotonic() + 90s
 }
 
-// A game whose players act at random: in turn or out of it, on time or late, leaving and coming
-// back. Their names are p0, p1 and so on.
+// A game whose players act at random: in turn or out of it, on time or late, leaving, being cut off
+// and coming back. Their names are p0, p1 and so on.
 type Session {
   room: Room,
   rng: random.Rng,
@@ -101,6 +101,7 @@ type Session {
 type Step =
   | send(seat: Size, request: Request)
   | leave(seat: Size)
+  | cut_off(seat: Size)
   | come_back(seat: Size)
   | wait(Duration)
 
@@ -116,8 +117,8 @@ fn Session.pick_step(edit self, now: Game) -> Step {
   awaited = now.awaited_seats()
   anyone = @rng.below(now.players.size)
   seat = if @rng.chance(0.6) { awaited[@rng.below(awaited.size)] } else { anyone }
-  if @room.seats[seat].client is none { return :come_back(seat) }
-  match @rng.below(12) {
+  if @room.seats[seat].client() is none { return :come_back(seat) }
+  match @rng.below(13) {
     0 if @can_spare_a_player() => :leave(seat)
     1 => :come_back(seat)
     2 | 3 => :wait(Duration.from_seconds(@rng.between(1, 70)))
@@ -127,6 +128,7 @@ fn Session.pick_step(edit self, now: Game) -> Step {
       phases: List<Phase> = [:stuffing, :choosing, :wagering(:kite), :shaking(:kite)]
       :send(seat, :play(@pick_move(phases[@rng.below(4)], now.secrets(seat).purse)))
     }
+    7 if @can_spare_a_player() => :cut_off(seat)
     else => :send(seat, :play(@pick_move(now.phase, now.secrets(seat).purse)))
   }
 }
@@ -151,13 +153,14 @@ fn Session.take_step(edit self, step: Step) -> List<Letter> {
       }
     }
     :leave(seat) => @room.leave(@client_in(seat))
+    :cut_off(seat) => @room.cut_off(@client_in(seat))
     :come_back(seat) => {
       _ = @room.come_back(@next_client, @room.seats[seat].key)
       @next_client += 1
     }
     :wait(time) => {
       _ = tasks.sleep(time)
-      @room.enforce_deadline(Clock.monotonic())
+      @room.keep_time(Clock.monotonic())
     }
   }
 
@@ -165,11 +168,11 @@ fn Session.take_step(edit self, step: Step) -> List<Letter> {
 }
 
 fn Session.can_spare_a_player(self) -> Bool {
-  @room.seats.count(seat => seat.client is not none) > @fewest_present
+  @room.seats.count(seat => seat.client() is not none) > @fewest_present
 }
 
 fn Session.client_in(self, seat: Size) -> ClientId {
-  @room.seats[seat].client else panic("that player has left")
+  @room.seats[seat].client() else panic("that player isn't connected")
 }
 
 test "whatever the players do, each move gets its own time and no more" (
@@ -179,13 +182,20 @@ test "whatever the players do, each move gets its own time and no more" (
   var session = Session(players, seed), due = Clock.monotonic() + 90s
   while copy session.room.playing is some(before) {
     expect session.room.is_overdue(due) and not session.room.is_overdue(due - 1ms)
-    expect before.awaited_seats().all(seat => session.room.seats[seat].client is not none)
+    expect before.awaited_seats().all(seat => session.room.seats[seat].presence is not :left)
 
+    held = session.room.seats.map(seat => seat.presence)
     step = session.pick_step(before)
     _ = session.take_step(step)
     after = session.room.playing else break
     if step is :wait(_) {
-      expect if Clock.monotonic() < due { after == before } else { stage(after) != stage(before) }
+      now = Clock.monotonic()
+      is_hold_over = before.awaited_seats().any(seat => held[seat] is :held(until) and now >= until)
+      if now >= due {
+        expect stage(after) != stage(before)
+      } else if not is_hold_over {
+        expect after == before
+      }
     }
 
     if stage(after) != stage(before) { due = Clock.monotonic() + promised_time(after.phase) }

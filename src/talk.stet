@@ -85,7 +85,7 @@ fn run_command(client: ClientId, typed: Command) {
     }
     :ask(request) => shared_state.change(Shared, (state, tx) => state.ask(edit tx, client, request))
     :help => tell(client, words.help)
-    :quit => dismiss(client, "Goodbye.")
+    :quit => shared_state.change(Shared, (state, tx) => state.quit(edit tx, client))
   }
 }
 
