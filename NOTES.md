@@ -48,7 +48,8 @@
 - A key works while its seat lasts, even if its player has left. It disconnects whoever was in the
   seat, and that isn't being cut off. A seat that's held or left is given up when the game ends.
 - A game with nobody connected is kept, with its clock running, while any seat is held, and is then
-  dropped.
+  dropped. At most 1,000 are kept. If that many are, a game whose last connection ends is dropped at
+  once, which ends its holds.
 - Nobody can join a game that's on. When it ends, those who are connected stay seated for another.
 - Names of players and rooms are 1 to 16 ASCII letters or digits. Case is ignored in all commands.
 - A connection is closed after 30 silent minutes, a line of over 256 bytes, 64 KB of output that's

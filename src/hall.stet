@@ -1,11 +1,12 @@
 // The state that all connections share: the rooms, and an outbox for each client. A change runs on
 // a draft, so if it's refused or panics, the state stays as it was.
-import shared_state { SharedState, Table, Tx, Visitor }
+import shared_state { KeyQueue, SharedState, Table, Tx, Visitor }
 import tasks
 import ./command { Name, Request }
 import ./room { ClientId, Refused, Room, WrongKey }
 
 const max_outbox_size = 64 << 10  // A client that falls further behind than this is disconnected.
+const max_kept_games = 1000       // with nobody connected
 
 // Derive it by a client's id, to wait for that client's outbox.
 pub const output_added = tasks.Notify.new()
@@ -17,16 +18,18 @@ pub data Outbox { text: Text = "", is_last: Bool = false }
 
 type Client { outbox: Outbox = Outbox {}, room: Name? = none }
 
-// A room lasts only while a client is in it, or one of its seats is held.
+// The listener's limit on connections bounds the clients, and the rooms that aren't in `kept`.
 pub type Hall {
   clients: Table<ClientId, Client> = Table(),
   rooms: Table<Name, Room> = Table(),
+  kept: KeyQueue<Name> = KeyQueue(),  // the rooms that have a held seat, and nobody connected
   next_client: ClientId = 0,
 }
 
 fn Hall.visit_tables(edit self, edit visitor: Visitor) {
   @clients.visit(edit visitor)
   @rooms.visit(edit visitor)
+  @kept.visit(edit visitor)
 }
 
 pub fn new() -> SharedState<Hall> { shared_state.new(Hall {}, Hall.visit_tables) }
@@ -131,9 +134,16 @@ pub fn Hall.dismiss(edit self, edit tx: Tx, client: ClientId, text: Str) {
   @clients.at_to_edit(client).outbox.is_last = true
 }
 
-// Follows every change to a room. It posts the room's letters, and drops the room if it's deserted.
+// Follows every change to a room. It posts the room's letters, and keeps or drops the room.
 fn Hall.deliver(edit self, edit tx: Tx, name: Name) {
   letters = @rooms.at_to_edit(name).take_letters()
   for letter in letters { @tell(edit tx, letter.to, letter.text) }
-  if @rooms.at(name).is_deserted() { @rooms.remove(name) }
+
+  @kept.remove(name)
+  if @rooms.at(name).has_connections() { return }
+  if @rooms.at(name).is_deserted() or @kept.size() >= max_kept_games {
+    @rooms.remove(name)
+  } else {
+    @kept.push_back(name)
+  }
 }

@@ -53,6 +53,8 @@ pub fn new(name: Name) -> Room { Room { name } }
 
 pub fn Room.is_deserted(self) -> Bool { @seats.all(seat => seat.presence is :left) }
 
+pub fn Room.has_connections(self) -> Bool { @seats.any(seat => seat.presence is :connected(_)) }
+
 // Hands over all that the room has had to say since the last call.
 pub fn Room.take_letters(edit self) -> List<Letter> { replace(edit @letters, []) }
 

@@ -181,3 +181,49 @@ test "however players stall, leave, are cut off and come back, the server agrees
     }
   }, hall.enforce_deadlines)
 }
+
+// Starts a game in this room, ends all of its connections, and returns a line for coming back.
+fn start_and_abandon(room_name: Str, last_line: Str = "") -> Text {
+  clients = List.filled_by(3, _ => connect())
+  for seat, client in clients { run_line(client, "join p{seat} {room_name}") }
+  run_line(clients[0], "start")
+  back = back_line(take_outbox(clients[0]).text)
+  for client in clients[..2] { disconnect(client) }
+  run_line(clients[2], last_line)
+  disconnect(clients[2])
+  back
+}
+
+// Whether the line brings its player back. If it does, they're cut off again.
+fn opens_a_seat(back: Str) -> Bool {
+  client = connect()
+  run_line(client, back)
+  is_back = take_outbox(client).text.starts_with("p0 is back.\n")
+  disconnect(client)
+  is_back
+}
+
+test "1,000 games are kept with nobody connected, and no more" with Shared = hall.new() {
+  tasks.cancel_when(() => {
+    kept = List.filled_by(1000, number => start_and_abandon("room{number}"))
+    expect not opens_a_seat(start_and_abandon("extra"))
+    expect not opens_a_seat(start_and_abandon("extra", last_line: "quit"))
+
+    // The first game doesn't count while someone is back in it.
+    client = connect()
+    run_line(client, kept[0])
+    expect opens_a_seat(start_and_abandon("extra"))
+    disconnect(client)
+    expect not opens_a_seat(kept[0])
+
+    _ = tasks.sleep(30s)
+    expect kept[1..].all(opens_a_seat)
+
+    // Those that were cut off again are kept until their new holds run out.
+    _ = tasks.sleep(70s)
+    expect opens_a_seat(kept[1])
+    _ = tasks.sleep(92s)
+    expect not kept.any(opens_a_seat)
+    expect List.filled_by(1000, number => start_and_abandon("new{number}")).all(opens_a_seat)
+  }, hall.enforce_deadlines)
+}
