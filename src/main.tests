@@ -372,6 +372,47 @@ test "when all the players reconnect at once, no move is made for any of them" w
   })
 }
 
+test "a bet that's sent twice doesn't land on the next toy" with scenarios {
+  with_server(() => {
+    var turn = start_timed_turn("1 3 5 7")
+    for name in ["ann", "bo"] { _ = send(name, "quit\n") }
+    expect receive("cy").lines().all(line => line.contains("has left"))
+    expect turn.heard_at(5s).starts_with("ann wants the drum")
+
+    turn.at = checkpoint().at
+    seen = send("cy", "bet no 3\nbet no 3\n")
+    marbles = if seen.contains("SOLD!") { 38 } else { 68 }
+    expect seen.count("Marbles: ") == 1 and seen.contains("bo 50, cy {marbles}.\n")
+    refusal = "! You can't do that now. Waiting for bo to name a toy.\n"
+    expect seen.ends_with(refusal)
+    expect send("cy", "pass\n") == refusal
+
+    asked = turn.heard_at(5s)
+    expect asked.starts_with("bo wants the ") and asked.contains("You have {marbles} marbles.")
+    expect asked.ends_with("bet yes N, bet no N, or pass  [45s]\n")
+  })
+}
+
+test "a shaker who quits and is back before a toy is named has the rest of their time"
+    with scenarios {
+  does_buy = each(true, false)
+  with_server(() => {
+    turn = start_timed_turn("1 3 5 7")
+    turn.wait_until(1s)
+    _ = send("ann", "quit\n")
+    close("ann")
+    turn.wait_until(3s)
+    expect turn.come_back("ann").ends_with("> Name a toy: buy TOY\n")
+    skip_output()
+    if does_buy {
+      turn.wait_until(30s)
+      expect send("ann", "buy whistle\n") == "ann wants the whistle, which costs 2.\n"
+    } else {
+      expect turn.heard_at(60s).starts_with("ann is out of time")
+    }
+  })
+}
+
 test "a room is free again once all of its players have left" with scenarios {
   with_server(() => {
     start_game()
