@@ -51,6 +51,7 @@ pub fn Model.play(edit self, seat: Size, move: Move) {
 pub fn Model.play_for_those_gone(edit self) {
   while @is_on()
       and @game.awaited_seats().first_where(seat => @players[seat] is :gone) is some(seat) {
+    if @game.phase is :choosing and Clock.monotonic() - @waiting_since < 5s { return }
     @play(seat, @game.default_move(seat))
   }
 }

@@ -90,7 +90,7 @@ pub fn Room.leave(edit self, client: ClientId) {
     @tell_everyone(@lobby_prompt())
   } else {
     @hand_to_shopkeeper(seat)
-    @move_for_absent()
+    @move_for_absent(Clock.monotonic())
   }
 }
 
@@ -148,7 +148,7 @@ pub fn Room.ask(edit self, client: ClientId, request: Request) {
     :play(move) => @play(seat, move)
   }
 
-  @move_for_absent()
+  @move_for_absent(Clock.monotonic())
 }
 
 fn Room.start(edit self, seat: Size) {
@@ -190,7 +190,7 @@ pub fn Room.keep_time(edit self, now: MonotonicTime) {
     if @seats[seat].hold_has_run_out(now) { @hand_to_shopkeeper(seat) }
   }
 
-  @move_for_absent()
+  @move_for_absent(now)
 }
 
 fn Room.is_overdue(self, now: MonotonicTime) -> Bool { @deadline is some(due) and now >= due }
@@ -200,23 +200,30 @@ fn Room.enforce_deadline(edit self, now: MonotonicTime) {
   // Nobody is moved for early.
   claim (old @deadline is some(due) and now >= due) or identical(self, old self)
 
-  if not @is_overdue(now) { return }
-  for seat in @current_game().awaited_seats() {
+  while @is_overdue(now) {
+    seat = @current_game().awaited_seats()[0]
     @tell_everyone("{@seats[seat].name} is out of time, so the shopkeeper steps in.")
-    @move_for(seat)
+    @move_for(seat, now)
   }
 }
 
 // Follows anything that can leave the game waiting for a player who has left.
-fn Room.move_for_absent(edit self) {
+fn Room.move_for_absent(edit self, now: MonotonicTime) {
   if @is_deserted() { return }
-  while @playing is some(now)
-      and now.awaited_seats().first_where(seat => @seats[seat].presence is :left) is some(absent) {
-    @move_for(absent)
+  while @playing is some(current)
+      and current.awaited_seats().first_where(seat => @seats[seat].presence is :left)
+        is some(absent) {
+    @move_for(absent, now)
   }
 }
 
-fn Room.move_for(edit self, seat: Size) {
+fn Room.move_for(edit self, seat: Size, now: MonotonicTime) {
+  // No move is made for a player who is connected, or whose seat is held, until its time is up.
+  proved require @seats.get(seat)?.presence == :left or (@deadline is some(due) and now >= due)
+
+  // No toy is named in the first 5 of a turn's 60 seconds.
+  proved require if @playing?.phase == :choosing { @deadline is some(due) and due - now <= 55s }
+
   @play(seat, @current_game().default_move(seat)) catch _ { panic("a default move was refused") }
 }
 
