@@ -10,9 +10,6 @@
   turn of a game of three, where the others stuffed at random. From the fraction for the boat, a
   player who works it out can name the pig's whole contents 78% of the time, against 2% with no
   clue. A whole percent alone would give about 42%. Neither says who put in which coins.
-- **Should a bet name its toy?** It doesn't, so it goes to whichever attempt is open when it
-  arrives. If two shakers in a row have left, the next attempt opens at once, and a bet that's late
-  or sent twice is placed on a toy that its player hasn't seen. The alternative is `bet yes 2 kite`.
 - **Should waiting for a game count as silence?** It does, so a player who has waited almost 30
   minutes can be disconnected during their 90 seconds to stuff. The alternative is to count from the
   start of the game.
@@ -32,15 +29,18 @@
 7. However a player stalls, leaves, is cut off or comes back, no move waits beyond its time limit.
 8. While my seat is held, my key brings me back, and no move is made for me before its time limit is
    up.
+9. The shopkeeper never names a toy in a turn's first 5 seconds.
 
 ## Other rules
 - If several selections pay, the one with the fewest coins is used.
 - Each round's first turn moves on by one seat. Players who tie for the most marbles share the win.
 - A wager is final, and can't cost more marbles than its player has. The shaker can't wager.
-- Players get 90 seconds to stuff, 60 to name a toy, 45 to wager and 15 for each shake. Time is
-  checked once a second, and a move that arrives before the check counts.
+- Players get 90 seconds to stuff, 60 to name a toy, 45 to wager and 15 for each shake. All
+  times are checked once a second, and a move or a `back` that arrives before the check counts.
 - The shopkeeper stuffs random coins, names the toy with the best guess, passes and shakes. For a
-  player who has left, that happens at once. Their wager stands, and they can still win.
+  player who has left, that happens at once, except that the toy isn't named until the turn is 5
+  seconds old. A shaker who is back before it's named has the rest of their 60 seconds. The wager of
+  a player who has left stands, and they can still win.
 - During a game, a player whose connection ends for any reason but `quit` is cut off, and their seat
   is held for 90 seconds. `back` ends the hold, and being cut off again starts a new one.
 - A player has left when they type `quit`, when their hold runs out, or when their connection ends

@@ -43,6 +43,9 @@ most marbles at the end wins.
 | `look`, `help`, `quit` | see how things stand, read the rules, or leave |
 | `back ROOM KEY` | return after being cut off, with the line that you got at the start |
 
+A bet goes to whichever attempt is open when it arrives, and is refused if none is. So that a late
+one doesn't land on the next toy, the shopkeeper never names a toy in a turn's first 5 seconds.
+
 A line from the server that starts with `>` asks you for something, and one with `!` is a refusal
 or says why you're being disconnected. Each move has a time limit. If you miss it or leave, the
 shopkeeper moves for you. If you're cut off, your seat is held for 90 seconds, and the time for your

@@ -129,7 +129,8 @@ test "a player who leaves can't take back a wager, or hold up the game" with sce
     seen = send("cy", "bet no 1\n")
     expect seen.contains("bo has left, so the shopkeeper will play that seat.\n")
     expect seen.contains("Marbles: ann 50, bo 35, cy 55.\n")
-    expect seen.contains("bo wants the drum")
+    wait(6s)
+    expect receive("cy").starts_with("bo wants the drum")
 
     wait(20m)
     rest = receive("cy")
@@ -389,7 +390,7 @@ test "a bet that's sent twice doesn't land on the next toy" with scenarios {
 
     asked = turn.heard_at(5s)
     expect asked.starts_with("bo wants the ") and asked.contains("You have {marbles} marbles.")
-    expect asked.ends_with("bet yes N, bet no N, or pass  [45s]\n")
+    expect asked.ends_with("or pass  [45s]\nann has a word with the shopkeeper.\n")
   })
 }
 

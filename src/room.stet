@@ -41,9 +41,15 @@ pub type Room {
   letters: List<Letter> = [],
 }
 
+const time_to_choose = 60s
+
+// The shopkeeper waits this long into a turn, so that a late bet on the last toy is refused, and
+// isn't taken as a bet on the next.
+const pause_before_naming = 5s
+
 table time_to_move(phase: Phase) -> Duration? {
   :stuffing    => 90s
-  :choosing    => 60s
+  :choosing    => time_to_choose
   :wagering(_) => 45s
   :shaking(_)  => 15s
   :over        => none
@@ -181,7 +187,9 @@ fn Room.play(edit self, seat: Size, move: Move) {
 
 // Whether `keep_time` has anything to do.
 pub fn Room.has_work_due(self, now: MonotonicTime) -> Bool {
-  @is_overdue(now) or @seats.any(seat => seat.hold_has_run_out(now))
+  @is_overdue(now)
+    or @seats.any(seat => seat.hold_has_run_out(now))
+    or @absent_to_move(now) is not none
 }
 
 pub fn Room.keep_time(edit self, now: MonotonicTime) {
@@ -210,11 +218,18 @@ fn Room.enforce_deadline(edit self, now: MonotonicTime) {
 // Follows anything that can leave the game waiting for a player who has left.
 fn Room.move_for_absent(edit self, now: MonotonicTime) {
   if @is_deserted() { return }
-  while @playing is some(current)
-      and current.awaited_seats().first_where(seat => @seats[seat].presence is :left)
-        is some(absent) {
-    @move_for(absent, now)
+  while @absent_to_move(now) is some(absent) { @move_for(absent, now) }
+}
+
+// The seat of a player who has left, if the shopkeeper should now move for one.
+fn Room.absent_to_move(self, now: MonotonicTime) -> Size? {
+  current = try @playing
+  if current.phase is :choosing {
+    turn_began = (try @deadline) - time_to_choose
+    if now - turn_began < pause_before_naming { return none }
   }
+
+  current.awaited_seats().first_where(seat => @seats[seat].presence is :left)
 }
 
 fn Room.move_for(edit self, seat: Size, now: MonotonicTime) {

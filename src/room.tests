@@ -182,16 +182,20 @@ test "whatever the players do, each move gets its own time and no more" (
   var session = Session(players, seed), due = Clock.monotonic() + 90s
   while copy session.room.playing is some(before) {
     expect session.room.is_overdue(due) and not session.room.is_overdue(due - 1ms)
-    expect before.awaited_seats().all(seat => session.room.seats[seat].presence is not :left)
+    presences = session.room.seats.map(seat => seat.presence)
+    is_paused = before.awaited_seats().any(seat => presences[seat] is :left)
+    if is_paused {
+      expect before.phase is :choosing and Clock.monotonic() < due - 55s
+    }
 
-    held = session.room.seats.map(seat => seat.presence)
     step = session.pick_step(before)
     _ = session.take_step(step)
     after = session.room.playing else break
     if step is :wait(_) {
       now = Clock.monotonic()
-      is_hold_over = before.awaited_seats().any(seat => held[seat] is :held(until) and now >= until)
-      if now >= due {
+      is_hold_over =
+        before.awaited_seats().any(seat => presences[seat] is :held(until) and now >= until)
+      if now >= due or (is_paused and now >= due - 55s) {
         expect stage(after) != stage(before)
       } else if not is_hold_over {
         expect after == before
