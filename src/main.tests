@@ -477,6 +477,27 @@ test "a silent client is told why it's disconnected" with scenarios {
   })
 }
 
+const too_silent = "! You were silent for too long.\n"
+
+test "waiting for friends doesn't disconnect a player in their first move" with scenarios {
+  with_server(() => {
+    joined = Started { at: checkpoint().at, back: Map() }
+    _ = join("ann")
+    _ = join("zed", "attic")
+    joined.wait_until(29m + 30s)
+    for name in ["bo", "cy"] { _ = join(name) }
+    _ = send("bo", "start\n")
+    joined.wait_until(29m + 59s)
+    expect not receive("zed").contains(too_silent)
+    joined.wait_until(30m + 1.5s)
+    expect receive("zed") == too_silent
+
+    joined.wait_until(30m + 30s)
+    expect not receive("ann").contains(too_silent)
+    expect send("ann", "stuff 1 1 1 3\n") == "ann slips some coins into the pig.\n"
+  })
+}
+
 test "a shutdown tells the players, and doesn't wait for them" with scenarios {
   with_server(() => {
     _ = join("ann")
