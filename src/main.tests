@@ -498,6 +498,47 @@ test "waiting for friends doesn't disconnect a player in their first move" with 
   })
 }
 
+type Happening = nothing | line | blank_line | half_a_line | own_game | game_elsewhere
+
+// Has friends start a game and quit. Whoever else is in the room sits through it, in under 20
+// minutes.
+fn start_and_quit(room: Str, friends: [Text]) {
+  for name in friends { _ = join(name, room) }
+  expect send(friends[0], "start\n").contains("starts the game.")
+  for name in friends {
+    _ = send(name, "quit\n")
+    close(name)
+  }
+}
+
+test "30 silent minutes count from a player's last line or the start of their latest game"
+    with scenarios {
+  happenings = [(9m, each(Happening.all)), (29m, each(Happening.all))]
+  with_server(() => {
+    joined = Started { at: checkpoint().at, back: Map() }
+    _ = join("ann")
+    var counts_from = 0s
+    for (time, happening) in happenings {
+      joined.wait_until(time)
+      match happening {
+        :nothing => {}
+        :line => _ = send("ann", "look\n")
+        :blank_line => _ = send("ann", "\n")
+        :half_a_line => _ = send("ann", "lo")
+        :own_game => start_and_quit("parlor", ["bo", "cy"])
+        :game_elsewhere => start_and_quit("attic", ["bo", "cy", "di"])
+      }
+
+      if happening is :line | :blank_line | :own_game { counts_from = time }
+    }
+
+    joined.wait_until(counts_from + 30m - 1s)
+    expect not receive("ann").contains(too_silent)
+    joined.wait_until(counts_from + 30m + 1.5s)
+    expect receive("ann") == too_silent
+  })
+}
+
 test "a shutdown tells the players, and doesn't wait for them" with scenarios {
   with_server(() => {
     _ = join("ann")
