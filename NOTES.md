@@ -10,9 +10,6 @@
   turn of a game of three, where the others stuffed at random. From the fraction for the boat, a
   player who works it out can name the pig's whole contents 78% of the time, against 2% with no
   clue. A whole percent alone would give about 42%. Neither says who put in which coins.
-- **Should waiting for a game count as silence?** It does, so a player who has waited almost 30
-  minutes can be disconnected during their 90 seconds to stuff. The alternative is to count from the
-  start of the game.
 - **Is the server for friends on a trusted network?** It's built that way. Anyone can sit in any
   room whose game hasn't begun, and start it. Keys and secret coins travel unencrypted, and a
   restart ends every game. The alternatives are passwords for rooms, TLS (which plain `nc` can't
@@ -55,3 +52,5 @@
 - A connection is closed after 30 silent minutes, a line of over 256 bytes, 64 KB of output that's
   backed up in the server, a minute in which it takes none of its output, or a wrong key. An unknown
   command closes it only if it has no seat. Any lines of its that haven't been run are ignored.
+- The 30 silent minutes count from a player's last line or the start of their latest game, whichever
+  is later. A blank line counts, and part of a line doesn't.

@@ -60,6 +60,11 @@ pub fn Hall.quit(edit self, edit tx: Tx, client: ClientId) {
 
 pub fn Hall.is_seated(self, client: ClientId) -> Bool { @clients.at(client).room is not none }
 
+// When a game last started in the client's room.
+pub fn Hall.latest_start(self, client: ClientId) -> MonotonicTime? {
+  @rooms.at(try @clients.at(client).room).latest_start
+}
+
 pub fn Hall.join(edit self, edit tx: Tx, client: ClientId, name: Name, room_name: Name) {
   if @is_seated(client) { fail Refused { reason: "You already have a seat." } }
   @rooms.get_or_insert(room_name, room.new(room_name)).join(client, name)

@@ -38,6 +38,7 @@ pub type Room {
   seats: List<Seat> = [],
   playing: Game? = none,
   deadline: MonotonicTime? = none,  // for the moves that the game is waiting for
+  pub readonly latest_start: MonotonicTime? = none,
   letters: List<Letter> = [],
 }
 
@@ -162,6 +163,7 @@ fn Room.start(edit self, seat: Size) {
   players = PlayerCount.of(@seats.size)
     else fail Refused { reason: "It takes {min_players} to play. {@lobby_prompt()}" }
   @playing = game.new(players)
+  @latest_start = Clock.monotonic()
   @tell_everyone("{@seats[seat].name} starts the game.")
   for other in 0..@seats.size {
     @tell(other, "If you're cut off, connect again and type: back {@name} {@seats[other].key}")

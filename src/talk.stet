@@ -9,9 +9,10 @@ import ./room { ClientId, WrongKey }
 import ./words
 
 const max_line_size = 256
+const max_silence = 30m  // Players wait for friends, and for each other's turns.
 
 pub const options: listener.Options = listener.Options {
-  idle_timeout: 30m,  // Players wait for friends, and for each other's turns.
+  idle_timeout: forever,  // It can't count from the start of a game, so `next_line` has its own.
   shutdown_timeout: 4s,
   files_per_connection: 0,
   memory_per_connection: 128 << 10,  // a full outbox, and a share of a game
@@ -32,19 +33,36 @@ pub fn handle_connection(edit connection: listener.Connection) {
   visit = Visit { client: shared_state.change(Shared, (state, _) => state.connect()) }
   client = visit.client
   tell(client, welcome)
+  var last_line_at = Clock.monotonic()
   loop {
     outbox = shared_state.change(Shared, (state, _) => state.take_outbox(visit.client))
     connection.send(outbox.text)
     if outbox.is_last { return }
 
     connection.mark_idle()
-    line = connection.read_line_or(
+    line = next_line(edit connection, client, last_line_at) else continue
+    last_line_at = Clock.monotonic()
+    run_line(client, line)
+  }
+}
+
+// Returns none if there's output to send first, and fails with `:idle` after too long a silence.
+// A game's start always brings output, so the next call counts from then.
+fn next_line(
+  edit connection: listener.Connection,
+  client: ClientId,
+  last_line_at: MonotonicTime,
+) -> List<u8>? {
+  latest_start = shared_state.read(Shared, state => state.latest_start(client))
+  silent_since = max(last_line_at, latest_start else last_line_at)
+  tasks.limit_waits(
+    silent_since + max_silence - Clock.monotonic(),
+    () => connection.read_line_or(
       max_line_size,
       hall.output_added.derive(client),
       () => shared_state.read(Shared, state => state.has_output(client)),
-    ) else continue
-    run_line(client, line)
-  }
+    ),
+  )
 }
 
 fn run_line(client: ClientId, line: [u8]) {
