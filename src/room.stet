@@ -41,6 +41,19 @@ pub type Room {
   pub readonly latest_start: MonotonicTime? = none,
   letters: List<Letter> = [],
 }
+  // For as long as a game is on, every seat stays and keeps its key.
+  claim every method {
+    if old @playing is not none and @playing is not none { have_same_keys(old @seats, @seats) }
+  }
+
+// No seat changes, unless the game ends.
+spec fn keeps_seats(before: Room, after: Room) -> Bool {
+  after.playing is none or (before.playing is not none and identical(after.seats, before.seats))
+}
+
+spec fn have_same_keys(before: [Seat], after: [Seat]) -> Bool {
+  before.size == after.size and every at, seat in before { after[at].key == seat.key }
+}
 
 const time_to_choose = 60s
 
@@ -109,6 +122,14 @@ fn Room.hand_to_shopkeeper(edit self, seat: Size) {
 
 // For a client whose connection has ended without a `quit`.
 pub fn Room.cut_off(edit self, client: ClientId) {
+  // Being cut off makes no move and wins no time. The seat is held for 90 seconds from now.
+  claim @deadline == old @deadline and identical(@playing, old @playing)
+  claim if @playing is not none {
+    any Clock.monotonic returned now {
+      @seats[(old self).seat_of(client)].presence == :held(now + 90s)
+    }
+  }
+
   if @playing is none { return @leave(client) }
   seat = @seat_of(client)
   @seats[seat].presence = :held(Clock.monotonic() + hold_time)
@@ -195,6 +216,14 @@ pub fn Room.has_work_due(self, now: MonotonicTime) -> Bool {
 }
 
 pub fn Room.keep_time(edit self, now: MonotonicTime) {
+  // Unless the game is over, just the holds that have run out are ended.
+  claim if @playing is not none {
+    @seats.size == old @seats.size and every at, before in old @seats {
+      has_run_out = before.presence is :held(until) and now >= until
+      @seats[at].presence == if has_run_out { Presence.left } else { before.presence }
+    }
+  }
+
   @enforce_deadline(now)
   for seat in 0..@seats.size {
     if @seats[seat].hold_has_run_out(now) { @hand_to_shopkeeper(seat) }
@@ -210,7 +239,13 @@ fn Room.enforce_deadline(edit self, now: MonotonicTime) {
   // Nobody is moved for early.
   claim (old @deadline is some(due) and now >= due) or identical(self, old self)
 
+  // No move is still waited for after its time.
+  claim if @deadline is some(due) { now < due }
+  claim keeps_seats(old self, self)
+
   while @is_overdue(now) {
+    invariant keeps_seats(old self, self)
+
     seat = @current_game().awaited_seats()[0]
     @tell_everyone("{@seats[seat].name} is out of time, so the shopkeeper steps in.")
     @move_for(seat, now)
@@ -219,8 +254,14 @@ fn Room.enforce_deadline(edit self, now: MonotonicTime) {
 
 // Follows anything that can leave the game waiting for a player who has left.
 fn Room.move_for_absent(edit self, now: MonotonicTime) {
+  claim keeps_seats(old self, self)
+
   if @is_deserted() { return }
-  while @absent_to_move(now) is some(absent) { @move_for(absent, now) }
+  while @absent_to_move(now) is some(absent) {
+    invariant keeps_seats(old self, self)
+
+    @move_for(absent, now)
+  }
 }
 
 // The seat of a player who has left, if the shopkeeper should now move for one.
@@ -240,6 +281,8 @@ fn Room.move_for(edit self, seat: Size, now: MonotonicTime) {
 
   // No toy is named in the first 5 of a turn's 60 seconds.
   proved require if @playing?.phase == :choosing { @deadline is some(due) and due - now <= 55s }
+
+  claim keeps_seats(old self, self)
 
   @play(seat, @current_game().default_move(seat)) catch _ { panic("a default move was refused") }
 }
