@@ -6,8 +6,13 @@ import cli
 import net
 import tasks
 import server/listener
+import ./game
 import ./hall { Shared }
+import ./room
 import ./talk
+
+// The shopkeeper makes no move that gets around `move_for`'s rules.
+claim never uses game.Game.default_move except [room.Room.move_for]
 
 data Options is cli.Cli {
   listen: net.Address,  // where players connect
