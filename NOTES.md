@@ -1,19 +1,7 @@
 # Notes
 
 ## Open questions
-- **What is wagered?** SPEC.md doesn't say. Coins can't be split to pay odds, so wagers and scores
-  are in marbles, against the shopkeeper. Coins only buy toys.
-- **Where do the spare coins return to?** To the pig, since their owners are a secret.
-- **When does the pig crack?** Just after the fourth coin, which still counts. The shaker can't stop
-  early, so nobody can throw an attempt, and the true odds depend on the pig and the price alone.
-- **Should the true odds be an exact fraction?** They are, and that's a strong clue. Take the first
-  turn of a game of three, where the others stuffed at random. From the fraction for the boat, a
-  player who works it out can name the pig's whole contents 78% of the time, against 2% with no
-  clue. A whole percent alone would give about 42%. Neither says who put in which coins.
-- **Is the server for friends on a trusted network?** It's built that way. Anyone can sit in any
-  room whose game hasn't begun, and start it. Keys and secret coins travel unencrypted, and a
-  restart ends every game. The alternatives are passwords for rooms, TLS (which plain `nc` can't
-  speak) and saving.
+None.
 
 ## What must always hold
 1. I get my toy exactly when some selection of the coins I shook out equals its price.
@@ -29,6 +17,8 @@
 9. The shopkeeper never names a toy in a turn's first 5 seconds.
 
 ## Other rules
+- The shaker can't stop early, and the fourth coin still counts.
+- Anyone can sit in any room whose game hasn't begun, and start it.
 - If several selections pay, the one with the fewest coins is used.
 - Each round's first turn moves on by one seat. Players who tie for the most marbles share the win.
 - A wager is final, and can't cost more marbles than its player has. The shaker can't wager.

@@ -9,6 +9,9 @@ stuffs a piggy bank in secret, and then takes turns shaking out coins to pay a t
 Each player connects, as with `nc 127.0.0.1 9000`, and types `join ann`, with their own name.
 When three or more are seated, anyone types `start`.
 
+The server is for friends on a trusted network. It has no passwords, encryption or saving, so anyone
+who can reach it can take a free seat, and a restart ends every game.
+
 ## The game
 You start with 50 marbles, and a purse of three coins each of 1, 3, 5, 7 and 9. In each of three
 rounds, everyone slips four coins into the pig, and then each player has a turn:
@@ -20,7 +23,7 @@ rounds, everyone slips four coins into the pig, and then each player has a turn:
 3. **Shake,** one coin at a time. As soon as some of the fallen coins make the price, they go to the
    shop, the spare ones go back in the pig, and you win the toy and its prize in marbles. If four
    coins fall and none do, the pig cracks, and is glued with all its coins back inside.
-4. **Everyone sees the true odds,** which are a clue for the next turn.
+4. **Everyone sees the true odds,** as an exact fraction. Working out the pig from them is fair play.
 
 After each round, the shop keeps what's left in the pig, and everyone learns who put in what. The
 most marbles at the end wins.
@@ -49,7 +52,7 @@ one doesn't land on the next toy, the shopkeeper never names a toy in a turn's f
 A line from the server that starts with `>` asks you for something, and one with `!` is a refusal
 or says why you're being disconnected. Each move has a time limit. If you miss it or leave, the
 shopkeeper moves for you. If you're cut off, your seat is held for 90 seconds, and the time for your
-move runs on. Games live in memory and end with the server, and connections aren't encrypted.
+move runs on.
 
 ## What's proved and what's tested
 The proofs are about a game's moves and the events that they cause, in every round and for any
