@@ -87,15 +87,23 @@ Proved:
 - **Keys.** A seat's key is made from 16 random bytes when its player sits down. A room lets a
   player back exactly when they give the whole key of a seat, and no other seat changes hands. That
   a key is told only to its owner, and stops working with its seat, is only tested.
-- **Time.** Coming back changes neither the game nor its deadline, and the check for time-outs does
-  nothing before that deadline. Setting it is only tested.
+- **Time.** Being cut off or coming back changes neither the game nor its deadline. The shopkeeper
+  moves for a player who is connected, or whose seat is held, only once that deadline has come, and
+  never names a toy while more than 55 of the turn's 60 seconds are left. Setting the deadline, and
+  checking it each second, are only tested.
+- **Holds.** The seat of a player who is cut off in a game is held for 90 seconds. While the game is
+  on, every seat stays and keeps its key, and a check of the time ends just the holds that have run
+  out. Telling a cut-off from a `quit`, and keeping a game with nobody connected, are only tested.
 
 Only tested:
 - That the room and the connections keep secrets. A random game is run twice with one stuffing or
-  wager changed, through refusals, time-outs, leaving and coming back, and what the others hear is
-  compared. How long a reply takes isn't checked.
+  wager changed, through refusals, time-outs, cut-offs, leaving and coming back, and what the others
+  hear is compared. How long a reply takes isn't checked.
 - The four time limits, and that a stalled or absent player can't hold up a game. Random games check
-  the deadline after each step.
+  the deadline after each step, and others are compared each second with a plain model of time-outs,
+  holds and the shopkeeper's moves, in src/model.tests.
+- The 30 silent minutes, and the limit of 1,000 games with nobody connected, which test/kept.py also
+  reaches on the built server.
 - That a payment uses the fewest coins.
 - That a connection which is being closed can't take a seat or make a move.
 - Seats, the limits on connections, reading commands, and all that's printed. In test/play.py, bots
