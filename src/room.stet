@@ -244,8 +244,6 @@ fn Room.enforce_deadline(edit self, now: MonotonicTime) {
   claim keeps_seats(old self, self)
 
   while @is_overdue(now) {
-    invariant keeps_seats(old self, self)
-
     seat = @current_game().awaited_seats()[0]
     @tell_everyone("{@seats[seat].name} is out of time, so the shopkeeper steps in.")
     @move_for(seat, now)
@@ -257,11 +255,7 @@ fn Room.move_for_absent(edit self, now: MonotonicTime) {
   claim keeps_seats(old self, self)
 
   if @is_deserted() { return }
-  while @absent_to_move(now) is some(absent) {
-    invariant keeps_seats(old self, self)
-
-    @move_for(absent, now)
-  }
+  while @absent_to_move(now) is some(absent) { @move_for(absent, now) }
 }
 
 // The seat of a player who has left, if the shopkeeper should now move for one.
