@@ -22,8 +22,9 @@ None.
 - If several selections pay, the one with the fewest coins is used.
 - Each round's first turn moves on by one seat. Players who tie for the most marbles share the win.
 - A wager is final, and can't cost more marbles than its player has. The shaker can't wager.
-- Players get 90 seconds to stuff, 60 to name a toy, 45 to wager and 15 for each shake. All
-  times are checked once a second, and a move or a `back` that arrives before the check counts.
+- Players get 90 seconds to stuff, 60 to name a toy, 45 to wager and 15 for each shake. Those
+  times, holds and the shopkeeper's 5 seconds are checked once a second, and a move or a `back` that
+  arrives before the check counts.
 - The shopkeeper stuffs random coins, names the toy with the best guess, passes and shakes. For a
   player who has left, that happens at once, except that the toy isn't named until the turn is 5
   seconds old. A shaker who is back before it's named has the rest of their 60 seconds. The wager of

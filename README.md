@@ -23,7 +23,8 @@ rounds, everyone slips four coins into the pig, and then each player has a turn:
 3. **Shake,** one coin at a time. As soon as some of the fallen coins make the price, they go to the
    shop, the spare ones go back in the pig, and you win the toy and its prize in marbles. If four
    coins fall and none do, the pig cracks, and is glued with all its coins back inside.
-4. **Everyone sees the true odds,** as an exact fraction. Working out the pig from them is fair play.
+4. **Everyone sees the true odds,** as an exact fraction. They're a clue for the next turn, and
+   working out the pig from them is fair play.
 
 After each round, the shop keeps what's left in the pig, and everyone learns who put in what. The
 most marbles at the end wins.

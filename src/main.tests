@@ -231,7 +231,7 @@ test "when two connections keep claiming a seat, it isn't left empty" with scena
 }
 
 // The date in milliseconds when something began, and the line that brings each player back.
-type Started { at: Int, back: Map<Text, Text> }
+type Started { at: Int, back: Map<Text, Text> = Map() }
 
 fn start_timed() -> Started {
   for name in trio { _ = join(name) }
@@ -481,7 +481,7 @@ const too_silent = "! You were silent for too long.\n"
 
 test "waiting for friends doesn't disconnect a player in their first move" with scenarios {
   with_server(() => {
-    joined = Started { at: checkpoint().at, back: Map() }
+    joined = Started { at: checkpoint().at }
     _ = join("ann")
     _ = join("zed", "attic")
     joined.wait_until(29m + 30s)
@@ -515,7 +515,7 @@ test "30 silent minutes count from a player's last line or the start of their la
     with scenarios {
   happenings = [(9m, each(Happening.all)), (29m, each(Happening.all))]
   with_server(() => {
-    joined = Started { at: checkpoint().at, back: Map() }
+    joined = Started { at: checkpoint().at }
     _ = join("ann")
     var counts_from = 0s
     for (time, happening) in happenings {

@@ -140,8 +140,8 @@ pub fn Room.cut_off(edit self, client: ClientId) {
 
 pub data WrongKey {}
 
-// Gives a client the seat that has this key. Returns the client that still held it, if any, since a
-// connection can be dead for a long time before the server finds out.
+// Gives a client the seat that has this key. Returns the client that was still in it, if any, since
+// a connection can be dead for a long time before the server finds out.
 pub fn Room.come_back(edit self, client: ClientId, key: Str) -> ClientId? {
   // Coming back wins no more time, and changes nothing in the game.
   claim @deadline == old @deadline and identical(@playing, old @playing)
