@@ -224,6 +224,7 @@ fn Session.act_in_secret(
   players = now.players.size
   owner = secret.seat % players
   if now.round != secret.round or not now.is_waiting_for(owner) { return none }
+  if @room.seats[owner].presence is :held(_) { return none }  // They can act once they're back.
   match (secret.kind, now.phase) {
     (:own_stuffing, :stuffing) => {
       // The two ways often share some coins, so that the same ones can go on falling.
