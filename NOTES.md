@@ -15,6 +15,11 @@ None.
 8. While my seat is held, my key brings me back, and no move is made for me before its time limit is
    up.
 9. The shopkeeper never names a toy in a turn's first 5 seconds.
+10. A computer's moves never depend on anything that a person in its seat wouldn't have been told,
+    such as my coins, my sealed wager or what's really in the pig.
+11. A computer's coins and wager are as secret as mine, and every move that it makes is one that I
+    could have made in its seat.
+12. Computers never stall a game, or keep one that would be dropped without them.
 
 ## Other rules
 - The shaker can't stop early, and the fourth coin still counts.
@@ -23,8 +28,8 @@ None.
 - Each round's first turn moves on by one seat. Players who tie for the most marbles share the win.
 - A wager is final, and can't cost more marbles than its player has. The shaker can't wager.
 - Players get 90 seconds to stuff, 60 to name a toy, 45 to wager and 15 for each shake. Those
-  times, holds and the shopkeeper's 5 seconds are checked once a second, and a move or a `back` that
-  arrives before the check counts.
+  times, holds, the shopkeeper's 5 seconds and a computer's waits are checked once a second, and a
+  move or a `back` that arrives before the check counts.
 - The shopkeeper stuffs random coins, names the toy with the best guess, passes and shakes. For a
   player who has left, that happens at once, except that the toy isn't named until the turn is 5
   seconds old. A shaker who is back before it's named has the rest of their 60 seconds. The wager of
@@ -38,7 +43,20 @@ None.
 - A game with nobody connected is kept, with its clock running, while any seat is held, and is then
   dropped. At most 1,000 are kept. If that many are, a game whose last connection ends is dropped at
   once, which ends its holds.
-- Nobody can join a game that's on. When it ends, those who are connected stay seated for another.
+- Nobody can join a game that's on. When it ends, the computers and those who are connected stay
+  seated for another.
+- Between games, anyone seated can invite a computer, which sits last, or dismiss any computer. It
+  counts toward the three that `start` needs and the limit of six, and its name follows the usual
+  rules. It's marked "(computer)" in "Seated:" lists, and nowhere else.
+- When a person joins a full room, the computer that was invited last leaves first, as if dismissed.
+  A join that's refused removes nobody, so nobody can take that computer's name in this way.
+- A computer has no key, and is neither connected nor held. It plays on in a kept game, and goes
+  when its room is dropped.
+- A computer stuffs and wagers at once. It names its toy when its turn is 5 seconds old, and shakes 2
+  seconds after the wagers close or a coin falls. It's never out of time, even if a check comes late,
+  and its moves give no person more or less time.
+- "Waiting for 2 more players." and its like are always followed by a line on how to invite a
+  computer, even in the refusal of a `start`.
 - Names of players and rooms are 1 to 16 ASCII letters or digits. Case is ignored in all commands.
 - A connection is closed after 30 silent minutes, a line of over 256 bytes, 64 KB of output that's
   backed up in the server, a minute in which it takes none of its output, or a wrong key. An unknown
