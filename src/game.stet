@@ -43,7 +43,8 @@ pub type Game {
   pub readonly phase: Phase = :stuffing,
   pub readonly round: Size = 1,
   pub readonly shelf: List<Toy> = Toy.all,
-  turns_taken: Size = 0,  // in this round
+  pub readonly paid: List<Coin> = [],  // for toys, in this round
+  turns_taken: Size = 0,               // in this round
   money: Money,
   stuffings: List<List<Coin>>,  // what each seat put in this round
   wagers: List<Wager?>,         // each seat's, on this attempt
@@ -299,6 +300,7 @@ fn Game.shake(edit self, toy: Toy) -> List<Event> {
   made = @money.pay(toy.price)
   if made is some(purchase) {
     @shelf.retain(other => other != toy)
+    @paid.extend(purchase.paid)
     @players[@shaker()].toys.push(toy)
     @players[@shaker()].marbles += toy.prize
     events.push(:bought(@shaker(), toy, purchase))
@@ -371,6 +373,7 @@ fn Game.end_turn(edit self) -> List<Event> {
   @round += 1
   @turns_taken = 0
   @shelf = Toy.all
+  @paid.clear()
   @phase = :stuffing
   [opened, :round_began(@round)]
 }

@@ -126,7 +126,13 @@ test "each round's first turn moves on by one seat" {
 }
 
 // What a player at the table can work out from the events alone, by the words of SPEC.md.
-type Onlooker { toy: Toy = :kite, fallen: List<Int> = [], may_wager: Bool = false, turns: Int = 0 }
+type Onlooker {
+  toy: Toy = :kite,
+  fallen: List<Int> = [],
+  may_wager: Bool = false,
+  turns: Int = 0,
+  paid: List<Coin> = [],  // in this round
+}
 
 fn Onlooker.can_pay(self) -> Bool {
   var totals: List<Int> = [0]
@@ -137,7 +143,7 @@ fn Onlooker.can_pay(self) -> Bool {
 fn Onlooker.watch(edit self, events: [Event]) {
   for event in events {
     match event {
-      :toy_named(_, toy) => self = Onlooker { toy, may_wager: true, turns: @turns + 1 }
+      :toy_named(_, toy) => self = Onlooker { toy, may_wager: true, turns: @turns + 1, paid: @paid }
       :wager_sealed(_) => expect @may_wager and @fallen.is_empty()
       :wagers_closed(_) => @may_wager = false
       :coin_fell(coin, _) => {
@@ -149,7 +155,9 @@ fn Onlooker.watch(edit self, events: [Event]) {
       :bought(_, _, made) => {
         expect made.paid.sum() == @toy.price
         expect (made.paid + made.spare).sorted().map(coin => Int(coin)) == @fallen.sorted()
+        @paid += made.paid
       }
+      :round_began(_) => @paid.clear()
       else => {}
     }
   }
@@ -200,7 +208,7 @@ fn Game.try_move(
   events = @play(seat, move) catch _ { return false }
   onlooker.watch(events)
   scorer.watch(seat, move, events)
-  expect @scores() == scorer.marbles
+  expect @scores() == scorer.marbles and @paid == onlooker.paid
   for event in events {
     if event is :settled(toy, chance, _) { expect chance == odds.of_paying(pig, 4, toy.price) }
   }
