@@ -151,7 +151,7 @@ pub fn Game.default_move(self, seat: Size) -> Move {
   }
 }
 
-fn draw_stuffing(purse: [Coin]) -> Stuffing {
+pub fn draw_stuffing(purse: [Coin]) -> Stuffing {
   claim is_drawn_from(purse, result, Random.below.calls)
   claim money.holds(purse, result)
 
