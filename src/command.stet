@@ -11,7 +11,7 @@ pub type Name = Text
   where 1 <= it.size <= 16 and it.bytes.all(byte => byte is 'a'..='z' | '0'..='9')
 
 // What a player with a seat can ask of their room.
-pub type Request = start | look | play(Move)
+pub type Request = start | look | invite(Name) | play(Move)
 
 pub type Command =
   | join(name: Name, room: Name)
@@ -34,6 +34,9 @@ pub fn parse(line: [u8]) -> Command? {
     ["join", ..] => fail BadLine.usage("Type: join NAME, or join NAME ROOM.")
     ["back", room, key] => Command.back(parse_name(room), key)
     ["back", ..] => fail BadLine.usage("Type the whole line that you were given: back ROOM KEY")
+    ["invite", name] => Command.ask(:invite(parse_name(name)))
+    ["invite", ..] =>
+      fail BadLine.usage("Type invite and a name for the computer, as in: invite rex")
     ["start"] => Command.ask(:start)
     ["look"] => Command.ask(:look)
     ["stuff", ..] => {

@@ -8,6 +8,7 @@ test parse {
   "stuff 9 1 3 3"     => Command.ask(:play(:stuff([9, 1, 3, 3])))
   "buy Kite"          => Command.ask(:play(:choose(:kite)))
   "bet no 3"          => Command.ask(:play(:wager(:bet(:no, 3))))
+  "invite Rex"        => Command.ask(:invite("rex"))
   "quit"              => Command.quit
 }
 
@@ -15,11 +16,14 @@ test "a name is short and plain" {
   name = each("abcdefghijklmnopq", "ann:", "a\u{1b}[2J", "zoë")
   expect parse("join {name}") fails :usage(_)
   expect parse("join ann {name}") fails :usage(_)
+  expect parse("invite {name}") fails :usage(_)
 }
 
 test "a move with the wrong words gets a hint" {
   line = each(
     "join",
+    "invite",
+    "invite rex sue",
     "stuff 1 3 5",
     "stuff 1 3 5 7 9",
     "stuff 1 3 5 2",
@@ -41,7 +45,7 @@ fn listed_commands() -> List<Text> {
 }
 
 test "a command that the help lists is never called unknown, whatever follows it" (rest: Text) {
-  expect listed_commands().size == 10
+  expect listed_commands().size == 11
   for name in listed_commands() + ["help"] {
     _ = parse("{name} {rest}") catch bad { expect bad is :usage(_) }
   }

@@ -263,12 +263,12 @@ fn Started.come_back(self, name: Str) -> Text {
   send(name, @back.get(name) else panic("{name} isn't playing"))
 }
 
-// Expects cy to hear nothing before this time, and returns what cy hears within a second of it.
-fn Started.heard_at(self, time: Duration) -> Text {
+// Expects a player to hear nothing before this time, and returns what comes within a second of it.
+fn Started.heard_at(self, time: Duration, name: Str = "cy") -> Text {
   @wait_until(time - 300ms)
-  expect receive("cy") == ""
+  expect receive(name) == ""
   @wait_until(time + 1s)
-  receive("cy")
+  receive(name)
 }
 
 fn cut_off_notice(name: Str) -> Text { "{name} is cut off. The seat is held for 90 seconds.\n" }
@@ -536,6 +536,146 @@ test "30 silent minutes count from a player's last line or the start of their la
     expect not receive("ann").contains(too_silent)
     joined.wait_until(counts_from + 30m + 1.5s)
     expect receive("ann") == too_silent
+  })
+}
+
+// ann joins, and invites rex and sue.
+fn seat_computers() {
+  _ = join("ann")
+  _ = send("ann", "invite rex\ninvite sue\n")
+}
+
+// Answers a prompt, if the text ends with one.
+fn reply_to(told: Str) -> Text {
+  if told.cut_text("Your purse: ").1 is some(purse) { return "stuff {purse[..7]}\n" }
+  if told.contains("> Name a toy") {
+    shelf = told.cut_text("shopkeeper's guess\n").1 else panic("the prompt lists no toys")
+    return "buy {shelf.words().list()[0]}\n"
+  }
+
+  if told.contains("> Will it be paid?") { return "pass\n" }
+  if told.contains("> Type: shake") { "shake\n" } else { "" }
+}
+
+test "one person plays a whole game with two computers, and can start another" with scenarios {
+  with_server(() => {
+    _ = join("ann")
+    expect send("ann", "invite Rex\n") == """
+      rex (computer) sits down. Seated: ann, rex (computer).
+      Waiting for 1 more player.
+
+      """
+    _ = send("ann", "invite sue\n")
+    var told = send("ann", "start\n")
+    both_stuff = "rex slips some coins into the pig.\nsue slips some coins into the pig.\n"
+    expect told.ends_with("  [90s]\n{both_stuff}")
+
+    while not told.contains("=== The game is over ===") {
+      reply = reply_to(told)
+      if reply == "" { wait(1s) }
+      told = send("ann", reply)
+      expect not told.contains("out of time") and not told.contains("(computer)")
+      expect not told.starts_with("!")
+    }
+
+    expect send("ann", "look\n").starts_with("Seated: ann, rex (computer), sue (computer).\n")
+    expect send("ann", "start\n").ends_with(both_stuff)
+  })
+}
+
+test "a refused invitation is one line, which nobody else hears" with scenarios {
+  with_server(() => {
+    seat_computers()
+    _ = join("bo")
+    _ = receive("ann")
+    for line in ["invite", "invite r-x", "invite ann", "invite rex"] { expect_refusal(line) }
+
+    _ = receive("stranger")
+    expect send("stranger", "invite zed\n") == "! Take a seat first: join NAME\n"
+    expect not write_bytes("stranger", "", 1s).is_closed()
+    expect receive("bo") == ""
+
+    _ = send("ann", "start\n")
+    _ = receive("bo")
+    expect_refusal("invite zed")
+  })
+}
+
+fn expect_refusal(line: Str) {
+  reply = send("ann", "{line}\n")
+  expect reply.starts_with("! ") and reply.lines().size == 1
+  expect receive("bo") == ""
+}
+
+// Has ann start a game with rex and sue.
+fn start_with_computers() -> Started {
+  seat_computers()
+  at = checkpoint().at
+  line = send("ann", "start\n").cut_text("and type: ").1?.cut('\n').0 else panic("ann got no key")
+  Started { at, back: Map.of_pairs([("ann", "{line}\n")]) }
+}
+
+// Plays ann's first turn. Times count from the start of rex's.
+fn start_computers_turn() -> Started {
+  var turn = start_with_computers()
+  _ = send("ann", "stuff 1 3 5 7\nbuy pony\n")
+  loop {
+    turn.at = checkpoint().at
+    if send("ann", "shake\n").contains("--- rex picks up the pig") { return turn }
+  }
+}
+
+test "a computer names its toy after 5 seconds, and shakes every 2" with scenarios {
+  with_server(() => {
+    turn = start_computers_turn()
+    turn.wait_until(4s)
+    expect send("ann", "bet no 1\npass\n")
+      == "! You can't do that now. Waiting for rex to name a toy.\n".repeat(2)
+    asked = turn.heard_at(5s, "ann")
+    expect asked.starts_with("rex wants the ")
+    expect asked.ends_with("or pass  [45s]\nsue has a word with the shopkeeper.\n")
+
+    turn.wait_until(20s)
+    var told = send("ann", "pass\n"), time = 20s
+    while not told.contains("The true odds") {
+      time += 2s
+      told = turn.heard_at(time, "ann")
+      expect told.starts_with("Clink!") and told.count("Clink!") == 1
+    }
+  })
+}
+
+test "computers play on while their person is cut off" with scenarios {
+  with_server(() => {
+    turn = start_computers_turn()
+    close("ann")
+    turn.wait_until(30s)
+    told = turn.come_back("ann")
+    expect told.contains("\nrex wants the ") and told.ends_with("bet yes N, bet no N, or pass\n")
+
+    // Her 45 seconds began when rex named his toy.
+    expect turn.heard_at(50s, "ann").starts_with("ann is out of time")
+  })
+}
+
+test "computers don't keep a game whose person has left" with scenarios {
+  does_quit = each(true, false)
+  with_server(() => {
+    started = start_with_computers()
+    if does_quit { _ = send("ann", "quit\n") }
+    close("ann")
+    if not does_quit { started.wait_until(95s) }
+    expect started.come_back("ann").ends_with(no_seat)
+  })
+}
+
+test "computers don't keep a room between games" with scenarios {
+  does_quit = each(true, false)
+  with_server(() => {
+    seat_computers()
+    if does_quit { _ = send("ann", "quit\n") }
+    close("ann")
+    expect join("bo").contains("bo sits down. Seated: bo.\n")
   })
 }
 

@@ -2,6 +2,7 @@
 import codec
 import sha256
 import ./command { Name, Request }
+import ./computer
 import ./game { Event, Game, Move, Phase, PlayerCount, max_players, min_players }
 import ./words
 
@@ -15,17 +16,23 @@ pub data Refused { reason: Text }
 
 const hold_time = 90s
 
-// Outside a game, every seat's player is connected.
-type Presence = connected(ClientId) | held(until: MonotonicTime) | left
+// Outside a game, every seat's player is connected or a computer.
+type Presence = connected(ClientId) | held(until: MonotonicTime) | left | computer
 
 type Seat {
   name: Name,
-  key: Text,  // lets its player come back on a new connection
+  key: Text?,  // lets a person come back on a new connection
   presence: Presence,
 }
 
 fn Seat.client(self) -> ClientId? {
   if @presence is :connected(client) { client } else { none }
+}
+
+fn Seat.is_computer(self) -> Bool { @presence is :computer }
+
+fn Seat.label(self) -> Text {
+  if @is_computer() { "{@name} (computer)" } else { @name }
 }
 
 fn Seat.hold_has_run_out(self, now: MonotonicTime) -> Bool {
@@ -56,22 +63,27 @@ spec fn have_same_keys(before: [Seat], after: [Seat]) -> Bool {
 }
 
 const time_to_choose = 60s
+const time_to_shake = 15s
 
-// The shopkeeper waits this long into a turn, so that a late bet on the last toy is refused, and
-// isn't taken as a bet on the next.
+// The shopkeeper and the computers wait this long into a turn, so that a late bet on the last toy
+// is refused, and isn't taken as a bet on the next.
 const pause_before_naming = 5s
+
+// A computer waits this long before each shake, so that people can follow.
+const pause_before_shaking = 2s
 
 table time_to_move(phase: Phase) -> Duration? {
   :stuffing    => 90s
   :choosing    => time_to_choose
   :wagering(_) => 45s
-  :shaking(_)  => 15s
+  :shaking(_)  => time_to_shake
   :over        => none
 }
 
 pub fn new(name: Name) -> Room { Room { name } }
 
-pub fn Room.is_deserted(self) -> Bool { @seats.all(seat => seat.presence is :left) }
+// Whether no person is connected or has a seat held.
+pub fn Room.is_deserted(self) -> Bool { @seats.all(seat => seat.presence is :left | :computer) }
 
 pub fn Room.has_connections(self) -> Bool { @seats.any(seat => seat.presence is :connected(_)) }
 
@@ -93,14 +105,35 @@ pub fn Room.join(edit self, client: ClientId, name: Name) {
     fail Refused { reason: "That room is full. {try_another_room}" }
   }
 
-  if @seats.any(seat => seat.name == name) { fail Refused { reason: "That name is taken here." } }
-
-  @seats.push(Seat { name, key: codec.hex(Random.bytes(16)), presence: :connected(client) })
-  @tell_everyone("{name} sits down. Seated: {@names().join(", ")}.")
-  @tell_everyone(@lobby_prompt())
+  @refuse_if_taken(name)
+  @sit_down(Seat { name, key: codec.hex(Random.bytes(16)), presence: :connected(client) })
 }
 
 const try_another_room = "Name another: join NAME ROOM."
+
+fn Room.invite(edit self, name: Name) {
+  if @playing is not none {
+    fail Refused { reason: "Computers only come and go between games." }
+  }
+
+  if @seats.size >= max_players { fail Refused { reason: "This room is full." } }
+  @refuse_if_taken(name)
+  @sit_down(Seat { name, key: none, presence: :computer })
+}
+
+fn Room.refuse_if_taken(self, name: Name) {
+  if @seats.any(seat => seat.name == name) { fail Refused { reason: "That name is taken here." } }
+}
+
+fn Room.sit_down(edit self, seat: Seat) {
+  require @playing is none
+
+  @seats.push(seat)
+  @tell_everyone("{seat.label()} sits down. {@seating()}")
+  @tell_everyone(@lobby_prompt())
+}
+
+fn Room.seating(self) -> Text { "Seated: {@seats.map(seat => seat.label()).join(", ")}." }
 
 pub fn Room.leave(edit self, client: ClientId) {
   seat = @seat_of(client)
@@ -110,7 +143,7 @@ pub fn Room.leave(edit self, client: ClientId) {
     @tell_everyone(@lobby_prompt())
   } else {
     @hand_to_shopkeeper(seat)
-    @move_for_absent(Clock.monotonic())
+    @make_due_moves(Clock.monotonic())
   }
 }
 
@@ -155,7 +188,8 @@ pub fn Room.come_back(edit self, client: ClientId, key: Str) -> ClientId? {
   claim @seats.size == old @seats.size
     and every at, before in old @seats { before.key == key or @seats[at] == before }
 
-  seat = @seats.find_where(it => sha256.constant_time_eq(it.key, key)) else fail WrongKey {}
+  seat = @seats.find_where(it => it.key is some(own) and sha256.constant_time_eq(own, key))
+    else fail WrongKey {}
   replaced = @seats[seat].client()
   @seats[seat].presence = :connected(client)
   @tell_everyone("{@seats[seat].name} is back.")
@@ -173,10 +207,11 @@ pub fn Room.ask(edit self, client: ClientId, request: Request) {
   match request {
     :start => @start(seat)
     :look => @tell(seat, @look(seat))
+    :invite(name) => @invite(name)
     :play(move) => @play(seat, move)
   }
 
-  @move_for_absent(Clock.monotonic())
+  @make_due_moves(Clock.monotonic())
 }
 
 fn Room.start(edit self, seat: Size) {
@@ -187,14 +222,15 @@ fn Room.start(edit self, seat: Size) {
   @latest_start = Clock.monotonic()
   @tell_everyone("{@seats[seat].name} starts the game.")
   for other in 0..@seats.size {
-    @tell(other, "If you're cut off, connect again and type: back {@name} {@seats[other].key}")
+    key = @seats[other].key else continue
+    @tell(other, "If you're cut off, connect again and type: back {@name} {key}")
   }
 
   @announce([:round_began(1)])
 }
 
 fn Room.look(self, seat: Size) -> Text {
-  now = @playing else return "Seated: {@names().join(", ")}.\n{@lobby_prompt()}"
+  now = @playing else return "{@seating()}\n{@lobby_prompt()}"
   words.look(now, seat, @names())
 }
 
@@ -212,7 +248,7 @@ fn Room.play(edit self, seat: Size, move: Move) {
 pub fn Room.has_work_due(self, now: MonotonicTime) -> Bool {
   @is_overdue(now)
     or @seats.any(seat => seat.hold_has_run_out(now))
-    or @absent_to_move(now) is not none
+    or @due_to_move(now) is not none
 }
 
 pub fn Room.keep_time(edit self, now: MonotonicTime) {
@@ -229,7 +265,7 @@ pub fn Room.keep_time(edit self, now: MonotonicTime) {
     if @seats[seat].hold_has_run_out(now) { @hand_to_shopkeeper(seat) }
   }
 
-  @move_for_absent(now)
+  @make_due_moves(now)
 }
 
 fn Room.is_overdue(self, now: MonotonicTime) -> Bool { @deadline is some(due) and now >= due }
@@ -245,28 +281,39 @@ fn Room.enforce_deadline(edit self, now: MonotonicTime) {
 
   while @is_overdue(now) {
     seat = @current_game().awaited_seats()[0]
-    @tell_everyone("{@seats[seat].name} is out of time, so the shopkeeper steps in.")
-    @move_for(seat, now)
+    if @seats[seat].is_computer() {
+      @move_computer(seat)  // The check came late, which isn't the computer's fault.
+    } else {
+      @tell_everyone("{@seats[seat].name} is out of time, so the shopkeeper steps in.")
+      @move_for(seat, now)
+    }
   }
 }
 
-// Follows anything that can leave the game waiting for a player who has left.
-fn Room.move_for_absent(edit self, now: MonotonicTime) {
+// Follows anything that can leave the game waiting for a computer, or a player who has left.
+fn Room.make_due_moves(edit self, now: MonotonicTime) {
   claim keeps_seats(old self, self)
 
   if @is_deserted() { return }
-  while @absent_to_move(now) is some(absent) { @move_for(absent, now) }
+  while @due_to_move(now) is some(seat) {
+    if @seats[seat].is_computer() { @move_computer(seat) } else { @move_for(seat, now) }
+  }
 }
 
-// The seat of a player who has left, if the shopkeeper should now move for one.
-fn Room.absent_to_move(self, now: MonotonicTime) -> Size? {
+// The seat of a computer or a player who has left, if it's time for one's move.
+fn Room.due_to_move(self, now: MonotonicTime) -> Size? {
   current = try @playing
   if current.phase is :choosing {
     turn_began = (try @deadline) - time_to_choose
     if now - turn_began < pause_before_naming { return none }
   }
 
-  current.awaited_seats().first_where(seat => @seats[seat].presence is :left)
+  if current.phase is :shaking(_) and @seats[current.shaker()].is_computer() {
+    wait_began = (try @deadline) - time_to_shake
+    if now - wait_began < pause_before_shaking { return none }
+  }
+
+  current.awaited_seats().first_where(seat => @seats[seat].presence is :left | :computer)
 }
 
 fn Room.move_for(edit self, seat: Size, now: MonotonicTime) {
@@ -279,6 +326,13 @@ fn Room.move_for(edit self, seat: Size, now: MonotonicTime) {
   claim keeps_seats(old self, self)
 
   @play(seat, @current_game().default_move(seat)) catch _ { panic("a default move was refused") }
+}
+
+fn Room.move_computer(edit self, seat: Size) {
+  claim keeps_seats(old self, self)
+
+  move = computer.move(@current_game(), seat)
+  @play(seat, move) catch _ { panic("a computer's move was refused") }
 }
 
 fn Room.current_game(self) -> read Game { @playing else panic("there's no game") }
@@ -302,7 +356,7 @@ fn Room.announce(edit self, events: [Event]) {
 fn Room.end_game(edit self) {
   @playing = none
   @deadline = none
-  @seats.retain(seat => seat.presence is :connected(_))
+  @seats.retain(seat => seat.presence is :connected(_) | :computer)
   @tell_everyone(@lobby_prompt())
 }
 

@@ -13,6 +13,8 @@ const cy = 2
 // A stuffing that any starting purse can supply.
 type FirstStuffing = List<Coin> where it.size == 4 and it.any(coin => coin != it[0])
 
+fn Seat.persons_key(self) -> Text { @key else panic("a computer has no key") }
+
 fn started() -> Room {
   var room = new("parlor")
   room.join(ann, "ann")
@@ -75,7 +77,7 @@ test "a turn doesn't give away who put in which coins" (anns: FirstStuffing, cys
 
 test "when a game ends, an empty seat's key stops working, and the rest can play afresh" {
   var room = started()
-  key = copy room.seats[bo].key
+  key = room.seats[bo].persons_key()
   room.leave(bo)
   while room.deadline is some(due) { room.keep_time(due) }
 
@@ -86,6 +88,20 @@ test "when a game ends, an empty seat's key stops working, and the rest can play
   room.ask(cy, :start)
   expect room.playing == game.new(3)
   expect room.deadline == Clock.monotonic() + 90s
+}
+
+test "a computer isn't out of time, however late the check comes" {
+  var room = new("parlor")
+  room.join(ann, "ann")
+  for request in [Request.invite("rex"), :invite("sue"), :start] { room.ask(ann, request) }
+  while room.playing is not none {
+    _ = tasks.sleep(2m)
+    room.keep_time(Clock.monotonic())
+  }
+
+  for letter in room.take_letters() {
+    expect not letter.text.contains("out of time") or letter.text.starts_with("ann is")
+  }
 }
 
 // A game whose players act at random: in turn or out of it, on time or late, leaving, being cut off
@@ -155,7 +171,7 @@ fn Session.take_step(edit self, step: Step) -> List<Letter> {
     :leave(seat) => @room.leave(@client_in(seat))
     :cut_off(seat) => @room.cut_off(@client_in(seat))
     :come_back(seat) => {
-      _ = @room.come_back(@next_client, @room.seats[seat].key)
+      _ = @room.come_back(@next_client, @room.seats[seat].persons_key())
       @next_client += 1
     }
     :wait(time) => {
@@ -267,7 +283,7 @@ fn overhear(players: PlayerCount, seed: u64, secret: Secret, is_other_way: Bool)
     var session = Session(players, seed), steps = List<Heard>()
     var seat_of_client = List.filled_by(players, seat => seat)
     session.fewest_present = 2  // so that someone besides the owner is always listening
-    keys = session.room.seats.map(seat => copy seat.key)
+    keys = session.room.seats.map(seat => seat.persons_key())
     while copy session.room.playing is some(now) and now.round <= secret.round {
       letters = if session.act_in_secret(now, secret, is_other_way) is some(sent) {
         session.plan_prying(secret.seat % players)
