@@ -11,7 +11,7 @@ pub type Name = Text
   where 1 <= it.size <= 16 and it.bytes.all(byte => byte is 'a'..='z' | '0'..='9')
 
 // What a player with a seat can ask of their room.
-pub type Request = start | look | invite(Name) | play(Move)
+pub type Request = start | look | invite(Name) | dismiss(Name) | play(Move)
 
 pub type Command =
   | join(name: Name, room: Name)
@@ -37,6 +37,8 @@ pub fn parse(line: [u8]) -> Command? {
     ["invite", name] => Command.ask(:invite(parse_name(name)))
     ["invite", ..] =>
       fail BadLine.usage("Type invite and a name for the computer, as in: invite rex")
+    ["dismiss", name] => Command.ask(:dismiss(parse_name(name)))
+    ["dismiss", ..] => fail BadLine.usage("Type dismiss and a computer's name, as in: dismiss rex")
     ["start"] => Command.ask(:start)
     ["look"] => Command.ask(:look)
     ["stuff", ..] => {

@@ -9,6 +9,7 @@ test parse {
   "buy Kite"          => Command.ask(:play(:choose(:kite)))
   "bet no 3"          => Command.ask(:play(:wager(:bet(:no, 3))))
   "invite Rex"        => Command.ask(:invite("rex"))
+  "dismiss Rex"       => Command.ask(:dismiss("rex"))
   "quit"              => Command.quit
 }
 
@@ -24,6 +25,8 @@ test "a move with the wrong words gets a hint" {
     "join",
     "invite",
     "invite rex sue",
+    "dismiss",
+    "dismiss rex sue",
     "stuff 1 3 5",
     "stuff 1 3 5 7 9",
     "stuff 1 3 5 2",
@@ -45,7 +48,7 @@ fn listed_commands() -> List<Text> {
 }
 
 test "a command that the help lists is never called unknown, whatever follows it" (rest: Text) {
-  expect listed_commands().size == 11
+  expect listed_commands().size == 12
   for name in listed_commands() + ["help"] {
     _ = parse("{name} {rest}") catch bad { expect bad is :usage(_) }
   }

@@ -583,21 +583,24 @@ test "one person plays a whole game with two computers, and can start another" w
   })
 }
 
-test "a refused invitation is one line, which nobody else hears" with scenarios {
+test "a refused invitation or dismissal is one line, which nobody else hears" with scenarios {
   with_server(() => {
     seat_computers()
     _ = join("bo")
     _ = receive("ann")
-    for line in ["invite", "invite r-x", "invite ann", "invite rex"] { expect_refusal(line) }
+    for line in ["invite", "invite r-x", "invite ann", "invite rex", "dismiss bo", "dismiss zed"] {
+      expect_refusal(line)
+    }
 
     _ = receive("stranger")
-    expect send("stranger", "invite zed\n") == "! Take a seat first: join NAME\n"
+    expect send("stranger", "invite zed\ndismiss rex\n")
+      == "! Take a seat first: join NAME\n".repeat(2)
     expect not write_bytes("stranger", "", 1s).is_closed()
     expect receive("bo") == ""
 
     _ = send("ann", "start\n")
     _ = receive("bo")
-    expect_refusal("invite zed")
+    for line in ["invite zed", "dismiss rex"] { expect_refusal(line) }
   })
 }
 
@@ -605,6 +608,54 @@ fn expect_refusal(line: Str) {
   reply = send("ann", "{line}\n")
   expect reply.starts_with("! ") and reply.lines().size == 1
   expect receive("bo") == ""
+}
+
+const start_prompt = "> When everyone is here, type: start\n"
+
+test "anyone seated can dismiss a computer" with scenarios {
+  with_server(() => {
+    seat_computers()
+    _ = join("bo")
+    _ = receive("ann")
+    expect send("bo", "dismiss rex\n") == "rex has left.\n{start_prompt}"
+    expect receive("ann") == "rex has left.\n{start_prompt}"
+    expect send("ann", "look\n") == "Seated: ann, sue (computer), bo.\n{start_prompt}"
+  })
+}
+
+fn fill_with_computers() {
+  _ = join("ann")
+  for number in 1..=5 { _ = send("ann", "invite c{number}\n") }
+}
+
+test "in a full room, the computer that was invited last makes way for a person" with scenarios {
+  with_server(() => {
+    fill_with_computers()
+    expect send("ann", "invite c6\n") == "! This room is full.\n"
+    expect send("bo", "join c5\n").ends_with("! That name is taken here.\n")
+    expect receive("ann") == ""
+
+    computers = "c1 (computer), c2 (computer), c3 (computer)"
+    arrival = "bo sits down. Seated: ann, {computers}, c4 (computer), bo.\n{start_prompt}"
+    expect join("bo") == arrival
+    expect receive("ann") == "c5 has left.\n{start_prompt}{arrival}"
+    expect join("cy").contains("Seated: ann, {computers}, bo, cy.\n")
+  })
+}
+
+test "people who join while computers come and go get all of the seats" with scenarios {
+  with_server(() => {
+    fill_with_computers()
+    replies = simulate(only: [], () => tasks.map_index(8, i => {
+      if i == 0 { send("ann", "dismiss c2\ninvite c6\n") } else { join("p{i}") + receive("p{i}") }
+    }))
+
+    expect replies[1..].count(reply => reply.contains("sits down")) == 5
+    expect replies[1..].count(reply => reply.contains("! That room is full.")) == 2
+    _ = receive("ann")
+    seated = send("ann", "look\n").cut('\n').0
+    expect seated.count(", p") == 5 and seated.count(", ") == 5
+  })
 }
 
 // Has ann start a game with rex and sue.

@@ -101,25 +101,34 @@ pub fn Room.join(edit self, client: ClientId, name: Name) {
     fail Refused { reason: "A game is on in that room. {try_another_room}" }
   }
 
-  if @seats.size >= max_players {
+  is_full = @seats.size >= max_players
+  last_computer = @seats.find_last_where(seat => seat.is_computer())
+  if is_full and last_computer is none {
     fail Refused { reason: "That room is full. {try_another_room}" }
   }
 
   @refuse_if_taken(name)
+  if is_full and last_computer is some(seat) { @give_up_seat(seat) }
   @sit_down(Seat { name, key: codec.hex(Random.bytes(16)), presence: :connected(client) })
 }
 
 const try_another_room = "Name another: join NAME ROOM."
 
 fn Room.invite(edit self, name: Name) {
-  if @playing is not none {
-    fail Refused { reason: "Computers only come and go between games." }
-  }
-
+  if @playing is not none { fail Refused { reason: only_between_games } }
   if @seats.size >= max_players { fail Refused { reason: "This room is full." } }
   @refuse_if_taken(name)
   @sit_down(Seat { name, key: none, presence: :computer })
 }
+
+fn Room.dismiss(edit self, name: Name) {
+  if @playing is not none { fail Refused { reason: only_between_games } }
+  seat = @seats.find_where(it => it.name == name and it.is_computer())
+    else fail Refused { reason: "No computer here has that name." }
+  @give_up_seat(seat)
+}
+
+const only_between_games = "Computers only come and go between games."
 
 fn Room.refuse_if_taken(self, name: Name) {
   if @seats.any(seat => seat.name == name) { fail Refused { reason: "That name is taken here." } }
@@ -133,14 +142,20 @@ fn Room.sit_down(edit self, seat: Seat) {
   @tell_everyone(@lobby_prompt())
 }
 
+fn Room.give_up_seat(edit self, seat: Size) {
+  require @playing is none
+
+  name = @seats.remove(seat).name
+  @tell_everyone("{name} has left.")
+  @tell_everyone(@lobby_prompt())
+}
+
 fn Room.seating(self) -> Text { "Seated: {@seats.map(seat => seat.label()).join(", ")}." }
 
 pub fn Room.leave(edit self, client: ClientId) {
   seat = @seat_of(client)
   if @playing is none {
-    name = @seats.remove(seat).name
-    @tell_everyone("{name} has left.")
-    @tell_everyone(@lobby_prompt())
+    @give_up_seat(seat)
   } else {
     @hand_to_shopkeeper(seat)
     @make_due_moves(Clock.monotonic())
@@ -208,6 +223,7 @@ pub fn Room.ask(edit self, client: ClientId, request: Request) {
     :start => @start(seat)
     :look => @tell(seat, @look(seat))
     :invite(name) => @invite(name)
+    :dismiss(name) => @dismiss(name)
     :play(move) => @play(seat, move)
   }
 

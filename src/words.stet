@@ -14,6 +14,7 @@ pub const help = """
     join NAME [ROOM]     take a seat
     back ROOM KEY        return to your game after being cut off
     invite NAME          seat a computer player, between games
+    dismiss NAME         remove a computer player, between games
     start                begin, once {game.min_players} to {game.max_players} players are seated
     stuff 1 3 3 9        put those coins in the pig
     buy TOY              name the toy that you'll shake for
