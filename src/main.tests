@@ -18,6 +18,9 @@ fn join(name: Str, room: Str = "parlor") -> Text { send(name, "join {name} {room
 
 const trio: List<Text> = ["ann", "bo", "cy"]
 
+const invite_prompt = "> To add a computer player, type: invite NAME\n"
+const start_prompt = "> When everyone is here, type: start\n"
+
 fn skip_output() {
   for name in trio { _ = receive(name) }
 }
@@ -39,7 +42,8 @@ test "a game needs three players, and takes no more once it's on" with scenarios
   with_server(() => {
     expect send("ann", "help\nstart\n").ends_with("leave\n! Take a seat first: join NAME\n")
     _ = join("ann")
-    expect send("ann", "start\n") == "! It takes 3 to play. Waiting for 2 more players.\n"
+    expect send("ann", "start\n")
+      == "! It takes 3 to play. Waiting for 2 more players.\n{invite_prompt}"
     expect send("ann", "shake\n") == "! The game hasn't started.\n"
     start_game()
     expect send("bo", "start\n") == "! The game has already started.\n"
@@ -135,7 +139,7 @@ test "a player who leaves can't take back a wager, or hold up the game" with sce
     wait(20m)
     rest = receive("cy")
     expect rest.contains("=== The game is over ===")
-    expect rest.ends_with("Waiting for 2 more players.\n")
+    expect rest.ends_with("Waiting for 2 more players.\n{invite_prompt}")
   })
 }
 
@@ -428,12 +432,13 @@ test "players hear who comes and goes in their own room" with scenarios {
     expect send("ann", "join Ann\r\n").starts_with("ann sits down. Seated: ann.\n")
     _ = join("zed", "attic")
     _ = join("bo")
-    expect receive("ann") == "bo sits down. Seated: ann, bo.\nWaiting for 1 more player.\n"
+    expect receive("ann")
+      == "bo sits down. Seated: ann, bo.\nWaiting for 1 more player.\n{invite_prompt}"
     expect send("ann", "join again\n") == "! You already have a seat.\n"
     expect send("twin", "join bo\n").ends_with("! That name is taken here.\n")
 
     close("bo")
-    expect receive("ann") == "bo has left.\nWaiting for 2 more players.\n"
+    expect receive("ann") == "bo has left.\nWaiting for 2 more players.\n{invite_prompt}"
     expect receive("zed") == ""
     expect write_bytes("ann", "quit\n", 1s).is_closed()
   })
@@ -563,6 +568,7 @@ test "one person plays a whole game with two computers, and can start another" w
     expect send("ann", "invite Rex\n") == """
       rex (computer) sits down. Seated: ann, rex (computer).
       Waiting for 1 more player.
+      > To add a computer player, type: invite NAME
 
       """
     _ = send("ann", "invite sue\n")
@@ -609,8 +615,6 @@ fn expect_refusal(line: Str) {
   expect reply.starts_with("! ") and reply.lines().size == 1
   expect receive("bo") == ""
 }
-
-const start_prompt = "> When everyone is here, type: start\n"
 
 test "anyone seated can dismiss a computer" with scenarios {
   with_server(() => {

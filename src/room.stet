@@ -214,7 +214,8 @@ pub fn Room.come_back(edit self, client: ClientId, key: Str) -> ClientId? {
 
 fn Room.lobby_prompt(self) -> Text {
   if @seats.size >= min_players { return "> When everyone is here, type: start" }
-  "Waiting for {(min_players - @seats.size).with_noun("more player", "more players")}."
+  missing = (min_players - @seats.size).with_noun("more player", "more players")
+  "Waiting for {missing}.\n> To add a computer player, type: invite NAME"
 }
 
 pub fn Room.ask(edit self, client: ClientId, request: Request) {
