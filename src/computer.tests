@@ -1,4 +1,6 @@
-import ./game { Stuffing }
+import clock { FakeRandom }
+import ./game { PlayerCount, Stuffing }
+import ./model
 
 // A game of three in its first turn. Its coins went in by seat, each seat's in the order given.
 fn stuffed(stuffings: [Stuffing]) -> Game {
@@ -87,4 +89,31 @@ test "coins that were paid come out of the picture" {
 
 test "a paid coin takes nothing out of a picture that has none of its kind left" {
   expect picture(after_four_ones([3, 5, 7, 9]), 2) == [3, 3, 3, 5, 5, 5, 7, 7, 7, 9, 9, 9]
+}
+
+test "in whole games, computers choose and wager as the model does" (
+  players: PlayerCount,
+  seed: u64,
+) {
+  with Random = FakeRandom { seed } {
+    var plain = model.start(players)
+    while plain.game.awaited_seats().first() is some(seat) {
+      made = move(plain.game, seat)
+      if made is not :stuff(_) { expect made == plain.computers_move(seat) }
+      plain.play(seat, made)
+    }
+  }
+}
+
+test "a computer draws its coins just as the shopkeeper would" (players: PlayerCount, seed: u64) {
+  var now = game.new(players), draws = seed
+  while now.awaited_seats().first() is some(seat) {
+    draws +%= 1
+    shopkeepers = with Random = FakeRandom { seed: draws } { now.default_move(seat) }
+    if now.phase is :stuffing {
+      with Random = FakeRandom { seed: draws } { expect move(now, seat) == shopkeepers }
+    }
+
+    _ = now.play(seat, shopkeepers)
+  }
 }

@@ -70,15 +70,31 @@ AlwaysFirst is Random {
   forward bytes
 }
 
-// One game, played both on the server and in the model.
-type Match { model: Model, clients: List<ClientId>, back_lines: List<Text> }
+// One game, played both on the server and in the model. A computer's client is never used.
+type Match { model: Model, clients: List<ClientId>, back_lines: Map<Size, Text> }
 
-fn Match.new(players: PlayerCount) -> Match {
+fn Match.new(players: PlayerCount, computers: [Size]) -> Match {
   clients = List.filled_by(players, _ => connect())
-  for seat, client in clients { run_line(client, "join p{seat}") }
+  for seat, client in clients {
+    if computers.has(seat) {
+      run_line(clients[0], "invite p{seat}")
+    } else {
+      run_line(client, "join p{seat}")
+    }
+  }
+
   run_line(clients[0], "start")
-  back_lines = clients.map(client => back_line(take_outbox(client).text))
-  Match { model: model.start(players), clients, back_lines }
+  var expected = model.start(players, computers), back_lines = Map<Size, Text>()
+  expected.play_unattended()
+  stuffed = news(replace(edit expected.said, []).join("\n"))
+  for seat, client in clients {
+    if computers.has(seat) { continue }
+    told = take_outbox(client).text
+    back_lines[seat] = back_line(told)
+    expect news(told.cut_text("=== Round 1").1 else panic("no game began")) == stuffed
+  }
+
+  Match { model: expected, clients, back_lines }
 }
 
 type Action = move | quit | lose_connection | come_back
@@ -86,19 +102,20 @@ type Action = move | quit | lose_connection | come_back
 fn Match.act(edit self, seat: Size, action: Action) {
   client = @clients[seat]
   match action {
+    _ if @model.players[seat] is :computer => {}
     :come_back => @come_back(seat)
     _ if @model.players[seat] is not :here => {}
     :move => if @model.game.is_waiting_for(seat) {
       move = @model.game.default_move(seat)
       run_line(client, line_for(move))
       @model.play(seat, move)
-      @model.play_for_those_gone()
+      @model.play_unattended()
     }
     :quit => {
       run_line(client, "quit")
       disconnect(client)
       @model.leave(seat)
-      @model.play_for_those_gone()
+      @model.play_unattended()
     }
     :lose_connection => {
       disconnect(client)
@@ -121,7 +138,7 @@ fn line_for(move: Move) -> Text {
 // The player's look shows all that has happened while nobody was there to hear it.
 fn Match.come_back(edit self, seat: Size) {
   replaced = replace(edit @clients[seat], connect())
-  run_line(@clients[seat], @back_lines[seat])
+  run_line(@clients[seat], @back_lines.get(seat) else panic("a computer has no key"))
   if @model.players[seat] is :here { disconnect(replaced) }
   @model.come_back(seat)
   look = words.look(@model.game, seat, @model.names())
@@ -147,20 +164,17 @@ fn Match.expect_same_news(edit self, except: Size? = none) {
   }
 }
 
-// The lines that tell of a move, a time-out, or who comes and goes.
+// The lines that tell of a move, the wagers, a time-out, or who comes and goes.
 fn news(told: Str) -> List<Text> {
   told.lines()
-    .filter(line => line.starts_with("p") or line.starts_with("Clink!"))
+    .filter(line => ["p", "Clink!", "Wagers are closed"].any(start => line.starts_with(start)))
     .map(it => Text(it))
 }
 
-test "however players stall, leave, are cut off and come back, the server agrees with the model" (
-  players: PlayerCount,
-  seed: u64,
-) with Random = AlwaysFirst {}, Shared = hall.new() {
+fn play_against_model(players: PlayerCount, computers: [Size], seed: u64) {
   tasks.cancel_when(() => {
     _ = tasks.sleep(500ms)  // Players act halfway between two checks of the time.
-    var both = Match(players), rng = random.new(seed)
+    var both = Match(players, computers), rng = random.new(seed)
     while both.model.is_on() {
       anyone = rng.below(players)
       match rng.below(16) {
@@ -180,6 +194,22 @@ test "however players stall, leave, are cut off and come back, the server agrees
       expect take_outbox(client).is_last == (both.model.players[seat] is not :here)
     }
   }, hall.enforce_deadlines)
+}
+
+test "however players stall, leave, are cut off and come back, the server agrees with the model" (
+  players: PlayerCount,
+  seed: u64,
+) with Random = AlwaysFirst {}, Shared = hall.new() {
+  play_against_model(players, [], seed)
+}
+
+test "with computers in any of the later seats too, the server agrees with the model" (
+  players: PlayerCount,
+  seed: u64,
+) with Random = AlwaysFirst {}, Shared = hall.new() {
+  var rng = random.new(seed)
+  later_seats = List.filled_by(players - 1, at => Size(at + 1))
+  play_against_model(players, rng.sample(later_seats, rng.between(1, players - 1)), seed)
 }
 
 // Starts a game in this room, ends all of its connections, and returns a line for coming back.
