@@ -104,8 +104,62 @@ test "a computer isn't out of time, however late the check comes" {
   }
 }
 
+// Seats ann, bo and rex, and starts a game in which rex draws from these positions in his purse.
+fn started_with_rex(draws: [Int]) -> Room {
+  var room = new("parlor")
+  room.join(ann, "ann")
+  room.join(bo, "bo")
+  room.ask(ann, :invite("rex"))
+  for at in draws { Random.below.answer_next(at) }
+  room.ask(ann, :start)
+  room
+}
+
+fn Room.wagers_that_close(edit self, last: ClientId) -> Text {
+  @ask(last, :play(:wager(:pass)))
+  told = @take_letters().map(letter => copy letter.text)
+  told.first_where(text => text.starts_with("Wagers are closed")) else panic("they're still open")
+}
+
+test "a computer's wager is sealed until everyone has made theirs" {
+  var room = started_with_rex([0, 0, 0, 0])  // 1 1 1 3
+  for at in [0, 0, 0, 1] { Random.below.answer_next(at) }
+  turn: List<(ClientId, Move)> = [
+    (ann, :stuff([1, 5, 7, 9])),
+    (bo, :stuff([3, 5, 7, 9])),
+    (ann, :choose(:yoyo)),
+    (bo, :wager(:pass)),
+  ]
+  heard = room.heard_by_bo(turn + List.filled(4, (ann, Move.shake)))
+  expect heard.any(letter => letter.text.contains("ann pays 1 + 1 + 1 + 1 for the yoyo"))
+
+  room.ask(bo, :play(:choose(:drum)))
+  about_rex = room.take_letters().filter(letter => letter.text.contains("rex"))
+  expect about_rex
+    == [ann, bo].map(to => Letter { to, text: "rex has a word with the shopkeeper." })
+  expect room.wagers_that_close(ann) == "Wagers are closed: ann passes, rex bets yes x2."
+}
+
+// All that ann and bo are told, without their keys, while bo has yet to wager on the first toy.
+fn beside_rex(draws: [Int], toy: Toy) -> List<Letter> {
+  var room = started_with_rex(draws)
+  for client in [ann, bo] { room.ask(client, :play(:stuff([1, 3, 5, 7]))) }
+  room.ask(ann, :play(:choose(toy)))
+  for client in [ann, bo] { room.ask(client, :look) }
+  room.take_letters().filter(letter => not letter.text.starts_with("If you're cut off"))
+}
+
+type Draw = Int where 0 <= it < 12
+
+test "what people hear doesn't depend on a computer's coins or sealed wager" (
+  draws: [Draw; 4],
+  toy: Toy,
+) {
+  expect beside_rex(draws.map(at => Int(at)), toy) == beside_rex([0, 0, 0, 0], toy)
+}
+
 // A game whose players act at random: in turn or out of it, on time or late, leaving, being cut off
-// and coming back. Their names are p0, p1 and so on.
+// and coming back. Their names are p0, p1 and so on, and any computers sit last.
 type Session {
   room: Room,
   rng: random.Rng,
@@ -121,18 +175,22 @@ type Step =
   | come_back(seat: Size)
   | wait(Duration)
 
-fn Session.new(players: PlayerCount, seed: u64) -> Session {
+fn Session.new(people: Size, seed: u64, computers: Size = 0) -> Session {
   var room = new("parlor")
-  for seat in 0..players { room.join(seat, "p{seat}") }
+  for seat in 0..people { room.join(seat, "p{seat}") }
+  for seat in people..people + computers { room.ask(0, :invite("p{seat}")) }
   room.ask(0, :start)
-  Session { room, rng: random.new(seed), next_client: players }
+  Session { room, rng: random.new(seed), next_client: people }
 }
+
+fn Session.people(self) -> Size { @room.seats.count(seat => not seat.is_computer()) }
 
 fn Session.pick_step(edit self, now: Game) -> Step {
   if @planned.pop() is some(step) { return step }
   awaited = now.awaited_seats()
   anyone = @rng.below(now.players.size)
   seat = if @rng.chance(0.6) { awaited[@rng.below(awaited.size)] } else { anyone }
+  if @room.seats[seat].is_computer() { return :wait(Duration.from_seconds(@rng.between(1, 5))) }
   if @room.seats[seat].client() is none { return :come_back(seat) }
   match @rng.below(13) {
     0 if @can_spare_a_player() => :leave(seat)
@@ -238,7 +296,7 @@ fn Session.act_in_secret(
   is_other_way: Bool,
 ) -> List<Letter>? {
   players = now.players.size
-  owner = secret.seat % players
+  owner = secret.seat % @people()
   if now.round != secret.round or not now.is_waiting_for(owner) { return none }
   if @room.seats[owner].presence is :held(_) { return none }  // They can act once they're back.
   match (secret.kind, now.phase) {
@@ -271,22 +329,28 @@ fn Session.act_in_secret(
 // and then the owner leaves.
 fn Session.plan_prying(edit self, owner: Size) {
   if @rng.chance(0.5) { return }
-  @planned = [Step.leave(owner)] + List.filled_by(@room.seats.size, seat => Step.come_back(seat))
+  @planned = [Step.leave(owner)] + List.filled_by(@people(), seat => Step.come_back(seat))
 }
 
 // The lines that one step sent to each seat.
 type Heard { lines: List<List<Text>> }
 
 // What everyone but the secret's owner hears at each step, until the secret's round is over.
-fn overhear(players: PlayerCount, seed: u64, secret: Secret, is_other_way: Bool) -> List<Heard> {
+fn overhear(
+  people: Size,
+  computers: Size,
+  seed: u64,
+  secret: Secret,
+  is_other_way: Bool,
+) -> List<Heard> {
   with Random = FakeRandom { seed } {
-    var session = Session(players, seed), steps = List<Heard>()
-    var seat_of_client = List.filled_by(players, seat => seat)
+    var session = Session(people, seed, computers), steps = List<Heard>()
+    var seat_of_client = List.filled_by(people, seat => seat)
     session.fewest_present = 2  // so that someone besides the owner is always listening
-    keys = session.room.seats.map(seat => seat.persons_key())
+    keys = session.room.seats[..people].map(seat => seat.persons_key())
     while copy session.room.playing is some(now) and now.round <= secret.round {
       letters = if session.act_in_secret(now, secret, is_other_way) is some(sent) {
-        session.plan_prying(secret.seat % players)
+        session.plan_prying(secret.seat % people)
         sent
       } else {
         step = session.pick_step(now)
@@ -294,14 +358,14 @@ fn overhear(players: PlayerCount, seed: u64, secret: Secret, is_other_way: Bool)
         session.take_step(step)
       }
 
-      var lines = List.filled(players, List<Text>())
+      var lines = List.filled(people, List<Text>())
       for letter in letters {
         seat = seat_of_client[letter.to]
         expect keys.all(key => key == keys[seat] or not letter.text.contains(key))
         lines[seat] += letter.text.lines().map(line => without_odds(line))
       }
 
-      lines[secret.seat % players] = []
+      lines[secret.seat % people] = []
       steps.push(Heard { lines })
     }
 
@@ -331,19 +395,33 @@ fn expect_fair_difference(a: [Text], b: [Text], kind: SecretKind, owner: Int) {
   }
 }
 
+fn expect_secret_kept(people: Size, computers: Size, seed: u64, secret: Secret) {
+  one_way = overhear(people, computers, seed, secret, false)
+  other_way = overhear(people, computers, seed, secret, true)
+  for step, heard in one_way {
+    if heard == other_way[step] { continue }
+    for seat, lines in heard.lines {
+      expect_fair_difference(lines, other_way[step].lines[seat], secret.kind, secret.seat % people)
+    }
+
+    return
+  }
+}
+
 test "a secret changes nothing that others hear, until another coin falls or it's time to tell" (
   players: PlayerCount,
   seed: u64,
   secret: Secret,
 ) {
-  one_way = overhear(players, seed, secret, false)
-  other_way = overhear(players, seed, secret, true)
-  for step, heard in one_way {
-    if heard == other_way[step] { continue }
-    for seat, lines in heard.lines {
-      expect_fair_difference(lines, other_way[step].lines[seat], secret.kind, secret.seat % players)
-    }
+  expect_secret_kept(players, 0, seed, secret)
+}
 
-    return
-  }
+// The others hear each toy that a computer names, and each wager that it makes.
+test "nor does a person's secret change what a computer does" (
+  players: PlayerCount,
+  seed: u64,
+  secret: Secret,
+) {
+  computers = 1 + Int(seed % 4) % (players - 2)
+  expect_secret_kept(players - computers, computers, seed, secret)
 }
