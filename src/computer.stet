@@ -19,7 +19,25 @@ type View {
 }
 
 // The move of a computer whom the game is waiting for.
-pub fn move(now: Game, seat: Size) -> Move { view_from(now, seat).pick_move() }
+pub fn move(now: Game, seat: Size) -> Move {
+  // A person in its seat could have made it.
+  claim if game.has_to_move(now, seat) { game.is_allowed(now, seat, result) }
+
+  // It's picked from the View and nothing else.
+  claim View.pick_move.calls.size == 1
+  claim every View.pick_move(view) returned picked {
+    view == view_from(now, seat) and result == picked
+  }
+
+  view_from(now, seat).pick_move()
+}
+
+// A View doesn't depend on what's in the pig, or on anyone else's coins or sealed wager.
+pub proof fn view_keeps_secrets(a: Game, b: Game, seat: Size) {
+  require game.look_alike(a, b), a.paid == b.paid, game.agree_on_seat(a, b, seat)
+  require seat < a.players.size
+  claim view_from(a, seat) == view_from(b, seat)
+}
 
 fn view_from(now: Game, seat: Size) -> View {
   own = now.secrets(seat)
@@ -35,6 +53,8 @@ fn view_from(now: Game, seat: Size) -> View {
 }
 
 fn View.pick_move(self) -> Move {
+  claim if result is :stuff(coins) { game.is_drawn_from(@purse, coins, Random.below.calls) }
+
   match @phase {
     :stuffing => :stuff(game.draw_stuffing(@purse))
     :choosing => :choose(best_toy(@shelf, @picture()))
@@ -46,9 +66,24 @@ fn View.pick_move(self) -> Move {
 
 // The coins that it supposes are in the pig.
 fn View.picture(self) -> List<Coin> {
+  require @players >= 1
+  claim every coin: Coin {
+    result.count_of(coin) == max(@stuffing.count_of(coin) + @players - 1 - @paid.count_of(coin), 0)
+  }
+
   var pig = copy @stuffing
-  for _ in 1..@players { pig.extend(denominations) }
-  for coin in @paid {
+  for others in 0..@players - 1 {
+    invariant every kind: Coin { pig.count_of(kind) == @stuffing.count_of(kind) + others }
+
+    pig.extend(denominations)
+  }
+
+  spec whole = pig
+  for done, coin in @paid {
+    invariant every kind: Coin {
+      pig.count_of(kind) == max(whole.count_of(kind) - @paid[..done].count_of(kind), 0)
+    }
+
     if pig.find(coin) is some(at) { pig.remove(at) }
   }
 
@@ -61,6 +96,8 @@ fn chance_of(toy: Toy, pig: [Coin]) -> Chance { odds.of_paying(pig, game.max_sha
 type Prospect { toy: Toy, chance: Chance }
 
 fn best_toy(shelf: [Toy], pig: [Coin]) -> Toy {
+  claim shelf.has(result)
+
   prospects = shelf.map(toy => Prospect { toy, chance: chance_of(toy, pig) })
   var best = prospects.first() else panic("there are more toys than players")
   for prospect in prospects {
@@ -78,6 +115,14 @@ fn Prospect.beats(self, other: Prospect) -> Bool {
 }
 
 fn wager_on(toy: Toy, chance: Chance, marbles: Size) -> Wager {
+  claim result.cost(toy) <= marbles
+
+  // By its own odds, it gains on average from any bet that it makes.
+  claim if result is :bet(_, _) and chance.out_of > 0 {
+    chance.wins * result.gain(toy, true) + (chance.out_of - chance.wins) * result.gain(toy, false)
+      > 0
+  }
+
   // This is in percentage points, times `out_of`, so that nothing is rounded.
   lead = 100 * chance.wins - 10 * toy.guess * chance.out_of
   side: Side = if lead > 0 { :yes } else { :no }

@@ -77,7 +77,7 @@ pub type Game {
 
 pub fn new(players: PlayerCount) -> Game {
   claim result.phase is :stuffing and result.round == 1 and result.shaker() == 0
-  claim result.players.size == players
+  claim result.players.size == players and result.paid.is_empty()
   claim every player in result.players { player.marbles == 50 and player.toys.is_empty() }
   claim is_funded(result)
 
@@ -201,6 +201,7 @@ pub fn Game.play(edit self, seat: Size, move: Move) -> List<Event> fails Refusal
     }
   }
 
+  claim if succeeds { notes_payments(old self, self, result) }
   claim Money.shake.calls.size == Int(succeeds and move is :shake)
   claim if succeeds and old @phase is :shaking(toy) {
     every Money.shake returned coin { shakes_out(old self, self, toy, coin, result) }
@@ -288,6 +289,7 @@ fn Game.shake(edit self, toy: Toy) -> List<Event> {
   claim moves_on(old self, self, :shake)
   claim keeps_secrets(old self, self, (old self).shaker(), :shake, result)
   claim shows_true_odds(old self, self, toy, result)
+  claim notes_payments(old self, self, result)
 
   // This is stays_funded, which is only proved here a part at a time.
   claim if pig_will_last(old self) { pig_will_last(self) }
@@ -349,6 +351,7 @@ fn Game.end_turn(edit self) -> List<Event> {
   claim passes_turn(old self, self)
   claim @players == old @players and (@phase is :stuffing or @shelf == old @shelf)
   claim @phase is :choosing | :stuffing | :over
+  claim @paid == if @phase is :stuffing { [] } else { old @paid }
   claim @money.purses == old @money.purses and @money.shaken.is_empty()
   claim if @phase is :choosing {
     identical(@money, old @money)

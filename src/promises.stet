@@ -3,7 +3,7 @@
 part of game
 
 // A move is accepted exactly when this is true.
-spec fn is_allowed(game: Game, seat: Size, move: Move) -> Bool {
+pub spec fn is_allowed(game: Game, seat: Size, move: Move) -> Bool {
   if seat >= game.players.size { return false }
   match (move, game.phase) {
     (:stuff(coins), :stuffing) =>
@@ -86,6 +86,16 @@ spec fn ends_attempt(before: Game, after: Game, paid: [Coin]) -> Bool {
     } else {
       after.money.pig.is_empty() and is_permutation(after.money.till, before.money.till + whole_pig)
     }
+}
+
+// `paid` has just the coins that the room has been told were paid since the round began.
+spec fn notes_payments(before: Game, after: Game, events: [Event]) -> Bool {
+  if after.round != before.round { return after.paid.is_empty() }
+  if events.get(1) is some(:bought(_, _, made)) {
+    after.paid == before.paid + made.paid
+  } else {
+    after.paid == before.paid
+  }
 }
 
 // The game moves on as soon as everyone has stuffed or wagered, and not before. Only the end of an
@@ -290,7 +300,7 @@ pub proof fn waiting_keeps_secrets(a: Game, b: Game) {
   claim a.awaited_seats() == b.awaited_seats()
 }
 
-spec fn has_to_move(game: Game, seat: Int) -> Bool {
+pub spec fn has_to_move(game: Game, seat: Int) -> Bool {
   0 <= seat < game.players.size and match game.phase {
     :stuffing => game.stuffings[seat].size == 0
     :choosing | :shaking(_) => seat == game.shaker()
@@ -300,7 +310,7 @@ spec fn has_to_move(game: Game, seat: Int) -> Bool {
 }
 
 // Each coin comes from a random draw of its own, over all that was left in the purse.
-spec fn is_drawn_from(purse: [Coin], coins: [Coin], draws: [CallOf<Random.below>]) -> Bool {
+pub spec fn is_drawn_from(purse: [Coin], coins: [Coin], draws: [CallOf<Random.below>]) -> Bool {
   draw = draws.last() else return coins.is_empty()
   earlier = draws[..draws.size - 1]
   left = left_after(purse, earlier)
