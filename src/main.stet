@@ -6,6 +6,7 @@ import cli
 import net
 import tasks
 import server/listener
+import ./computer
 import ./game
 import ./hall { Shared }
 import ./room
@@ -13,6 +14,9 @@ import ./talk
 
 // The shopkeeper makes no move that gets around `move_for`'s rules.
 claim never uses game.Game.default_move except [room.Room.move_for]
+
+// Nor does a computer get around `move_computer`'s.
+claim never uses computer.move except [room.Room.move_computer]
 
 data Options is cli.Cli {
   listen: net.Address,  // where players connect

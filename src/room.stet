@@ -48,6 +48,9 @@ pub type Room {
   pub readonly latest_start: MonotonicTime? = none,
   letters: List<Letter> = [],
 }
+  // Just the people have keys, so nobody can come back to a computer's seat.
+  claim every seat in @seats { (seat.key is none) == (seat.presence is :computer) }
+
   // For as long as a game is on, every seat stays and keeps its key.
   claim every method {
     if old @playing is not none and @playing is not none { have_same_keys(old @seats, @seats) }
@@ -97,6 +100,11 @@ pub fn Room.join(edit self, client: ClientId, name: Name) {
     count == 16 and @seats.last() is some(seat) and seat.key == codec.hex(drawn)
   }
 
+  // Only people can keep a person out, no person loses their seat, and a refusal removes nobody.
+  claim succeeds == (old @playing is none and has_place_for(old @seats, name))
+  claim every seat in old @seats { seat.presence is :computer or @seats.has(seat) }
+  claim if fails { identical(self, old self) }
+
   if @playing is not none {
     fail Refused { reason: "A game is on in that room. {try_another_room}" }
   }
@@ -112,6 +120,11 @@ pub fn Room.join(edit self, client: ClientId, name: Name) {
   @sit_down(Seat { name, key: codec.hex(Random.bytes(16)), presence: :connected(client) })
 }
 
+spec fn has_place_for(seats: [Seat], name: Name) -> Bool {
+  seats.all(seat => seat.name != name)
+    and (seats.size < 6 or seats.any(seat => seat.presence is :computer))
+}
+
 const try_another_room = "Name another: join NAME ROOM."
 
 fn Room.invite(edit self, name: Name) {
@@ -122,6 +135,8 @@ fn Room.invite(edit self, name: Name) {
 }
 
 fn Room.dismiss(edit self, name: Name) {
+  claim every seat in old @seats { seat.presence is :computer or @seats.has(seat) }
+
   if @playing is not none { fail Refused { reason: only_between_games } }
   seat = @seats.find_where(it => it.name == name and it.is_computer())
     else fail Refused { reason: "No computer here has that name." }
@@ -136,6 +151,7 @@ fn Room.refuse_if_taken(self, name: Name) {
 
 fn Room.sit_down(edit self, seat: Seat) {
   require @playing is none
+  proved require (seat.key is none) == (seat.presence is :computer)
 
   @seats.push(seat)
   @tell_everyone("{seat.label()} sits down. {@seating()}")
@@ -164,6 +180,8 @@ pub fn Room.leave(edit self, client: ClientId) {
 
 // The seat stays, since its coins are in the pig and its wager stands.
 fn Room.hand_to_shopkeeper(edit self, seat: Size) {
+  proved require @seats.get(seat)?.presence != :computer
+
   @seats[seat].presence = :left
   @tell_everyone("{@seats[seat].name} has left, so the shopkeeper will play that seat.")
 }
@@ -252,6 +270,13 @@ fn Room.look(self, seat: Size) -> Text {
 }
 
 fn Room.play(edit self, seat: Size, move: Move) {
+  claim keeps_seats(old self, self)
+
+  // Whoever stuffs or wagers, those who have yet to do so get no more or less time for it.
+  claim if move is :stuff(_) | :wager(_) and @playing?.phase == old @playing?.phase {
+    @deadline == old @deadline
+  }
+
   names = @names()
   edit now = @playing else fail Refused { reason: "The game hasn't started." }
   events = now.play(seat, move) catch refusal {
@@ -299,7 +324,7 @@ fn Room.enforce_deadline(edit self, now: MonotonicTime) {
   while @is_overdue(now) {
     seat = @current_game().awaited_seats()[0]
     if @seats[seat].is_computer() {
-      @move_computer(seat)  // The check came late, which isn't the computer's fault.
+      @move_computer(seat, now)  // The check came late, which isn't the computer's fault.
     } else {
       @tell_everyone("{@seats[seat].name} is out of time, so the shopkeeper steps in.")
       @move_for(seat, now)
@@ -313,7 +338,7 @@ fn Room.make_due_moves(edit self, now: MonotonicTime) {
 
   if @is_deserted() { return }
   while @due_to_move(now) is some(seat) {
-    if @seats[seat].is_computer() { @move_computer(seat) } else { @move_for(seat, now) }
+    if @seats[seat].is_computer() { @move_computer(seat, now) } else { @move_for(seat, now) }
   }
 }
 
@@ -337,6 +362,9 @@ fn Room.move_for(edit self, seat: Size, now: MonotonicTime) {
   // No move is made for a player who is connected, or whose seat is held, until its time is up.
   proved require @seats.get(seat)?.presence == :left or (@deadline is some(due) and now >= due)
 
+  // The shopkeeper never steps in for a computer.
+  proved require @seats.get(seat)?.presence != :computer
+
   // No toy is named in the first 5 of a turn's 60 seconds.
   proved require if @playing?.phase == :choosing { @deadline is some(due) and due - now <= 55s }
 
@@ -345,7 +373,15 @@ fn Room.move_for(edit self, seat: Size, now: MonotonicTime) {
   @play(seat, @current_game().default_move(seat)) catch _ { panic("a default move was refused") }
 }
 
-fn Room.move_computer(edit self, seat: Size) {
+fn Room.move_computer(edit self, seat: Size, now: MonotonicTime) {
+  proved require @seats.get(seat)?.presence == :computer
+
+  // It names no toy in the first 5 of its 60 seconds, and doesn't shake in the first 2 of its 15.
+  proved require if @playing?.phase == :choosing { @deadline is some(due) and due - now <= 55s }
+  proved require if @playing?.phase is some(:shaking(_)) {
+    @deadline is some(due) and due - now <= 13s
+  }
+
   claim keeps_seats(old self, self)
 
   move = computer.move(@current_game(), seat)
