@@ -7,7 +7,8 @@ stuffs a piggy bank in secret, and then takes turns shaking out coins to pay a t
     tmp/main --listen 127.0.0.1:9000
 
 Each player connects, as with `nc 127.0.0.1 9000`, and types `join ann`, with their own name.
-When three or more are seated, anyone types `start`.
+When three or more are seated, anyone types `start`. To make up the number, `invite rex` seats a
+computer player.
 
 The server is for friends on a trusted network. It has no passwords, encryption or saving, so anyone
 who can reach it can take a free seat, and a restart ends every game.
@@ -39,6 +40,7 @@ most marbles at the end wins.
 | Type | To |
 |-|-|
 | `join ann`, `join ann attic` | take a seat, in the room `parlor` or in one that you name |
+| `invite rex`, `dismiss rex` | seat a computer player or remove one, between games |
 | `start` | begin a game |
 | `stuff 1 3 3 9` | put those coins in the pig |
 | `buy kite` | name your toy |
@@ -54,6 +56,24 @@ A line from the server that starts with `>` asks you for something, and one with
 or says why you're being disconnected. Each move has a time limit. If you miss it or leave, the
 shopkeeper moves for you. If you're cut off, your seat is held for 90 seconds, and the time for your
 move runs on.
+
+## Computer players
+A computer has the same purse, marbles and rules as anyone, knows only what a person in its seat
+would, and can win. It plays by this rule:
+
+- **It stuffs** random coins, drawn as the shopkeeper draws them.
+- **It pictures the pig** as its own four coins of this round, plus a 1, 3, 5, 7 and 9 for each other
+  player. For each coin paid for a toy this round, it takes one such coin out of the picture, if one
+  is left there. Its chance for a toy is the exact odds of paying from the pictured pig.
+- **It names** the toy on the shelf with the greatest chance times prize. A tie goes to the lower
+  price.
+- **It bets** yes if its chance is above the shopkeeper's guess, and no if below. It takes one slip
+  for each whole 5 percentage points between the two, unrounded, up to three, or as many of those as
+  it can afford. If that's none, it passes.
+
+It stuffs and wagers at once, names its toy after 5 seconds, and shakes every 2. People come first:
+a computer gives up its seat when a person joins a full room, and a room ends when its people have
+all left.
 
 ## What's proved and what's tested
 The proofs are about a game's moves and the events that they cause, in every round and for any
@@ -85,7 +105,7 @@ Proved:
   revealed after a round are the ones that each player put in. The coins that fall and the true odds
   are clues, as they're meant to be. The proof stops before the room, which sends those words to
   each player and adds its own lines about time-outs, leaving and keys.
-- **Keys.** A seat's key is made from 16 random bytes when its player sits down. A room lets a
+- **Keys.** A person's key is made from 16 random bytes when they sit down. A room lets a
   player back exactly when they give the whole key of a seat, and no other seat changes hands. That
   a key is told only to its owner, and stops working with its seat, is only tested.
 - **Time.** Being cut off or coming back changes neither the game nor its deadline. The shopkeeper
@@ -95,16 +115,30 @@ Proved:
 - **Holds.** The seat of a player who is cut off in a game is held for 90 seconds. While the game is
   on, every seat stays and keeps its key, and a check of the time ends just the holds that have run
   out. Telling a cut-off from a `quit`, and keeping a game with nobody connected, are only tested.
+- **Computers don't cheat.** A computer's move is one that the rules allow in its seat. It doesn't
+  depend on what's in the pig, or on anyone else's coins or sealed wager, beyond the coins that the
+  room was told were paid. Its own coins are drawn as the shopkeeper's are, and its moves cause the
+  same events as anyone's, so they're as secret. Which toy it names and what it bets are only tested.
+- **Computers' pace.** A computer never names a toy while more than 55 of its 60 seconds are left, or
+  shakes while more than 13 of its 15 are. Its stuffing or wager doesn't change the deadline of those
+  who have yet to make theirs, and the shopkeeper never moves for it. That it moves as soon as its
+  wait is over is only tested.
+- **People come first.** Between games, a room refuses a person only if the name is taken or six
+  people are seated, and a refusal removes nobody. Neither a join nor a `dismiss` removes a person,
+  and a computer has no key. Which computer makes way is only tested.
 
 Only tested:
 - That the room and the connections keep secrets. A random game is run twice with one stuffing or
   wager changed, through refusals, time-outs, cut-offs, leaving and coming back, and what the others
-  hear is compared. How long a reply takes isn't checked.
+  hear is compared, with and without computers. How long a reply takes isn't checked.
 - The four time limits, and that a stalled or absent player can't hold up a game. Random games check
   the deadline after each step, and others are compared each second with a plain model of time-outs,
   holds and the shopkeeper's moves, in src/model.tests.
+- That computers play by their rule, and never stall a game or keep one. The same model checks each
+  of their moves, and its time.
 - The 30 silent minutes, and the limit of 1,000 games with nobody connected, which test/kept.py also
-  reaches on the built server.
+  reaches on the built server. It does so again with five computers playing on in each game, and
+  times another player's `look`.
 - That a payment uses the fewest coins.
 - That a connection which is being closed can't take a seat or make a move.
 - Seats, the limits on connections, reading commands, and all that's printed. In test/play.py, bots
@@ -112,9 +146,10 @@ Only tested:
   marbles, the winners and who heard what.
 
 ## The code
-In src/, `payment`, `money`, `odds`, `shop` and `game` are the rules. `command` reads what players
-type, and `words` writes what they're told. A `room` runs one game for its seats, the `hall` holds
-all the rooms and outboxes, and `talk` serves one connection.
+In src/, `payment`, `money`, `odds`, `shop` and `game` are the rules, and `computer` picks a
+computer player's moves. `command` reads what players type, and `words` writes what they're told. A
+`room` runs one game for its seats, the `hall` holds all the rooms and outboxes, and `talk` serves
+one connection.
 
 `promises` states what each move is proved to do, `secrecy` proves that the words keep secrets, and
 src/proofs/ has the steps for the odds.
