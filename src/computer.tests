@@ -14,10 +14,14 @@ fn wagering_on(take now: Game, toy: Toy) -> Game {
   now
 }
 
-// Plays a turn in which nobody bets, and the coins fall from these positions in the pig.
-fn after_attempt(before: Game, toy: Toy, positions: [Int]) -> Game {
+// Plays a turn in which only the third seat may bet, and the coins fall from these positions in the
+// pig.
+fn after_attempt(before: Game, toy: Toy, positions: [Int], thirds_wager: Wager = :pass) -> Game {
   var now = wagering_on(before, toy)
-  for seat in now.awaited_seats() { _ = now.play(seat, :wager(:pass)) }
+  for seat in now.awaited_seats() {
+    _ = now.play(seat, :wager(if seat == 2 { thirds_wager } else { :pass }))
+  }
+
   for at in positions {
     Random.below.answer_next(at)
     _ = now.play(now.shaker(), :shake)
@@ -103,6 +107,19 @@ test "in whole games, computers choose and wager as the model does" (
       plain.play(seat, made)
     }
   }
+}
+
+test "a computer bets only what its own marbles cover" {
+  var now = stuffed([[1, 1, 1, 3], [1, 1, 1, 3], [1, 1, 1, 3]])
+
+  // The third seat loses 24 and 18 on the first two turns, and its own pig cracks.
+  now = after_attempt(now, :whistle, [0, 0], thirds_wager: :bet(:no, 3))
+  now = after_attempt(now, :boat, [0, 0, 0, 0], thirds_wager: :bet(:yes, 3))
+  now = after_attempt(now, :pony, [0, 0, 0, 0])
+  for seat in 0..3 { _ = now.play(seat, :stuff([7, 9, 9, 9])) }
+  now = wagering_on(now, :kite)
+  expect now.players[2].marbles == 8
+  expect move(now, 0) == :wager(:bet(:no, 3)) and move(now, 2) == :wager(:bet(:no, 1))
 }
 
 test "a computer draws its coins just as the shopkeeper would" (players: PlayerCount, seed: u64) {
