@@ -1,7 +1,10 @@
 # Notes
 
 ## Open questions
-None.
+- Is it right that `look` shows another player's purse as it was when the round began? The ticket
+  asks for it "as it shows mine", but the four coins missing from a purse are the ones that its
+  player has just put in, and rule 5 keeps those secret. So they stay in the purse that others see
+  until the round is over. Showing them gone any sooner would mean giving up rule 5.
 
 ## What must always hold
 1. I get my toy exactly when some selection of the coins I shook out equals its price.
@@ -20,6 +23,8 @@ None.
 11. A computer's coins and wager are as secret as mine, and every move that it makes is one that I
     could have made in its seat.
 12. Computers never stall a game, or keep one that would be dropped without them.
+13. `look` changes nothing in the game, and only I hear the answer.
+14. A purse that I'm shown never leaves out a coin that its player still has.
 
 ## Other rules
 - The shaker can't stop early, and the fourth coin still counts.
@@ -27,6 +32,9 @@ None.
 - If several selections pay, the one with the fewest coins is used.
 - Each round's first turn moves on by one seat. Players who tie for the most marbles share the win.
 - A wager is final, and can't cost more marbles than its player has. The shaker can't wager.
+- During a game, `look` and `back` show each other player's purse as it was when the round began,
+  smallest coin first. These lines follow the first one, in seat order, and include computers and
+  those who are cut off or have left. A player's own purse is shown as it is now.
 - Players get 90 seconds to stuff, 60 to name a toy, 45 to wager and 15 for each shake. Those
   times, holds, the shopkeeper's 5 seconds and a computer's waits are checked once a second, and a
   move or a `back` that arrives before the check counts.
