@@ -106,6 +106,12 @@ pub fn Game.winners(self) -> List<Size> {
   @seats().filter(seat => @players[seat].marbles == most)
 }
 
+// A purse as it was when the round began, which anyone can count from the rounds before. It still
+// has this round's stuffing, since leaving those coins out would tell which they were.
+pub fn Game.public_purse(self, seat: Size) -> List<Coin> {
+  (@money.purses[seat] + @stuffings[seat]).sorted()
+}
+
 // What only the player in one seat may be told.
 pub data Secrets { purse: List<Coin>, stuffing: List<Coin>, wager: Wager? }
 

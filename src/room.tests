@@ -282,6 +282,33 @@ test "whatever the players do, each move gets its own time and no more" (
   expect not session.room.is_overdue(due + 24h)
 }
 
+// Counts each purse as a careful player would on paper, from what's told after each round.
+test "whatever the players do, a look shows the others' purses less the coins that were revealed" (
+  players: PlayerCount,
+  seed: u64,
+) {
+  computers = Int(seed % 5) % (players - 1)
+  var session = Session(players - computers, seed, computers)
+  var on_paper = List.filled(players, "1 1 1 3 3 3 5 5 5 7 7 7 9 9 9".words().map(it => Text(it)))
+  while copy session.room.playing is some(now) {
+    lines = List.filled_by(players, seat => "p{seat}'s purse: {on_paper[seat].join(" ")}")
+    for seat in 0..players {
+      shown = session.room.look(seat).lines().map(line => Text(line))
+      expect shown[1..players] == lines[..seat] + lines[seat + 1..]
+      expect shown.count(line => line.contains("'s purse")) == players - 1
+    }
+
+    letters = session.take_step(session.pick_step(now))
+    for letter in letters.filter(it => it.to == letters[0].to) {
+      for line in letter.text.lines() {
+        [name, "put", "in", a, b, c, d] = line.words().list() else continue
+        edit purse = on_paper[name.strip_prefix("p")?.to_int() else continue]
+        for coin in [a, b, c, d] { purse.remove(purse.find(coin) else panic("it was spent")) }
+      }
+    }
+  }
+}
+
 type Round = Int where 1 <= it <= 3
 type SecretKind = own_stuffing | shopkeepers_stuffing | wager
 

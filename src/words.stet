@@ -111,6 +111,7 @@ fn hint(shaken: [Coin], toy: Toy) -> Text {
 pub fn look(now: Game, seat: Size, names: [Text]) -> Text {
   secrets = now.secrets(seat)
   var lines: List<Text> = ["Round {now.round} of {game.rounds}. {scores(now, names)}"]
+  lines += others_purses(now, seat, names)
   if now.phase is not :choosing or not now.is_waiting_for(seat) { lines.push(shelf(now)) }
   if now.phase is :wagering(toy) | :shaking(toy) {
     lines.push(narrate(:toy_named(now.shaker(), toy), now, names))
@@ -132,6 +133,11 @@ pub fn look(now: Game, seat: Size, names: [Text]) -> Text {
   }
 
   lines.join("\n")
+}
+
+fn others_purses(now: Game, seat: Size, names: [Text]) -> List<Text> {
+  others = List.filled_by(names.size, other => other).filter(other => other != seat)
+  others.map(other => "{names[other]}'s purse: {list_coins(now.public_purse(other))}")
 }
 
 pub fn explain(refusal: Refusal, now: Game, names: [Text]) -> Text {
