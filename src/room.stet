@@ -240,7 +240,7 @@ pub fn Room.ask(edit self, client: ClientId, request: Request) {
   seat = @seat_of(client)
   match request {
     :start => @start(seat)
-    :look => @tell(seat, @look(seat))
+    :look => return @tell(seat, @look(seat))  // Moves that are due wait for the next check.
     :invite(name) => @invite(name)
     :dismiss(name) => @dismiss(name)
     :play(move) => @play(seat, move)

@@ -104,6 +104,21 @@ test "a computer isn't out of time, however late the check comes" {
   }
 }
 
+test "a look makes no move, even one that's due at the next check of the time" {
+  var room = started()
+  for client in [ann, bo, cy] { room.ask(client, :play(:stuff([1, 3, 5, 7]))) }
+  room.leave(ann)
+  _ = room.take_letters()
+  _ = tasks.sleep(5s)
+  before = copy room.playing
+  room.ask(bo, :look)
+  expect room.playing == before
+  expect room.take_letters().map(letter => letter.to) == [bo]
+
+  room.keep_time(Clock.monotonic())
+  expect room.current_game().phase == :wagering(:drum)
+}
+
 // Seats ann, bo and rex, and starts a game in which rex draws from these positions in his purse.
 fn started_with_rex(draws: [Int]) -> Room {
   var room = new("parlor")
