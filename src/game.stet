@@ -48,10 +48,20 @@ pub type Game {
   money: Money,
   stuffings: List<List<Coin>>,  // what each seat put in this round
   wagers: List<Wager?>,         // each seat's, on this attempt
+
+  // Each seat's purse as it was when the round began, which anyone can count from the rounds
+  // before. Leaving out this round's coins any sooner would tell which they were.
+  pub readonly public_purses: List<List<Coin>>,
 }
   claim min_players <= @players.size <= max_players and 1 <= @round <= rounds
   claim @money.purses.size == @stuffings.size == @wagers.size == @players.size
   claim @turns_taken < @players.size or @phase is :over
+
+  // A public purse has the coins that its player still has, and those that they put in this round.
+  claim @public_purses.size == @players.size
+  claim every seat, shown in @public_purses {
+    money.is_remainder(@money.purses[seat], shown, @stuffings[seat])
+  }
 
   // Wagers are only held during an attempt, and never for the shaker.
   claim every seat, wager in @wagers {
@@ -80,10 +90,15 @@ pub fn new(players: PlayerCount) -> Game {
   claim result.players.size == players and result.paid.is_empty()
   claim every player in result.players { player.marbles == 50 and player.toys.is_empty() }
   claim is_funded(result)
+  claim every purse in result.public_purses {
+    purse == [1, 1, 1, 3, 3, 3, 5, 5, 5, 7, 7, 7, 9, 9, 9]
+  }
 
+  dealt = money.deal(players)
   Game {
     players: List.filled(players, Player {}),
-    money: money.deal(players),
+    public_purses: dealt.purses,
+    money: dealt,
     stuffings: List.filled(players, []),
     wagers: List.filled(players, none),
   }
@@ -104,12 +119,6 @@ pub fn Game.winners(self) -> List<Size> {
 
   most = @players.map(player => player.marbles).max() else panic("a game has players")
   @seats().filter(seat => @players[seat].marbles == most)
-}
-
-// A purse as it was when the round began, which anyone can count from the rounds before. It still
-// has this round's stuffing, since leaving those coins out would tell which they were.
-pub fn Game.public_purse(self, seat: Size) -> List<Coin> {
-  (@money.purses[seat] + @stuffings[seat]).sorted()
 }
 
 // What only the player in one seat may be told.
@@ -207,6 +216,7 @@ pub fn Game.play(edit self, seat: Size, move: Move) -> List<Event> fails Refusal
     }
   }
 
+  claim if succeeds { shows_only_revealed_coins_gone(old self, self) }
   claim if succeeds { notes_payments(old self, self, result) }
   claim Money.shake.calls.size == Int(succeeds and move is :shake)
   claim if succeeds and old @phase is :shaking(toy) {
@@ -296,6 +306,7 @@ fn Game.shake(edit self, toy: Toy) -> List<Event> {
   claim keeps_secrets(old self, self, (old self).shaker(), :shake, result)
   claim shows_true_odds(old self, self, toy, result)
   claim notes_payments(old self, self, result)
+  claim shows_only_revealed_coins_gone(old self, self)
 
   // This is stays_funded, which is only proved here a part at a time.
   claim if pig_will_last(old self) { pig_will_last(self) }
@@ -374,6 +385,7 @@ fn Game.end_turn(edit self) -> List<Event> {
 
   @money.empty_pig_into_till()
   opened = Event.pig_opened(replace(edit @stuffings, List.filled(@players.size, [])))
+  @public_purses = @money.purses
   if @round == rounds {
     @phase = :over
     return [opened, :game_ended]

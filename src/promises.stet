@@ -263,6 +263,25 @@ spec fn tells_wagers(game: Game, told: [(Size, Wager)]) -> Bool {
     and every seat, wager in game.wagers { wager is none or told.any(it => it.0 == seat) }
 }
 
+// The public purses are no secret. No move changes them until the pig is opened, and then each
+// loses just the coins that the room is told its player put in.
+spec fn shows_only_revealed_coins_gone(before: Game, after: Game) -> Bool {
+  if after.round == before.round and after.phase is not :over {
+    return after.public_purses == before.public_purses
+  }
+
+  after.public_purses.size == before.public_purses.size
+    and every seat, shown in after.public_purses {
+      money.is_remainder(shown, before.public_purses[seat], before.stuffings[seat])
+    }
+}
+
+// A purse that others are shown never leaves out a coin that its player still has.
+pub proof fn no_coin_is_left_out(game: Game, seat: Size) {
+  require seat < game.players.size
+  claim money.holds(game.public_purses[seat], game.money.purses[seat])
+}
+
 // Whether two games differ only in their secrets: which coins are in the pig, the till and each
 // purse, which ones each player put in, and the terms of each wager.
 pub spec fn look_alike(a: Game, b: Game) -> Bool {

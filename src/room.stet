@@ -237,6 +237,14 @@ fn Room.lobby_prompt(self) -> Text {
 }
 
 pub fn Room.ask(edit self, client: ClientId, request: Request) {
+  // A look changes nothing, and only the player who asked hears the answer.
+  claim if request is :look {
+    identical(self, Room { ..old self, letters: @letters })
+      and @letters.last() is some(answer)
+      and answer.to == client
+      and @letters == old @letters + [answer]
+  }
+
   seat = @seat_of(client)
   match request {
     :start => @start(seat)

@@ -17,11 +17,20 @@ pub proof fn explanation_keeps_secrets(a: Game, b: Game, refusal: Refusal, names
   game.waiting_keeps_secrets(a, b)
 }
 
-// What one player is told depends on no secrets but their own.
-pub proof fn private_words_keep_secrets(a: Game, b: Game, seat: Size, names: [Text]) {
+// A player's prompt depends on no secrets but their own.
+pub proof fn prompt_keeps_secrets(a: Game, b: Game, seat: Size) {
   require game.look_alike(a, b), game.agree_on_seat(a, b, seat)
-  require seat < names.size == a.players.size, a.phase is not :over
+  require seat < a.players.size, a.phase is not :over
   claim prompt(a, seat) == prompt(b, seat)
+
+  prove a.secrets(seat) == b.secrets(seat)
+  prove shelf(a) == shelf(b)
+}
+
+// Nor does their look. It shows what the others began the round with, which is no secret.
+pub proof fn look_keeps_secrets(a: Game, b: Game, seat: Size, names: [Text]) {
+  require game.look_alike(a, b), game.agree_on_seat(a, b, seat), a.public_purses == b.public_purses
+  require seat < names.size == a.players.size, a.phase is not :over
   claim look(a, seat, names) == look(b, seat, names)
 
   game.waiting_keeps_secrets(a, b)
@@ -29,6 +38,7 @@ pub proof fn private_words_keep_secrets(a: Game, b: Game, seat: Size, names: [Te
   prove a.shaker() == b.shaker()
   prove waiting_for(a, names) == waiting_for(b, names)
   prove scores(a, names) == scores(b, names)
+  prove others_purses(a, seat, names) == others_purses(b, seat, names)
   prove shelf(a) == shelf(b)
   prove prompt(a, seat) == prompt(b, seat)
   if a.phase is :wagering(toy) | :shaking(toy) {

@@ -137,7 +137,7 @@ pub fn look(now: Game, seat: Size, names: [Text]) -> Text {
 
 fn others_purses(now: Game, seat: Size, names: [Text]) -> List<Text> {
   others = List.filled_by(names.size, other => other).filter(other => other != seat)
-  others.map(other => "{names[other]}'s purse: {list_coins(now.public_purse(other))}")
+  others.map(other => "{names[other]}'s purse: {list_coins(now.public_purses[other])}")
 }
 
 pub fn explain(refusal: Refusal, now: Game, names: [Text]) -> Text {
