@@ -49,6 +49,16 @@ most marbles at the end wins.
 | `look`, `help`, `quit` | see how things stand, read the rules, or leave |
 | `back ROOM KEY` | return after being cut off, with the line that you got at the start |
 
+During a game, `look` counts the other players' coins for you, and so does `back`. After the round
+and the marbles comes a line for each of them, in seat order:
+
+    Round 2 of 3. Marbles: ann 50, bo 74, cy 50.
+    ann's purse: 3 3 5 5 5 7 7 7 9 9 9
+    cy's purse: 1 1 1 3 3 5 5 7 7 9 9
+
+These are their purses as the round began. The coins that they've put in since are secret, so they
+stay listed until the round is over. "Your purse" always has just what you have left.
+
 A bet goes to whichever attempt is open when it arrives, and is refused if none is. So that a late
 one doesn't land on the next toy, the shopkeeper never names a toy in a turn's first 5 seconds.
 
@@ -101,10 +111,15 @@ Proved:
 - **Turns** go round the table once in each of three rounds, and each round starts one seat on.
 - **Secrets.** No event tells who put in which coins before the round is over, or what was wagered
   before the wagers close. The words for an event, a prompt, `look` and a refused move don't depend
-  on anyone else's coins or sealed wager, and nor does whether a move is refused, or why. The coins
-  revealed after a round are the ones that each player put in. The coins that fall and the true odds
-  are clues, as they're meant to be. The proof stops before the room, which sends those words to
-  each player and adds its own lines about time-outs, leaving and keys.
+  on which coins anyone else has put in this round, or on their sealed wager, and nor does whether a
+  move is refused, or why. The coins revealed after a round are the ones that each player put in.
+  The coins that fall and the true odds are clues, as they're meant to be. The proof stops before
+  the room, which sends those words to each player and adds its own lines about time-outs, leaving
+  and keys.
+- **Looking** changes nothing in the room or its game, and the room answers only the player who
+  asked. The purses that the game keeps for others to see start full, lose just the coins that are
+  revealed after each round, and never leave out a coin that their player still has. Printing them,
+  under the right names and in order, is only tested.
 - **Keys.** A person's key is made from 16 random bytes when they sit down. A room lets a
   player back exactly when they give the whole key of a seat, and no other seat changes hands. That
   a key is told only to its owner, and stops working with its seat, is only tested.
