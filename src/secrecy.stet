@@ -22,9 +22,6 @@ pub proof fn prompt_keeps_secrets(a: Game, b: Game, seat: Size) {
   require game.look_alike(a, b), game.agree_on_seat(a, b, seat)
   require seat < a.players.size, a.phase is not :over
   claim prompt(a, seat) == prompt(b, seat)
-
-  prove a.secrets(seat) == b.secrets(seat)
-  prove shelf(a) == shelf(b)
 }
 
 // Nor does their look. It shows what the others began the round with, which is no secret.
