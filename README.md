@@ -86,79 +86,80 @@ a computer gives up its seat when a person joins a full room, and a room ends wh
 all left.
 
 ## What's proved and what's tested
-The proofs are about a game's moves and the events that they cause, in every round and for any
-number of players. They cover calls that return, and don't rule out a panic.
+These rules are proved for every round, and for three to six players. The proofs don't rule out a
+panic, and they leave out the jobs under "Only tested", which the rules also rely on.
 
 Proved:
 - **Moves.** A move is accepted exactly when the rules allow it, and a refused one changes nothing.
 - **Buying.** A shake wins the toy exactly when some selection of the fallen coins equals its price.
-  The pig cracks exactly when a fourth coin falls and none does.
+  The pig cracks exactly when a fourth coin falls and no selection does.
 - **Coins** are never created or lost, and each goes to the right place. A stuffing comes out of
   that player's own purse. A payment takes only fallen coins, adds up to the price, and returns the
   rest to the pig. A cracked pig gets all its coins back, and the shop empties it only after a
   round.
 - **Nothing runs out.** There's always a coin in the pig for a player who has to shake, and four in
   the purse of one who has to stuff. No wager can lose more marbles than its player has.
-- **Chance.** A shake draws one random position from the whole pig, and that coin falls. When the
-  shopkeeper stuffs for a player, each coin is drawn in that way from what's left in their purse.
-  That each position is equally likely is the system generator's promise, and is only tested.
-- **Wagers** close when everyone but the shaker has made one, and no coin falls before that. None is
-  accepted or changed afterward, and the event that closes them lists the ones that were made.
-- **The true odds** after an attempt are exactly the share of all orders of shakes that would have
-  paid, from the pig as it was before the first shake. Printing and rounding them is only tested.
+- **Chance.** Each shake draws one coin at random from the whole pig. When the shopkeeper or a
+  computer stuffs, each coin is drawn at random from what's left in the purse.
+- **Wagers** close when everyone but the shaker has bet or passed, and no coin falls before that.
+  None is accepted or changed afterward, and the room is told just the ones that were made.
+- **The true odds** are exactly the chance of paying within four shakes, from the pig as it was
+  before the first one.
 - **Marbles** change only when an attempt ends, by just the shaker's prize and what each wager won
-  or lost. The winners are those with the most. Printing these amounts and names is only tested.
+  or lost. The winners are those with the most.
 - **Turns** go round the table once in each of three rounds, and each round starts one seat on.
-- **Secrets.** No event tells who put in which coins before the round is over, or what was wagered
-  before the wagers close. The words for an event, a prompt, `look` and a refused move don't depend
-  on which coins anyone else has put in this round, or on their sealed wager, and nor does whether a
-  move is refused, or why. The coins revealed after a round are the ones that each player put in.
-  The coins that fall and the true odds are clues, as they're meant to be. The proof stops before
-  the room, which sends those words to each player and adds its own lines about time-outs, leaving
-  and keys.
-- **Looking** changes nothing in the room or its game, and the room answers only the player who
-  asked. The purses that the game keeps for others to see start full, lose just the coins that are
-  revealed after each round, and never leave out a coin that their player still has. Printing them,
-  under the right names and in order, is only tested.
-- **Keys.** A person's key is made from 16 random bytes when they sit down. A room lets a
-  player back exactly when they give the whole key of a seat, and no other seat changes hands. That
-  a key is told only to its owner, and stops working with its seat, is only tested.
-- **Time.** Being cut off or coming back changes neither the game nor its deadline. The shopkeeper
-  moves for a player who is connected, or whose seat is held, only once that deadline has come, and
-  never names a toy while more than 55 of the turn's 60 seconds are left. Setting the deadline, and
-  checking it each second, are only tested.
-- **Holds.** The seat of a player who is cut off in a game is held for 90 seconds. While the game is
-  on, every seat stays and keeps its key, and a check of the time ends just the holds that have run
-  out. Telling a cut-off from a `quit`, and keeping a game with nobody connected, are only tested.
-- **Computers don't cheat.** A computer's move is one that the rules allow in its seat. It doesn't
-  depend on what's in the pig, or on anyone else's coins or sealed wager, beyond the coins that the
-  room was told were paid. Its own coins are drawn as the shopkeeper's are, and its moves cause the
-  same events as anyone's, so they're as secret. Which toy it names and what it bets are only tested.
-- **Computers' pace.** A computer never names a toy while more than 55 of its 60 seconds are left, or
-  shakes while more than 13 of its 15 are. Its stuffing or wager doesn't change the deadline of those
-  who have yet to make theirs, and the shopkeeper never moves for it. That it moves as soon as its
-  wait is over is only tested.
+- **Secrets.** The game's announcements, prompts, refusals and answers to `look` don't give away who
+  else put in which coins until the round is over, or anyone else's wager until the wagers close.
+  The coins that fall and the true odds are clues, as they're meant to be. The coins revealed after
+  a round are the ones that each player put in.
+- **Looking** changes nothing, and only the player who asked gets the answer. The purses that others
+  see start full, lose just the coins that are revealed after each round, and never leave out a coin
+  that their player still has.
+- **Keys.** A person's key is made from 16 random bytes when they sit down. A room lets a player
+  back exactly when they give the whole key of one of its seats, and no other seat changes hands.
+- **Time.** Being cut off or coming back makes no move, and wins no more time. The shopkeeper
+  doesn't move for a player who is connected, or whose seat is held, until their time is up. It
+  never names a toy in a turn's first 5 seconds.
+- **Held seats.** A player who is cut off in a game gets a hold of 90 seconds, which the clock ends
+  no sooner. Every seat stays and keeps its key while the game is on. But a hold ends with its game,
+  and the server drops a game with nobody connected if it's already keeping 1,000 of those.
+- **Computers don't cheat.** The move that's picked for a computer's seat is one that the rules
+  allow there. It goes only by that seat's own coins and what everyone has been told, and not by
+  what's in the pig, or anyone else's coins or sealed wager. Its coins and wager are as secret as
+  anyone's.
+- **Computers' pace.** A computer waits at least 5 seconds to name a toy, and 2 before each shake.
+  Its stuffing or wager takes no time from those who have yet to make theirs, and gives them none.
+  The shopkeeper never moves for it.
 - **People come first.** Between games, a room refuses a person only if the name is taken or six
   people are seated, and a refusal removes nobody. Neither a join nor a `dismiss` removes a person,
-  and a computer has no key. Which computer makes way is only tested.
+  and a computer has no key.
 
 Only tested:
-- That the room and the connections keep secrets. A random game is run twice with one stuffing or
-  wager changed, through refusals, time-outs, cut-offs, leaving and coming back, and what the others
-  hear is compared, with and without computers. How long a reply takes isn't checked.
-- The four time limits, and that a stalled or absent player can't hold up a game. Random games check
-  the deadline after each step, and others are compared each second with a plain model of time-outs,
-  holds and the shopkeeper's moves, in src/model.tests.
-- That computers play by their rule, and never stall a game or keep one. The same model checks each
-  of their moves, and its time.
-- The 30 silent minutes, and the limit of 1,000 games with nobody connected, which test/kept.py also
-  reaches on the built server. It does so again with five computers playing on in each game, and
-  times another player's `look`.
-- That a payment uses the fewest coins.
-- That a connection which is being closed can't take a seat or make a move.
-- Seats, the limits on connections, reading commands, and all that's printed. In test/play.py, bots
-  play 40 games at once on the built server, and audit each sale, the odds, the turns, everyone's
-  marbles, the winners and who heard what.
+- **Whose move it is.** That each command is read correctly and played for the person who typed it,
+  and that a move by a computer or the shopkeeper is the one that was picked for that seat.
+- **What's printed.** That names, coins, purses, marbles and rounded odds are written out correctly.
+  In test/play.py, bots play 40 games at once on the built server, and audit each sale, the odds,
+  the turns, everyone's marbles, the winners and who heard what.
+- **Who hears what.** That a player's key, prompts and coins are sent to them alone, and that the
+  lines about time-outs, leaving and coming back keep secrets. A random game is run twice with one
+  stuffing or wager changed, with and without computers, and what the others hear is compared. How
+  long a reply takes isn't checked.
+- **The clock.** The proofs about time go by the deadline that was set for a move. Setting the four
+  time limits and checking them each second are only tested, and so is that a stalled or absent
+  player can't hold up a game. Random games are compared each second with a plain model, in
+  src/model.tests.
+- **Fair draws.** That every coin is equally likely in a random draw, as the system's generator
+  promises.
+- **How computers play.** Which toy they name, what they bet, that they move as soon as their wait
+  is over, and that they never stall a game or keep one alive. The same model checks each move and
+  its time.
+- **Seats.** Telling a cut-off from a `quit`, that a key stops working when its seat is given up,
+  and which computer makes way for a person.
+- **Games with nobody connected.** That they're kept, up to the limit of 1,000. test/kept.py reaches
+  that limit on the built server, with and without computers, and times another player's `look`.
+- **Connections.** Their limits, such as the 30 silent minutes, and that one which is being closed
+  can't take a seat or make a move.
+- **Payments.** That each uses the fewest coins.
 
 ## The code
 In src/, `payment`, `money`, `odds`, `shop` and `game` are the rules, and `computer` picks a
