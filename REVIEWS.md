@@ -33,3 +33,39 @@ Each of these follows README.md and NOTES.md, but could hurt a player. The worst
 4. **One caller can use up all 1,000 kept games.** A script started 1,000 games with computers and
    hung up on each, in 0.13 seconds. ann, who was playing two computers, was then cut off, and her
    key was refused 0.3 seconds later: her game was gone. This matters only off a trusted network.
+
+## 2027-01-07, a second look, at 8ec4ada
+**No bug found.** This went where the review above didn't, again on the built server and in real
+time:
+
+- **People's games.** 2,000 games of three to six people, with every line that each of them heard
+  compared with a separate model. They had lopsided pigs, odds of 0%, under 1%, over 99% and 100%,
+  players with no marbles, ties of two to six, and names such as `quit` and `shopkeeper`. Players
+  came back in every phase, after a close, a reset, a long line, a takeover, or all being cut off.
+- **People and computers together.** 300 games at once, in which people quit, were cut off and came
+  back at random. All of them ended, and the time-outs, holds and waits that came up were on time.
+- **Chance.** Each of the four shakes, over 26,760 attempts, and 3,000 of the shopkeeper's stuffings.
+  There were 8,623 sales, where the odds shown add up to 8,639.
+- **Clients.** Typing a byte every 12 seconds, news in the middle of a line, a half-closed pipe of
+  20,000 commands, lines after `quit`, an HTTP request, telnet's option bytes, and IPv6. A flood of
+  `invite` from four seats didn't disconnect a fifth, and one of blank lines slowed nobody.
+- **Faults.** Links that drop every packet, for 40 seconds or for good, a full server, and a server
+  that was suspended. 60,000 abandoned rooms left it at 5 MB, and games were kept again once the
+  holds of the first 1,000 had run out.
+
+### More for the owner to decide
+The four above are still open. These could hurt a player too, and the worst is first.
+
+5. **A link that dies silently holds up a game for about 17 minutes.** Just after `start`, all
+   packets to ann were dropped. The others only heard "ann is cut off" 1,033 seconds later, and the
+   shopkeeper waited out each of her time limits meanwhile. They can't skip a missing player. This
+   also corrects 2: between games, such a seat was freed after 193 seconds, or 938 if the room had
+   news for it. It takes 30 minutes only if her machine still answers.
+6. **A full server refuses the key of a held seat.** With 256 file descriptors, it took 160
+   connections. cy was cut off, a newcomer took the free place, and cy's `back` got "The server is
+   full. Try again later." Nor can a player then replace their own dead connection. That's the
+   listener's way of holding off callers, but NOTES.md's rule 8 makes no exception for it.
+7. **Holds run out while the server is suspended.** All the players of 20 games were cut off, and the
+   server was stopped for 100 seconds by SIGSTOP. One from each game sent `back` about 6 seconds into
+   their hold. When it resumed, 14 of them got "No seat has that key." Bets sent during such a pause,
+   on connections that were already open, all counted.
