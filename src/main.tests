@@ -846,6 +846,140 @@ test "a computer and a player who has left are listed by name, and their coins s
   })
 }
 
+// Has a player make each move that they're asked for, and returns what they heard.
+fn answer_prompts(name: Str) -> Text {
+  var heard = "", told = receive(name)
+  while told != "" {
+    heard += told
+    told = send(name, reply_to(told))
+  }
+
+  heard
+}
+
+// Has bo and cy make each move at once, until bo hears this news. Returns all that he heard.
+fn play_until(news: Str) -> Text {
+  var heard = ""
+  while not heard.contains(news) {
+    expect not heard.contains("=== The game is over ===")
+    heard += answer_prompts("bo")
+    _ = answer_prompts("cy")
+  }
+
+  heard
+}
+
+fn Started.is_just_after(self, time: Duration) -> Bool {
+  time <= Duration.from_ms(checkpoint().at - @at) <= time + 3s
+}
+
+fn Started.cut_off_reason(self, name: Str) -> Text {
+  back = @back.get(name) else panic("{name} isn't playing")
+  "! You ran out of time twice in a row. To return, connect again and type: {back}"
+}
+
+const anns_time_out = "ann is out of time, so the shopkeeper steps in.\n"
+
+// Starts a game, and plays until ann has missed her stuffing.
+fn start_without_ann() -> Started {
+  started = start_timed()
+  for name in ["bo", "cy"] { _ = send(name, "stuff 1 3 5 7\n") }
+  _ = play_until(anns_time_out)
+  expect started.is_just_after(90s)
+  expect not write_bytes("ann", "", 200ms).is_closed()
+  started
+}
+
+test "a player who runs out of time twice in a row is cut off, and then not waited for"
+    with scenarios {
+  with_server(() => {
+    started = start_without_ann()
+    expect play_until(anns_time_out)
+      .starts_with("{anns_time_out}{cut_off_notice("ann")}ann wants the drum")
+    expect started.is_just_after(150s)
+    last = write_bytes("ann", "", 1s)
+    expect last.is_closed()
+    expect last.bytes().utf8_lossy() == anns_time_out + started.cut_off_reason("ann")
+
+    held = play_until("ann has left, so the shopkeeper will play that seat.\n")
+    expect started.is_just_after(240s) and not held.contains("is cut off")
+    expect not play_until("=== The game is over ===").contains("out of time")
+  })
+}
+
+// From ann's first turn, she misses her shakes and her wager on bo's turn, and then the one on
+// cy's.
+fn Started.expect_cut_off_on_cys_turn(self) {
+  heard = play_until("cy wants the ")
+  expect heard.count(anns_time_out) == heard.cut_text("--- bo picks up").0.count("Clink!") + 1
+  expect not heard.contains("is cut off") and not write_bytes("ann", "", 200ms).is_closed()
+
+  expect play_until(anns_time_out).contains(anns_time_out + cut_off_notice("ann"))
+  expect receive("ann").ends_with(@cut_off_reason("ann"))
+}
+
+test "a player's own move starts the count again, and missed shakes don't count" with scenarios {
+  with_server(() => {
+    started = start_without_ann()
+    _ = send("ann", "buy pony\n")
+    started.expect_cut_off_on_cys_turn()
+  })
+}
+
+test "coming back starts the count again" with scenarios {
+  with_server(() => {
+    started = start_without_ann()
+    expect play_until(anns_time_out).contains(cut_off_notice("ann"))
+    close("ann")
+    started.wait_until(155s)
+    expect started.come_back("ann").contains("ann is back.\n")
+    started.expect_cut_off_on_cys_turn()
+  })
+}
+
+test "missed shakes, a look or a refused move don't start the count again" with scenarios {
+  with_server(() => {
+    started = start_timed_turn("1 3 5 7")
+    _ = play_until(anns_time_out)
+    expect send("ann", "look\nbuy kite\n").contains("! You can't do that now.")
+    expect not play_until("bo wants the ").contains("is cut off")
+    expect play_until(anns_time_out).contains(anns_time_out + cut_off_notice("ann"))
+    expect receive("ann").ends_with(started.cut_off_reason("ann"))
+  })
+}
+
+test "a new game starts the count again" with scenarios {
+  with_server(() => {
+    _ = start_last_attempt()
+    _ = send("cy", "pass\n")
+    expect play_until("=== The game is over ===").contains(anns_time_out)
+
+    _ = send("cy", "start\nstuff 1 3 5 7\n")
+    expect not play_until(anns_time_out).contains("is cut off")
+    expect play_until(anns_time_out).contains(cut_off_notice("ann"))
+  })
+}
+
+// Plays a game until bo has named its last toy. Times count from then.
+fn start_last_attempt() -> Started {
+  started = start_timed()
+  play_round(first_stuffings)
+  play_round(second_stuffings)
+  for seat, name in trio {
+    _ = send(name, "stuff {["5 7 7 7", "3 3 3 5", "1 1 3 5"][seat]}\n")
+  }
+
+  for (shaker, toy) in [("cy", "kite"), ("ann", "drum")] {
+    _ = send(shaker, "buy {toy}\n")
+    for name in trio { _ = send(name, "pass\n") }
+    _ = send(shaker, "shake\n".repeat(4))
+  }
+
+  expect send("bo", "buy pony\n").ends_with("bo wants the pony, which costs 21.\n")
+  skip_output()
+  Started { ..started, at: checkpoint().at }
+}
+
 test "a shutdown tells the players, and doesn't wait for them" with scenarios {
   with_server(() => {
     _ = join("ann")
