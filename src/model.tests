@@ -14,6 +14,7 @@ pub data Model {
   game: Game,
   players: List<Whereabouts>,
   waiting_since: MonotonicTime,
+  missed: List<Int>,  // how many moves in a row each player has run out of time for
   said: List<Text> = [],  // to everyone who is here
   paid: List<Coin> = [],  // in the sales that were announced in this round
 }
@@ -23,6 +24,7 @@ pub fn start(players: PlayerCount, computers: [Size] = []) -> Model {
     game: game.new(players),
     players: List.filled(players, :here),
     waiting_since: Clock.monotonic(),
+    missed: List.filled(players, 0),
   }
 
   for seat in computers { model.players[seat] = :computer }
@@ -48,7 +50,13 @@ pub fn Model.leave(edit self, seat: Size) {
 
 pub fn Model.come_back(edit self, seat: Size) {
   @players[seat] = :here
+  @missed[seat] = 0
   @said.push("p{seat} is back.")
+}
+
+pub fn Model.play_own(edit self, seat: Size, move: Move) {
+  @missed[seat] = 0
+  @play(seat, move)
 }
 
 pub fn Model.play(edit self, seat: Size, move: Move) {
@@ -122,6 +130,8 @@ pub fn Model.check_time(edit self) {
   if @is_on() and now - @waiting_since >= promised_time(@game.phase) {
     for seat in @game.awaited_seats() {
       @said.push("p{seat} is out of time, so the shopkeeper steps in.")
+      if @game.phase is not :shaking(_) { @missed[seat] += 1 }
+      if @players[seat] is :here and @missed[seat] == 2 { @cut_off(seat) }
       @play(seat, @game.default_move(seat))
     }
   }

@@ -297,6 +297,51 @@ test "whatever the players do, each move gets its own time and no more" (
   expect not session.room.is_overdue(due + 24h)
 }
 
+// Has everyone but the silent player come back if need be, and make each move at once.
+fn Session.play_around(edit self, silent: Size) {
+  while @room.playing is some(now)
+      and now.awaited_seats().first_where(it => it != silent and not @room.seats[it].is_computer())
+        is some(seat) {
+    move = now.default_move(seat)
+    _ = @take_step(:come_back(seat))
+    _ = @take_step(:send(seat, :play(move)))
+  }
+}
+
+test "someone who stops answering costs at most two time limits, one turn's shakes and one hold" (
+  players: PlayerCount,
+  seed: u64,
+) {
+  computers = Int(seed % 5) % (players - 1)
+  var session = Session(players - computers, seed, computers)
+  silent = session.rng.below(session.people())
+  for _ in 0..session.rng.below(200) {
+    _ = session.take_step(session.pick_step(copy session.room.playing else return))
+  }
+
+  if session.room.playing is none { return }
+  for seat in 0..session.people() { _ = session.take_step(:come_back(seat)) }
+
+  // What the others have waited for while the player was connected, and for how long since.
+  var moves = List<(Int, Int, Phase, Int)>(), turns_of_shakes = List<Int>(), held_for = 0s
+  loop {
+    session.play_around(silent)
+    now = copy session.room.playing else break
+    if now.is_waiting_for(silent) {
+      match session.room.seats[silent].presence {
+        :connected(_) if now.phase is :shaking(_) => turns_of_shakes.push_unique(now.round)
+        :connected(_) => moves.push_unique(stage(now))
+        :held(_) => held_for += 1s
+        :left | :computer => expect now.phase is :choosing  // for the shopkeeper's 5 seconds
+      }
+    }
+
+    _ = session.take_step(:wait(1s))
+  }
+
+  expect moves.size <= 2 and turns_of_shakes.size <= 1 and held_for <= 90s
+}
+
 // Counts each purse as a careful player would on paper, from what's told after each round.
 test "whatever the players do, a look shows the others' purses less the coins that were revealed" (
   players: PlayerCount,

@@ -108,7 +108,7 @@ fn Match.act(edit self, seat: Size, action: Action) {
     :move => if @model.game.is_waiting_for(seat) {
       move = @model.game.default_move(seat)
       run_line(client, line_for(move))
-      @model.play(seat, move)
+      @model.play_own(seat, move)
       @model.play_unattended()
     }
     :quit => {
@@ -149,10 +149,25 @@ fn Match.come_back(edit self, seat: Size) {
 fn Match.wait(edit self, seconds: Int) {
   for _ in 0..seconds {
     _ = tasks.sleep(500ms)
+    before = copy @model.players
     @model.check_time()
     _ = tasks.sleep(500ms)
     @expect_same_news()
+    for seat, was in before {
+      if was is :here and @model.players[seat] is not :here { @expect_timed_out(seat) }
+    }
   }
+}
+
+fn Match.expect_timed_out(self, seat: Size) {
+  back = @back_lines.get(seat) else panic("a computer has no key")
+  last = take_outbox(@clients[seat])
+  expect last.is_last and last.text.ends_with("""
+    p{seat} is out of time, so the shopkeeper steps in.
+    ! You ran out of time twice in a row. To return, connect again and type: {back}
+
+    """)
+  disconnect(@clients[seat])
 }
 
 fn Match.expect_same_news(edit self, except: Size? = none) {
