@@ -25,6 +25,8 @@
 12. Computers never stall a game, or keep one that would be dropped without them.
 13. `look` changes nothing in the game, and only I hear the answer.
 14. A purse that I'm shown never leaves out a coin that its player still has.
+15. Someone who stops answering costs the others at most two time limits, one turn's shakes and one
+    hold in a game.
 
 ## Other rules
 - The shaker can't stop early, and the fourth coin still counts.
@@ -44,6 +46,9 @@
   a player who has left stands, and they can still win.
 - During a game, a player whose connection ends for any reason but `quit` is cut off, and their seat
   is held for 90 seconds. `back` ends the hold, and being cut off again starts a new one.
+- The others hear that a player is cut off for two time-outs straight after the second "out of time"
+  line. A `look` or a refused move doesn't start the count again, but the player's own shake does.
+  Time-outs during a hold don't extend it.
 - A player has left when they type `quit`, when their hold runs out, or when their connection ends
   outside a game. If a move's time and a hold run out at the same check, the time-out comes first.
 - A key works while its seat lasts, even if its player has left. It disconnects whoever was in the

@@ -67,6 +67,9 @@ or says why you're being disconnected. Each move has a time limit. If you miss i
 shopkeeper moves for you. If you're cut off, your seat is held for 90 seconds, and the time for your
 move runs on.
 
+If you run out of time for two moves in a row, you're cut off, and told how to return. Missed shakes
+neither count nor break the run. A move of your own, a `back` or a new game starts the count again.
+
 ## Computer players
 A computer has the same purse, marbles and rules as anyone, knows only what a person in its seat
 would, and can win. It plays by this rule:

@@ -142,7 +142,14 @@ pub fn Hall.dismiss(edit self, edit tx: Tx, client: ClientId, text: Str) {
 // Follows every change to a room. It posts the room's letters, and keeps or drops the room.
 fn Hall.deliver(edit self, edit tx: Tx, name: Name) {
   letters = @rooms.at_to_edit(name).take_letters()
-  for letter in letters { @tell(edit tx, letter.to, letter.text) }
+  for letter in letters {
+    if letter.is_last {
+      @clients.at_to_edit(letter.to).room = none
+      @dismiss(edit tx, letter.to, letter.text)
+    } else {
+      @tell(edit tx, letter.to, letter.text)
+    }
+  }
 
   @kept.remove(name)
   if @rooms.at(name).has_connections() { return }

@@ -134,10 +134,14 @@ test "a player who leaves can't take back a wager, or hold up the game" with sce
     expect seen.contains("bo has left, so the shopkeeper will play that seat.\n")
     expect seen.contains("Marbles: ann 50, bo 35, cy 55.\n")
     wait(6s)
-    expect receive("cy").starts_with("bo wants the drum")
+    var rest = answer_prompts("cy")
+    expect rest.starts_with("bo wants the drum")
 
-    wait(20m)
-    rest = receive("cy")
+    for _ in 0..8 {
+      wait(6s)
+      rest += answer_prompts("cy")
+    }
+
     expect rest.contains("=== The game is over ===")
     expect rest.ends_with("Waiting for 2 more players.\n{invite_prompt}")
   })
@@ -505,8 +509,7 @@ test "waiting for friends doesn't disconnect a player in their first move" with 
 
 type Happening = nothing | line | blank_line | half_a_line | own_game | game_elsewhere
 
-// Has friends start a game and quit. Whoever else is in the room sits through it, in under 20
-// minutes.
+// Has friends start a game and quit.
 fn start_and_quit(room: Str, friends: [Text]) {
   for name in friends { _ = join(name, room) }
   expect send(friends[0], "start\n").contains("starts the game.")
@@ -534,7 +537,15 @@ test "30 silent minutes count from a player's last line or the start of their la
         :game_elsewhere => start_and_quit("attic", ["bo", "cy", "di"])
       }
 
-      if happening is :line | :blank_line | :own_game { counts_from = time }
+      if happening is :line | :blank_line { counts_from = time }
+      if happening is :own_game {
+        // She has all the time for two moves, even if she was silent for 29 minutes before.
+        joined.wait_until(time + 149s)
+        expect not receive("ann").contains("\n! ")
+        joined.wait_until(time + 153s)
+        expect receive("ann").contains("\n! You ran out of time twice in a row.")
+        return
+      }
     }
 
     joined.wait_until(counts_from + 30m - 1s)

@@ -14,7 +14,7 @@ pub data Model {
   game: Game,
   players: List<Whereabouts>,
   waiting_since: MonotonicTime,
-  missed: List<Int>,  // how many moves in a row each player has run out of time for
+  missed: List<Int>,      // how many moves in a row each player has run out of time for
   said: List<Text> = [],  // to everyone who is here
   paid: List<Coin> = [],  // in the sales that were announced in this round
 }

@@ -8,8 +8,9 @@ import ./words
 
 pub type ClientId = Int
 
-// Whole lines of text for one client.
-pub data Letter { to: ClientId, text: Text }
+// Whole lines of text for one client. If `is_last` is set, the client is no longer in the room, and
+// its connection is to end.
+pub data Letter { to: ClientId, text: Text, is_last: Bool = false }
 
 // Why a command changed nothing, in words for the player who typed it.
 pub data Refused { reason: Text }
@@ -23,6 +24,7 @@ type Seat {
   name: Name,
   key: Text?,  // lets a person come back on a new connection
   presence: Presence,
+  missed_last_move: Bool = false,  // while connected, and leaving aside missed shakes
 }
 
 fn Seat.client(self) -> ClientId? {
@@ -59,6 +61,15 @@ pub type Room {
 // No seat changes, unless the game ends.
 spec fn keeps_seats(before: Room, after: Room) -> Bool {
   after.playing is none or (before.playing is not none and identical(after.seats, before.seats))
+}
+
+// No seat changes hands, though a player who was connected may now have theirs held.
+spec fn at_most_cut_off(before: [Seat], after: [Seat]) -> Bool {
+  have_same_keys(before, after) and every at, seat in before {
+    after[at].name == seat.name
+      and (after[at].presence == seat.presence
+        or (seat.presence is :connected(_) and after[at].presence is :held(_)))
+  }
 }
 
 spec fn have_same_keys(before: [Seat], after: [Seat]) -> Bool {
@@ -197,7 +208,12 @@ pub fn Room.cut_off(edit self, client: ClientId) {
   }
 
   if @playing is none { return @leave(client) }
-  seat = @seat_of(client)
+  @hold(@seat_of(client))
+}
+
+fn Room.hold(edit self, seat: Size) {
+  proved require @seats.get(seat)?.presence != :computer
+
   @seats[seat].presence = :held(Clock.monotonic() + hold_time)
   @tell_everyone(
     "{@seats[seat].name} is cut off. The seat is held for {hold_time.seconds()} seconds."
@@ -215,7 +231,9 @@ pub fn Room.come_back(edit self, client: ClientId, key: Str) -> ClientId? {
   // Only a seat's whole key opens it, and no other seat changes hands.
   claim succeeds == (old @seats).any(it => it.key == key)
   claim if succeeds {
-    @seats.any(it => it.key == key and it.presence == :connected(client))
+    @seats.any(
+      it => it.key == key and it.presence == :connected(client) and not it.missed_last_move
+    )
   }
 
   claim @seats.size == old @seats.size
@@ -225,6 +243,7 @@ pub fn Room.come_back(edit self, client: ClientId, key: Str) -> ClientId? {
     else fail WrongKey {}
   replaced = @seats[seat].client()
   @seats[seat].presence = :connected(client)
+  @seats[seat].missed_last_move = false
   @tell_everyone("{@seats[seat].name} is back.")
   @tell(seat, @look(seat))
   replaced
@@ -251,7 +270,10 @@ pub fn Room.ask(edit self, client: ClientId, request: Request) {
     :look => return @tell(seat, @look(seat))  // Moves that are due wait for the next check.
     :invite(name) => @invite(name)
     :dismiss(name) => @dismiss(name)
-    :play(move) => @play(seat, move)
+    :play(move) => {
+      @play(seat, move)
+      @seats[@seat_of(client)].missed_last_move = false  // Seats shift if the game has ended.
+    }
   }
 
   @make_due_moves(Clock.monotonic())
@@ -265,11 +287,17 @@ fn Room.start(edit self, seat: Size) {
   @latest_start = Clock.monotonic()
   @tell_everyone("{@seats[seat].name} starts the game.")
   for other in 0..@seats.size {
-    key = @seats[other].key else continue
-    @tell(other, "If you're cut off, connect again and type: back {@name} {key}")
+    if @seats[other].is_computer() { continue }
+    @seats[other].missed_last_move = false
+    @tell(other, "If you're cut off, connect again and type: {@back_line(other)}")
   }
 
   @announce([:round_began(1)])
+}
+
+// It has the seat's key, so it's only for the player in that seat.
+fn Room.back_line(self, seat: Size) -> Text {
+  "back {@name} {@seats[seat].key else panic("a computer has no key")}"
 }
 
 fn Room.look(self, seat: Size) -> Text {
@@ -302,20 +330,31 @@ pub fn Room.has_work_due(self, now: MonotonicTime) -> Bool {
 }
 
 pub fn Room.keep_time(edit self, now: MonotonicTime) {
-  // Unless the game is over, just the holds that have run out are ended.
+  // Unless the game is over, just the holds that have run out are ended. Otherwise only a player
+  // who is connected can be cut off, and only if a move's time is up.
   claim if @playing is not none {
     @seats.size == old @seats.size and every at, before in old @seats {
       has_run_out = before.presence is :held(until) and now >= until
-      @seats[at].presence == if has_run_out { Presence.left } else { before.presence }
+      (before.presence is :connected(_) and old @deadline is some(due) and now >= due)
+        or @seats[at].presence == if has_run_out { Presence.left } else { before.presence }
     }
   }
 
   @enforce_deadline(now)
+  @end_holds(now)
+  @make_due_moves(now)
+}
+
+fn Room.end_holds(edit self, now: MonotonicTime) {
+  // This goes for a hold that began at this check too.
+  claim @seats.size == old @seats.size and every at, before in old @seats {
+    has_run_out = before.presence is :held(until) and now >= until
+    @seats[at].presence == if has_run_out { Presence.left } else { before.presence }
+  }
+
   for seat in 0..@seats.size {
     if @seats[seat].hold_has_run_out(now) { @hand_to_shopkeeper(seat) }
   }
-
-  @make_due_moves(now)
 }
 
 fn Room.is_overdue(self, now: MonotonicTime) -> Bool { @deadline is some(due) and now >= due }
@@ -327,16 +366,54 @@ fn Room.enforce_deadline(edit self, now: MonotonicTime) {
 
   // No move is still waited for after its time.
   claim if @deadline is some(due) { now < due }
-  claim keeps_seats(old self, self)
+  claim if @playing is not none {
+    old @playing is not none and at_most_cut_off(old @seats, @seats)
+  }
 
   while @is_overdue(now) {
+    invariant if @playing is not none {
+      old @playing is not none and at_most_cut_off(old @seats, @seats)
+    }
+
     seat = @current_game().awaited_seats()[0]
     if @seats[seat].is_computer() {
       @move_computer(seat, now)  // The check came late, which isn't the computer's fault.
     } else {
       @tell_everyone("{@seats[seat].name} is out of time, so the shopkeeper steps in.")
+      @count_missed_move(seat)
       @move_for(seat, now)
     }
+  }
+}
+
+// A link can die without a sound, so a player who misses two moves in a row is cut off.
+fn Room.count_missed_move(edit self, seat: Size) {
+  require seat < @seats.size
+  claim at_most_cut_off(old @seats, @seats)
+  claim @deadline == old @deadline and identical(@playing, old @playing)
+
+  // Only a connected player's miss counts, and not a shake. The second gets a hold of 90 seconds.
+  spec before = old @seats[seat]
+  spec counts = before.presence is :connected(_) and (old @playing)?.phase is not some(:shaking(_))
+  claim @seats.size == old @seats.size
+    and every at, other in old @seats { (at == seat and counts) or @seats[at] == other }
+  claim if counts and before.missed_last_move {
+    any Clock.monotonic returned now {
+      @seats[seat] == Seat { ..before, presence: :held(now + 90s) }
+    }
+  } else if counts {
+    @seats[seat] == Seat { ..before, missed_last_move: true }
+  }
+
+  if @current_game().phase is :shaking(_) { return }
+  client = @seats[seat].client() else return
+  if @seats[seat].missed_last_move {
+    advice = "To return, connect again and type: {@back_line(seat)}"
+    text = "! You ran out of time twice in a row. {advice}"
+    @letters.push(Letter { to: client, text, is_last: true })
+    @hold(seat)
+  } else {
+    @seats[seat].missed_last_move = true
   }
 }
 

@@ -75,11 +75,20 @@ test "a turn doesn't give away who put in which coins" (anns: FirstStuffing, cys
   expect heard == whole_turn(cys, anns)
 }
 
+// Comes back, so as not to be cut off at the next time-out.
+fn Room.stay(edit self, client: ClientId) {
+  _ = @come_back(client, @seats[@seat_of(client)].persons_key())
+}
+
 test "when a game ends, an empty seat's key stops working, and the rest can play afresh" {
   var room = started()
   key = room.seats[bo].persons_key()
   room.leave(bo)
-  while room.deadline is some(due) { room.keep_time(due) }
+  while room.deadline is some(due) {
+    for client in [ann, cy] { room.stay(client) }
+    _ = tasks.sleep(due - Clock.monotonic())
+    room.keep_time(due)
+  }
 
   expect room.names() == ["ann", "cy"]
   expect room.come_back(7, key) fails WrongKey {}
@@ -95,6 +104,7 @@ test "a computer isn't out of time, however late the check comes" {
   room.join(ann, "ann")
   for request in [Request.invite("rex"), :invite("sue"), :start] { room.ask(ann, request) }
   while room.playing is not none {
+    room.stay(ann)
     _ = tasks.sleep(2m)
     room.keep_time(Clock.monotonic())
   }
