@@ -991,6 +991,41 @@ fn start_last_attempt() -> Started {
   Started { ..started, at: checkpoint().at }
 }
 
+// Returns the line for coming back that the answer to a join begins with, and the rest of it.
+fn split_join(answer: Str) -> (Text, Text) {
+  (line, rest) = answer.cut('\n')
+  expect line.starts_with("To take this seat from another connection, type: back ")
+  ("{line.cut(':').1?.trim() else ""}\n", rest else "")
+}
+
+test "a player can take their seat from another connection before any game" with scenarios {
+  with_server(() => {
+    _ = join("bo", "attic")
+    _ = receive("ann")
+    (back, rest) = split_join(join("ann", "attic"))
+    seated = "Seated: bo, ann.\nWaiting for 1 more player.\n{invite_prompt}"
+    expect back.starts_with("back attic ") and rest == "ann sits down. {seated}"
+    expect receive("bo") == rest
+
+    _ = receive("ann again")
+    expect send("ann again", back) == "ann is back.\n{seated}"
+    expect receive("ann") == "! You've come back on another connection.\n"
+    expect send("ann again", "invite rex\nstart\n")
+      .contains("If you're cut off, connect again and type: {back}")
+  })
+}
+
+test "between games, a key goes with its seat when the connection ends" with scenarios {
+  with_server(() => {
+    _ = join("bo")
+    _ = receive("ann")
+    (back, _) = split_join(join("ann"))
+    close("ann")
+    expect receive("bo").contains("ann has left.\n")
+    expect send("ann", back).ends_with(no_seat)
+  })
+}
+
 test "a shutdown tells the players, and doesn't wait for them" with scenarios {
   with_server(() => {
     _ = join("ann")
