@@ -62,6 +62,38 @@ test "once a client is dismissed, nothing that it sends has any effect" with Sha
   expect take_outboxes() == unread
 }
 
+type Person = Int where 0 <= it < 7
+type Doing = join | join_attic | invite | start | quit | lose_connection
+
+test "whoever has a seat has been told how to take it back, and nobody else has" (
+  steps: List<(Person, Doing)>,
+) with Shared = hall.new() {
+  var clients = List.filled_by(7, _ => connect()), heard = List.filled(7, Text(""))
+  for at, (person, doing) in [(Person(0), Doing.join)] + steps {
+    match doing {
+      :join => run_line(clients[person], "join p{person}")
+      :join_attic => run_line(clients[person], "join p{person} attic")
+      :invite => for number in 0..3 { run_line(clients[person], "invite c{at}x{number}") }
+      :start | :quit => run_line(clients[person], doing.name)
+      :lose_connection => {}
+    }
+
+    if doing is :quit | :lose_connection { disconnect(replace(edit clients[person], connect())) }
+    for other, client in clients { heard[other] += take_outbox(client).text }
+    if not shared_state.read(Shared, state => state.is_seated(clients[person])) { continue }
+
+    // The link dies without a sound.
+    offers = heard[person].lines().filter_map(line => line.cut_text("type: back ").1)
+    offer = offers.last() else panic("the player got no key")
+    expect heard.count(told => told.contains(offer.cut(' ').1 else "")) == 1
+    dead = replace(edit clients[person], connect())
+    run_line(clients[person], "back {offer}")
+    expect take_outbox(clients[person]).text.starts_with("p{person} is back.\n")
+    expect take_outbox(dead).is_last
+    disconnect(dead)
+  }
+}
+
 // Makes the same coins go in and fall in the server's game as in the model's.
 shared type AlwaysFirst {}
 
