@@ -27,6 +27,7 @@
 14. A purse that I'm shown never leaves out a coin that its player still has.
 15. Someone who stops answering costs the others at most two time limits, one turn's shakes and one
     hold in a game.
+16. Only I am told my key, and it gets me only my own seat.
 
 ## Other rules
 - The shaker can't stop early, and the fourth coin still counts.

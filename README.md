@@ -47,7 +47,7 @@ most marbles at the end wins.
 | `bet yes 2`, `bet no 1`, `pass` | wager, or not |
 | `shake` | shake out one coin |
 | `look`, `help`, `quit` | see how things stand, read the rules, or leave |
-| `back ROOM KEY` | return after being cut off, with the line that you got at the start |
+| `back ROOM KEY` | take your seat from another connection, with the line that you got when you joined |
 
 During a game, `look` counts the other players' coins for you, and so does `back`. After the round
 and the marbles comes a line for each of them, in seat order:
@@ -66,6 +66,9 @@ A line from the server that starts with `>` asks you for something, and one with
 or says why you're being disconnected. Each move has a time limit. If you miss it or leave, the
 shopkeeper moves for you. If you're cut off, your seat is held for 90 seconds, and the time for your
 move runs on.
+
+The answer to `join` begins with your `back` line, which works at once, and `start` gives you the
+same one again. Between games, no seat is held: a connection that's known to have ended gives it up.
 
 If you run out of time for two moves in a row, you're cut off, and told how to return. Missed shakes
 neither count nor break the run. A move of your own, a `back` or a new game starts the count again.

@@ -5,7 +5,7 @@ test "a client that stops reading is cut off, and the others miss nothing" {
   for _ in 0..1000 {
     visitor = hall.connect()
     hall.join(edit tx, visitor, "bo", "parlor")
-    expect hall.take_outbox(visitor).text.starts_with("bo sits down. Seated: ann, bo.\n")
+    expect hall.take_outbox(visitor).text.lines()[1] == "bo sits down. Seated: ann, bo."
     hall.disconnect(edit tx, visitor)
   }
 

@@ -433,7 +433,7 @@ test "a room is free again once all of its players have left" with scenarios {
 test "players hear who comes and goes in their own room" with scenarios {
   with_server(() => {
     expect receive("ann").starts_with("Welcome to Shaking the China Pig!\n")
-    expect send("ann", "join Ann\r\n").starts_with("ann sits down. Seated: ann.\n")
+    expect split_join(send("ann", "join Ann\r\n")).1.starts_with("ann sits down. Seated: ann.\n")
     _ = join("zed", "attic")
     _ = join("bo")
     expect receive("ann")
@@ -472,7 +472,7 @@ test "a player's typo is forgiven, and a stranger's ends the connection" with sc
 test "a newcomer who asks for help in their own words stays connected" with scenarios {
   with_server(() => {
     expect send("ann", "help join\n").ends_with("! Type help by itself.\n")
-    expect join("ann").starts_with("ann sits down.")
+    expect split_join(join("ann")).1.starts_with("ann sits down.")
   })
 }
 
@@ -652,7 +652,7 @@ test "in a full room, the computer that was invited last makes way for a person"
 
     computers = "c1 (computer), c2 (computer), c3 (computer)"
     arrival = "bo sits down. Seated: ann, {computers}, c4 (computer), bo.\n{start_prompt}"
-    expect join("bo") == arrival
+    expect split_join(join("bo")).1 == arrival
     expect receive("ann") == "c5 has left.\n{start_prompt}{arrival}"
     expect join("cy").contains("Seated: ann, {computers}, bo, cy.\n")
   })

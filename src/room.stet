@@ -127,8 +127,11 @@ pub fn Room.join(edit self, client: ClientId, name: Name) {
   }
 
   @refuse_if_taken(name)
-  if is_full and last_computer is some(seat) { @give_up_seat(seat) }
-  @sit_down(Seat { name, key: codec.hex(Random.bytes(16)), presence: :connected(client) })
+  if is_full and last_computer is some(at) { @give_up_seat(at) }
+  seat = Seat { name, key: codec.hex(Random.bytes(16)), presence: :connected(client) }
+  text = "To take this seat from another connection, type: {@back_line(seat)}"
+  @letters.push(Letter { to: client, text })
+  @sit_down(seat)
 }
 
 spec fn has_place_for(seats: [Seat], name: Name) -> Bool {
@@ -289,15 +292,15 @@ fn Room.start(edit self, seat: Size) {
   for other in 0..@seats.size {
     if @seats[other].is_computer() { continue }
     @seats[other].missed_last_move = false
-    @tell(other, "If you're cut off, connect again and type: {@back_line(other)}")
+    @tell(other, "If you're cut off, connect again and type: {@back_line(@seats[other])}")
   }
 
   @announce([:round_began(1)])
 }
 
 // It has the seat's key, so it's only for the player in that seat.
-fn Room.back_line(self, seat: Size) -> Text {
-  "back {@name} {@seats[seat].key else panic("a computer has no key")}"
+fn Room.back_line(self, seat: Seat) -> Text {
+  "back {@name} {seat.key else panic("a computer has no key")}"
 }
 
 fn Room.look(self, seat: Size) -> Text {
@@ -408,7 +411,7 @@ fn Room.count_missed_move(edit self, seat: Size) {
   if @current_game().phase is :shaking(_) { return }
   client = @seats[seat].client() else return
   if @seats[seat].missed_last_move {
-    advice = "To return, connect again and type: {@back_line(seat)}"
+    advice = "To return, connect again and type: {@back_line(@seats[seat])}"
     text = "! You ran out of time twice in a row. {advice}"
     @letters.push(Letter { to: client, text, is_last: true })
     @hold(seat)

@@ -171,7 +171,7 @@ fn beside_rex(draws: [Int], toy: Toy) -> List<Letter> {
   for client in [ann, bo] { room.ask(client, :play(:stuff([1, 3, 5, 7]))) }
   room.ask(ann, :play(:choose(toy)))
   for client in [ann, bo] { room.ask(client, :look) }
-  room.take_letters().filter(letter => not letter.text.starts_with("If you're cut off"))
+  room.take_letters().filter(letter => not letter.text.contains("type: back parlor "))
 }
 
 type Draw = Int where 0 <= it < 12
