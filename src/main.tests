@@ -1026,6 +1026,83 @@ test "between games, a key goes with its seat when the connection ends" with sce
   })
 }
 
+// Has cy wager on the last attempt and be cut off, and bo shake it out. Times count from the cut.
+// Also returns what her key should then get her.
+fn end_without_cy(does_ann_quit: Bool = false) -> (Started, Text) {
+  var cut = start_last_attempt()
+  _ = send("ann", if does_ann_quit { "quit\n" } else { "pass\n" })
+  _ = send("cy", "bet no 1\n")
+  cut.at = checkpoint().at
+  close("cy")
+  told = send("bo", "shake\n".repeat(4))
+  _ = receive("ann")
+
+  heading = "=== The game is over ===\n"
+  standings = told.cut_text(heading).1?.cut('!').0 else panic("the game didn't end")
+  (cut, "{heading}{standings}!\n> Type join NAME to take a seat, or help for the rules.\n")
+}
+
+// Returns the answer to a player's key on a new connection.
+fn Started.try_key(self, name: Str) -> Text {
+  connection = "{name} at {checkpoint().at}"
+  _ = receive(connection)
+  send(connection, @back.get(name) else panic("{name} isn't playing"))
+}
+
+test "a player whose game ended during their hold gets its result, and no seat" with scenarios {
+  with_server(() => {
+    (cut, result) = end_without_cy()
+    expect send("ann", "look\n").starts_with("Seated: ann, bo.\n")
+    cut.wait_until(10s)
+    _ = receive("cy")
+    expect cut.come_back("cy") == result
+    for name in ["ann", "bo"] { expect receive(name) == "" }
+    expect send("cy", "look\n") == "! Take a seat first: join NAME\n"
+
+    (back, rest) = split_join(join("cy"))
+    expect rest.starts_with("cy sits down. Seated: ann, bo, cy.\n") and back != cut.back.get("cy")
+    expect cut.come_back("cy") == "! You already have a seat.\n"
+  })
+}
+
+test "a result lasts for the rest of the hold, whatever becomes of the room" with scenarios {
+  is_another_game_on = each(false, true)
+  with_server(() => {
+    (cut, result) = end_without_cy()
+    if is_another_game_on {
+      expect send("ann", "invite cy\nstart\n").contains("ann starts the game.")
+    } else {
+      for name in ["ann", "bo"] { _ = send(name, "quit\n") }
+      expect join("dee").contains("Seated: dee.\n")
+    }
+
+    for time in [60s, 70s, 89s] {
+      cut.wait_until(time)
+      expect cut.try_key("cy") == result
+    }
+
+    cut.wait_until(91s)
+    expect cut.try_key("cy") == no_seat
+  })
+}
+
+test "only the whole key of a seat that was held gets a result" with scenarios {
+  with_server(() => {
+    (cut, result) = end_without_cy(does_ann_quit: true)
+    _ = send("bo", "quit\n")
+    for name in ["ann", "bo"] { expect cut.try_key(name) == no_seat }
+
+    back = cut.back.get("cy") else panic("cy was playing")
+    guesses = [back.replace("parlor", "attic"), back.replace("\n", "0\n"), "{back[..20]}\n"]
+    for guess in guesses {
+      expect send("thief", guess).ends_with(no_seat)
+      close("thief")
+    }
+
+    expect cut.try_key("cy") == result
+  })
+}
+
 test "a shutdown tells the players, and doesn't wait for them" with scenarios {
   with_server(() => {
     _ = join("ann")
