@@ -137,10 +137,19 @@ pub fn Model.check_time(edit self) {
   }
 
   for seat in 0..@players.size {
-    if @is_on() and @players[seat] is :cut_off(at) and now - at >= 90s { @leave(seat) }
+    if @players[seat] is :cut_off(at) and now - at >= 90s {
+      if @is_on() { @leave(seat) } else { @players[seat] = :gone }
+    }
   }
 
   @play_unattended()
+}
+
+// What the key of a player who isn't here gets them, once the game is no longer on.
+pub fn Model.answer_to_key(self, seat: Size) -> Text {
+  if @players[seat] is :gone { return "! No seat has that key. The game may have ended.\n" }
+  result = words.narrate(:game_ended, @game, @names())
+  "{result.trim_start()}\n> Type join NAME to take a seat, or help for the rules.\n"
 }
 
 // This changes whenever a game begins to wait for something new.

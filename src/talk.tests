@@ -202,6 +202,21 @@ fn Match.expect_timed_out(self, seat: Size) {
   disconnect(@clients[seat])
 }
 
+fn Match.try_absent_keys(edit self) {
+  for seat, line in copy @back_lines {
+    if @model.players[seat] is :here { continue }
+    client = connect()
+    run_line(client, line)
+    answer = take_outbox(client)
+    expect answer.text == @model.answer_to_key(seat)
+    expect answer.is_last == (@model.players[seat] is :gone)
+    expect not shared_state.read(Shared, state => state.is_seated(client))
+    disconnect(client)
+  }
+
+  @expect_same_news()
+}
+
 fn Match.expect_same_news(edit self, except: Size? = none) {
   expected = news(replace(edit @model.said, []).join("\n"))
   for seat, client in @clients {
@@ -232,6 +247,12 @@ fn play_against_model(players: PlayerCount, computers: [Size], seed: u64) {
         10 | 11 => both.wait(rng.between(1, 6))
         else => both.act(both.model.game.awaited_seats()[0], :move)
       }
+    }
+
+    both.try_absent_keys()
+    while both.model.players.any(it => it is :cut_off(_)) {
+      both.wait(rng.between(1, 10))
+      both.try_absent_keys()
     }
 
     // Only the players who are still connected keep their seats.
