@@ -27,7 +27,7 @@
 14. A purse that I'm shown never leaves out a coin that its player still has.
 15. Someone who stops answering costs the others at most two time limits, one turn's shakes and one
     hold in a game.
-16. Only I am told my key, and it gets me only my own seat.
+16. Only I am told my key, and it gets me only my own seat or my own game's result.
 
 ## Other rules
 - The shaker can't stop early, and the fourth coin still counts.
@@ -57,6 +57,9 @@
 - A game with nobody connected is kept, with its clock running, while any seat is held, and is then
   dropped. At most 1,000 are kept. If that many are, a game whose last connection ends is dropped at
   once, which ends its holds.
+- A key gets its game's result any number of times, until the check that would have ended its hold.
+  It needs the name of that game's room, and a connection without a seat. A game that's dropped has
+  no result, and one that ends with no seat held doesn't count toward the 1,000 results.
 - Nobody can join a game that's on. When it ends, the computers and those who are connected stay
   seated for another.
 - Between games, anyone seated can invite a computer, which sits last, or dismiss any computer. It

@@ -73,6 +73,10 @@ same one again. Between games, no seat is held: a connection that's known to hav
 If you run out of time for two moves in a row, you're cut off, and told how to return. Missed shakes
 neither count nor break the run. A move of your own, a `back` or a new game starts the count again.
 
+If the game ends during your hold, your seat is given up, but your key gets you the result until your
+90 seconds are up. That's so even if the others have left or begun another game. You stay connected,
+and can `join` again. Results are kept for the latest 1,000 such games at most.
+
 ## Computer players
 A computer has the same purse, marbles and rules as anyone, knows only what a person in its seat
 would, and can win. It plays by this rule:

@@ -1,12 +1,13 @@
 // The state that all connections share: the rooms, and an outbox for each client. A change runs on
 // a draft, so if it's refused or panics, the state stays as it was.
-import shared_state { KeyQueue, SharedState, Table, Tx, Visitor }
+import shared_state { KeyQueue, Queue, SharedState, Table, Tx, Visitor }
 import tasks
 import ./command { Name, Request }
-import ./room { ClientId, Refused, Room, WrongKey }
+import ./room { ClientId, Ending, Refused, Room, WrongKey }
 
 const max_outbox_size = 64 << 10  // A client that falls further behind than this is disconnected.
 const max_kept_games = 1000       // with nobody connected
+const max_endings = 1000
 
 // Derive it by a client's id, to wait for that client's outbox.
 pub const output_added = tasks.Notify.new()
@@ -23,6 +24,8 @@ pub type Hall {
   clients: Table<ClientId, Client> = Table(),
   rooms: Table<Name, Room> = Table(),
   kept: KeyQueue<Name> = KeyQueue(),  // the rooms that have a held seat, and nobody connected
+  endings: Queue<Ending> = Queue(),  // oldest first
+  checked_at: MonotonicTime,  // An ending's holds, like a room's, last until a check of the time.
   next_client: ClientId = 0,
 }
 
@@ -30,9 +33,12 @@ fn Hall.visit_tables(edit self, edit visitor: Visitor) {
   @clients.visit(edit visitor)
   @rooms.visit(edit visitor)
   @kept.visit(edit visitor)
+  @endings.visit(edit visitor)
 }
 
-pub fn new() -> SharedState<Hall> { shared_state.new(Hall {}, Hall.visit_tables) }
+pub fn new() -> SharedState<Hall> {
+  shared_state.new(Hall { checked_at: Clock.monotonic() }, Hall.visit_tables)
+}
 
 pub fn Hall.connect(edit self) -> ClientId {
   client = @next_client
@@ -84,6 +90,17 @@ pub fn Hall.come_back(edit self, edit tx: Tx, client: ClientId, room_name: Name,
   @deliver(edit tx, room_name)
 }
 
+// The standings of a game that ended while this key's seat was held, if that hold hasn't run out.
+pub fn Hall.missed_result(self, room_name: Name, key: Str) -> Text? {
+  for at in 0..@endings.size() {
+    if @endings.get(at) is some(ending) and ending.is_owed_to(room_name, key, @checked_at) {
+      return ending.standings
+    }
+  }
+
+  none
+}
+
 pub fn Hall.ask(edit self, edit tx: Tx, client: ClientId, request: Request) {
   name = @clients.at(client).room else fail Refused { reason: "Take a seat first: join NAME" }
   @rooms.at_to_edit(name).ask(client, request)
@@ -94,6 +111,7 @@ pub fn Hall.ask(edit self, edit tx: Tx, client: ClientId, request: Request) {
 pub fn enforce_deadlines() {
   while tasks.sleep(1s) is :woke {
     now = Clock.monotonic()
+    shared_state.change(Shared, (state, _) => { state.checked_at = now })
     overdue = shared_state.read(
       Shared,
       state => state.rooms.keys_where((_, found) => found.has_work_due(now)),
@@ -139,7 +157,8 @@ pub fn Hall.dismiss(edit self, edit tx: Tx, client: ClientId, text: Str) {
   @clients.at_to_edit(client).outbox.is_last = true
 }
 
-// Follows every change to a room. It posts the room's letters, and keeps or drops the room.
+// Follows every change to a room. It posts the room's letters, files any ending, and keeps or drops
+// the room.
 fn Hall.deliver(edit self, edit tx: Tx, name: Name) {
   letters = @rooms.at_to_edit(name).take_letters()
   for letter in letters {
@@ -149,6 +168,11 @@ fn Hall.deliver(edit self, edit tx: Tx, name: Name) {
     } else {
       @tell(edit tx, letter.to, letter.text)
     }
+  }
+
+  if @rooms.at_to_edit(name).take_ending() is some(ending) {
+    if @endings.size() >= max_endings { @endings.pop_front() }
+    @endings.push_back(ending)
   }
 
   @kept.remove(name)

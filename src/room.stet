@@ -37,8 +37,23 @@ fn Seat.label(self) -> Text {
   if @is_computer() { "{@name} (computer)" } else { @name }
 }
 
+fn Seat.has_key(self, key: Str) -> Bool { @key is some(own) and sha256.constant_time_eq(own, key) }
+
 fn Seat.hold_has_run_out(self, now: MonotonicTime) -> Bool {
   @presence is :held(until) and now >= until
+}
+
+// How a game ended, for the players whose seats were held then.
+pub type Ending { room: Name, pub readonly standings: Text, held: List<Seat> }
+  claim every seat in @held { seat.presence is :held(_) }
+
+pub fn Ending.is_owed_to(self, room: Name, key: Str, now: MonotonicTime) -> Bool {
+  // It takes the whole key of one of this game's seats, and lasts for just the rest of its hold.
+  claim result
+    == (room == @room
+      and @held.any(seat => seat.key == key and seat.presence is :held(until) and now < until))
+
+  room == @room and @held.any(seat => seat.has_key(key) and not seat.hold_has_run_out(now))
 }
 
 // During a game, `seats` is in the order of its players.
@@ -49,6 +64,7 @@ pub type Room {
   deadline: MonotonicTime? = none,  // for the moves that the game is waiting for
   pub readonly latest_start: MonotonicTime? = none,
   letters: List<Letter> = [],
+  ending: Ending? = none,
 }
   // Just the people have keys, so nobody can come back to a computer's seat.
   claim every seat in @seats { (seat.key is none) == (seat.presence is :computer) }
@@ -103,6 +119,9 @@ pub fn Room.has_connections(self) -> Bool { @seats.any(seat => seat.presence is 
 
 // Hands over all that the room has had to say since the last call.
 pub fn Room.take_letters(edit self) -> List<Letter> { replace(edit @letters, []) }
+
+// Hands over the ending of a game that has just ended, if a seat was held then.
+pub fn Room.take_ending(edit self) -> Ending? { @ending.take() }
 
 pub fn Room.join(edit self, client: ClientId, name: Name) {
   // Nobody can guess a seat's key, since it's 16 random bytes that were drawn for that seat.
@@ -242,8 +261,7 @@ pub fn Room.come_back(edit self, client: ClientId, key: Str) -> ClientId? {
   claim @seats.size == old @seats.size
     and every at, before in old @seats { before.key == key or @seats[at] == before }
 
-  seat = @seats.find_where(it => it.key is some(own) and sha256.constant_time_eq(own, key))
-    else fail WrongKey {}
+  seat = @seats.find_where(it => it.has_key(key)) else fail WrongKey {}
   replaced = @seats[seat].client()
   @seats[seat].presence = :connected(client)
   @seats[seat].missed_last_move = false
@@ -495,6 +513,18 @@ fn Room.announce(edit self, events: [Event]) {
 }
 
 fn Room.end_game(edit self) {
+  // Everyone whose seat is held is owed the result.
+  claim every seat in old @seats {
+    if seat.presence is :held(_) {
+      @ending is some(ending) and ending.room == @name and ending.held.has(seat)
+    }
+  }
+
+  held = @seats.filter(seat => seat.presence is :held(_))
+  if not held.is_empty() {
+    @ending = Ending { room: @name, standings: words.standings(@current_game(), @names()), held }
+  }
+
   @playing = none
   @deadline = none
   @seats.retain(seat => seat.presence is :connected(_) | :computer)

@@ -19,8 +19,7 @@ pub const options: listener.Options = listener.Options {
   limits: tasks.Limits { cpu: :per_slice(10s), memory: 4 << 20 },
 }
 
-const welcome =
-  "Welcome to Shaking the China Pig!\n> Type join NAME to take a seat, or help for the rules."
+const welcome = "Welcome to Shaking the China Pig!\n{words.join_prompt}"
 
 // However a connection ends, even in a panic, its Visit is dropped, and that runs the cleanup.
 unique type Visit { client: ClientId } cleanup disconnect(client)
@@ -98,7 +97,10 @@ fn run_command(client: ClientId, typed: Command) {
         Shared,
         (state, tx) => state.come_back(edit tx, client, room_name, key),
       ) catch WrongKey(_) {
-        dismiss(client, "! No seat has that key. The game may have ended.")
+        match shared_state.read(Shared, state => state.missed_result(room_name, key)) {
+          some(standings) => tell(client, "{standings}\n{words.join_prompt}")
+          none => dismiss(client, "! No seat has that key. The game may have ended.")
+        }
       }
     }
     :ask(request) => shared_state.change(Shared, (state, tx) => state.ask(edit tx, client, request))

@@ -6,6 +6,8 @@ import ./game { Event, Game, Refusal }
 import ./payment { Coin }
 import ./shop { Toy, Wager }
 
+pub const join_prompt = "> Type join NAME to take a seat, or help for the rules."
+
 pub const help = """
   Everyone slips {game.coins_to_stuff} coins into the pig in secret. On your turn, name a toy and shake coins out
   one at a time. As soon as some of them make its price exactly, you win the toy and its prize.
@@ -72,7 +74,7 @@ pub fn narrate(event: Event, now: Game, names: [Text]) -> Text {
       for seat, coins in stuffings { text.add("\n  {names[seat]} put in {list_coins(coins)}") }
       text
     }
-    :game_ended => standings(now, names)
+    :game_ended => "\n{standings(now, names)}"
   }
 }
 
@@ -178,9 +180,9 @@ fn scores(now: Game, names: [Text]) -> Text {
   "Marbles: {counts.join(", ")}."
 }
 
-fn standings(now: Game, names: [Text]) -> Text {
+pub fn standings(now: Game, names: [Text]) -> Text {
   seats = List.filled_by(names.size, seat => seat).sorted_by(seat => -now.players[seat].marbles)
-  var text = "\n=== The game is over ==="
+  var text = "=== The game is over ==="
   for seat in seats {
     player = now.players[seat]
     toys = if player.toys.is_empty() {
