@@ -1,6 +1,6 @@
 #!/usr/bin/env python3
 """Fills the built server with the most games that it keeps with nobody connected, and one more."""
-import os, signal, socket, subprocess, time
+import os, resource, signal, socket, subprocess, time
 
 PORT = int(os.environ["PORT"])
 KEPT, PLAYERS = 1000, 6
@@ -84,9 +84,13 @@ def keep_games_of_computers():
         player.hang_up()
 
 
-def with_server(check):
+def with_server(check, descriptors=None):
+    def limit_descriptors():
+        if descriptors:
+            resource.setrlimit(resource.RLIMIT_NOFILE, (descriptors, descriptors))
+
     command = [os.environ["PROGRAM"], "--listen", f"127.0.0.1:{PORT}"]
-    server = subprocess.Popen(command, stdout=subprocess.PIPE)
+    server = subprocess.Popen(command, stdout=subprocess.PIPE, preexec_fn=limit_descriptors)
     try:
         assert server.stdout.readline().startswith(b"listening on")
         check()
