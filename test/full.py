@@ -1,6 +1,6 @@
 #!/usr/bin/env python3
 """Newcomers fill the built server, which has few file descriptors, while players try to return."""
-import sys
+import random, sys
 
 sys.dont_write_bytecode = True
 from kept import Player, with_server
@@ -8,23 +8,32 @@ from kept import Player, with_server
 FULL = "! The server is full. Try again later.\n"
 
 
-def join(name, room):
-    """Returns the player, or none if the server was too full for them and hung up."""
-    player = Player(f"join {name} {room}")
-    reply = player.read_until("type: back ", "! ")
-    if reply == FULL:
+def admitted(line, answer):
+    """Sends a line on a new connection. Returns none if the server is too full, and hangs up."""
+    player = Player(line)
+    player.answer = player.read_until(answer, "! ")
+    if player.answer == FULL:
         assert player.lines.read() == ""
-        return player.hang_up()
-    player.back_line = reply.split("type: ")[1].strip()
+        player.hang_up()
+        return None
+    assert answer in player.answer, player.answer
+    return player
+
+
+def join(name, room):
+    if player := admitted(f"join {name} {room}", "type: back "):
+        player.back_line = player.answer.split("type: ")[1].strip()
     return player
 
 
 def come_back(back_line):
-    player = Player(back_line)
-    player.back_line = back_line
-    reply = player.read_until(" is back.", "! ")
-    assert reply.endswith(" is back.\n"), reply
+    if player := admitted(back_line, " is back."):
+        player.back_line = back_line
     return player
+
+
+def ask_for_help():
+    return admitted("help", "  quit ")
 
 
 def return_after_a_newcomer():
@@ -39,12 +48,43 @@ def return_after_a_newcomer():
     others.append(join("new", "attic"))
     assert others[-1]
     cy = come_back(cy.back_line)
-    others.append(come_back(ann.back_line))
+    assert cy and come_back(ann.back_line)
     assert ann.read_until("! ") == "! You've come back on another connection.\n"
 
     bo.send("join again")
     assert bo.read_until("! ") == "! You already have a seat.\n"
 
 
+def come_and_go_at_random():
+    """Counts the places by filling them. Then the number in use wanders about the last fifth."""
+    unseated = list(iter(ask_for_help, None))
+    places = len(unseated)
+    while unseated:
+        unseated.pop().hang_up()
+
+    rng = random.Random(places)
+    seated = [join("p", f"first{number}") for number in range(places * 4 // 5)]
+    for step in range(600):
+        in_use = len(seated) + len(unseated) + 1  # with the next caller
+        is_filling = step // 100 % 2 == 0
+        action = rng.choice(["join", "back", "help", "hang up", "help" if is_filling else "hang up"])
+        if action == "join":
+            player = join("p", f"room{step}")
+            assert bool(player) == (in_use * 10 <= places * 9), f"join at {in_use} of {places}"
+            seated += [player] if player else []
+        elif action == "back":
+            player = come_back(seated[0].back_line)
+            assert bool(player) == (in_use <= places), f"back at {in_use} of {places}"
+            if player:
+                seated.pop(0).hang_up()
+                seated.append(player)
+        elif action == "help":
+            unseated += [player] if (player := ask_for_help()) else []
+        elif in_use > places * 4 // 5:
+            (unseated or seated).pop().hang_up()
+
+
 if __name__ == "__main__":
     with_server(return_after_a_newcomer, descriptors=256)
+    for descriptors in [64, 100, 177, 256]:
+        with_server(come_and_go_at_random, descriptors)
