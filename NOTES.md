@@ -15,8 +15,8 @@
    Players may still work out some of my coins from those that fall and from the true odds.
 6. The odds shown after an attempt are the true ones.
 7. However a player stalls, leaves, is cut off or comes back, no move waits beyond its time limit.
-8. While my seat is held, my key brings me back, and no move is made for me before its time limit is
-   up.
+8. While my seat is held, my key brings me back unless the server is completely full, and no move is
+   made for me before its time limit is up.
 9. The shopkeeper never names a toy in a turn's first 5 seconds.
 10. A computer's moves never depend on anything that a person in its seat wouldn't have been told,
     such as my coins, my sealed wager or what's really in the pig.
@@ -74,6 +74,8 @@
   and its moves give no person more or less time.
 - "Waiting for 2 more players." and its like are always followed by a line on how to invite a
   computer, even in the refusal of a `start`.
+- Every open connection takes a place, even one without a seat, and a held seat takes none. A
+  newcomer is refused for lack of places before their name or room is looked at.
 - Names of players and rooms are 1 to 16 ASCII letters or digits. Case is ignored in all commands.
 - A connection is closed after 30 silent minutes, a line of over 256 bytes, 64 KB of output that's
   backed up in the server, a minute in which it takes none of its output, or a wrong key. An unknown

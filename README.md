@@ -77,6 +77,11 @@ If the game ends during your hold, your seat is given up, but your key gets you 
 90 seconds are up. That's so even if the others have left or begun another game. You stay connected,
 and can `join` again. Results are kept for the latest 1,000 such games at most.
 
+The server has as many places for connections as its file descriptors and memory allow, such as 160
+with 256 descriptors. A tenth are kept for those who return. If more than nine tenths are in use,
+counting your own, `join` gets "! The server is full. Try again later.", and you're disconnected.
+`back` works while there's any place at all, but a completely full server refuses even a key.
+
 ## Computer players
 A computer has the same purse, marbles and rules as anyone, knows only what a person in its seat
 would, and can win. It plays by this rule:

@@ -4,6 +4,7 @@ import shared_state { KeyQueue, Queue, SharedState, Table, Tx, Visitor }
 import tasks
 import ./command { Name, Request }
 import ./room { ClientId, Ending, Refused, Room, WrongKey }
+import ./words
 
 const max_outbox_size = 64 << 10  // A client that falls further behind than this is disconnected.
 const max_kept_games = 1000       // with nobody connected
@@ -21,6 +22,7 @@ type Client { outbox: Outbox = Outbox {}, room: Name? = none }
 
 // The listener's limit on connections bounds the clients, and the rooms that aren't in `kept`.
 pub type Hall {
+  places: Int,  // the listener's limit
   clients: Table<ClientId, Client> = Table(),
   rooms: Table<Name, Room> = Table(),
   kept: KeyQueue<Name> = KeyQueue(),  // the rooms that have a held seat, and nobody connected
@@ -36,8 +38,8 @@ fn Hall.visit_tables(edit self, edit visitor: Visitor) {
   @endings.visit(edit visitor)
 }
 
-pub fn new() -> SharedState<Hall> {
-  shared_state.new(Hall { checked_at: Clock.monotonic() }, Hall.visit_tables)
+pub fn new(places: Int) -> SharedState<Hall> {
+  shared_state.new(Hall { places, checked_at: Clock.monotonic() }, Hall.visit_tables)
 }
 
 pub fn Hall.connect(edit self) -> ClientId {
@@ -71,8 +73,12 @@ pub fn Hall.latest_start(self, client: ClientId) -> MonotonicTime? {
   @rooms.at(try @clients.at(client).room).latest_start
 }
 
+// A tenth of the places are kept for those who return.
+fn Hall.is_full_for_newcomers(self) -> Bool { @clients.size() * 10 > @places * 9 }
+
 pub fn Hall.join(edit self, edit tx: Tx, client: ClientId, name: Name, room_name: Name) {
   if @is_seated(client) { fail Refused { reason: "You already have a seat." } }
+  if @is_full_for_newcomers() { return @dismiss(edit tx, client, words.server_is_full) }
   @rooms.get_or_insert(room_name, room.new(room_name)).join(client, name)
   @clients.at_to_edit(client).room = room_name
   @deliver(edit tx, room_name)

@@ -1,5 +1,5 @@
 test "a client that stops reading is cut off, and the others miss nothing" {
-  var hall = Hall { checked_at: Clock.monotonic() }, tx = Tx.for_test()
+  var hall = Hall { places: 100, checked_at: Clock.monotonic() }, tx = Tx.for_test()
   stalled = hall.connect()
   hall.join(edit tx, stalled, "ann", "parlor")
   for _ in 0..1000 {

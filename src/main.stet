@@ -25,7 +25,7 @@ data Options is cli.Cli {
 // The exit code is 2 for a bad option, and 1 for any other failure.
 fn main() {
   Options { listen: address } = cli.read<Options>("china-pig")
-  with Shared = hall.new() {
+  with Shared = hall.new(talk.options.effective_max_connections()) {
     has_listened = listener.serve(
       address.host,
       address.port,

@@ -120,7 +120,7 @@ fn dismiss(client: ClientId, text: Str) {
 // The listener calls this whenever a connection ends, unless handle_connection returned normally.
 pub fn send_goodbye(socket: net.Conn, reason: listener.EndReason) {
   goodbye = match reason {
-    :full => "! The server is full. Try again later.\n"
+    :full => "{words.server_is_full}\n"
     :draining => "! The server is shutting down.\n"
     :idle => "! You were silent for too long.\n"
     :too_long => "! That line is too long.\n"

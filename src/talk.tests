@@ -6,6 +6,7 @@ import ./model { Model }
 const ann = 0
 const bo = 1
 const stranger = 4
+const places = 100
 
 // Connects five clients: three who start a game, one who waits in another room, and a stranger.
 // Returns bo's line for coming back.
@@ -45,7 +46,8 @@ fn cause(dismissal: Dismissal, back: Str) -> ClientId {
 }
 
 // Every change to a room is announced, so if nobody hears more, nothing has happened.
-test "once a client is dismissed, nothing that it sends has any effect" with Shared = hall.new() {
+test "once a client is dismissed, nothing that it sends has any effect"
+    with Shared = hall.new(places) {
   back = start_game()
   client = cause(each(Dismissal.all), back)
   unread = shared_state.read(Shared, state => {
@@ -67,7 +69,7 @@ type Doing = join | join_attic | invite | start | quit | lose_connection
 
 test "whoever has a seat has been told how to take it back, and nobody else has" (
   steps: List<(Person, Doing)>,
-) with Shared = hall.new() {
+) with Shared = hall.new(places) {
   var clients = List.filled_by(7, _ => connect()), heard = List.filled(7, Text(""))
   for at, (person, doing) in [(Person(0), Doing.join)] + steps {
     match doing {
@@ -267,14 +269,14 @@ fn play_against_model(players: PlayerCount, computers: [Size], seed: u64) {
 test "however players stall, leave, are cut off and come back, the server agrees with the model" (
   players: PlayerCount,
   seed: u64,
-) with Random = AlwaysFirst {}, Shared = hall.new() {
+) with Random = AlwaysFirst {}, Shared = hall.new(places) {
   play_against_model(players, [], seed)
 }
 
 test "with computers in any of the later seats too, the server agrees with the model" (
   players: PlayerCount,
   seed: u64,
-) with Random = AlwaysFirst {}, Shared = hall.new() {
+) with Random = AlwaysFirst {}, Shared = hall.new(places) {
   var rng = random.new(seed)
   later_seats = List.filled_by(players - 1, at => Size(at + 1))
   play_against_model(players, rng.sample(later_seats, rng.between(1, players - 1)), seed)
@@ -301,7 +303,7 @@ fn opens_a_seat(back: Str) -> Bool {
   is_back
 }
 
-test "1,000 games are kept with nobody connected, and no more" with Shared = hall.new() {
+test "1,000 games are kept with nobody connected, and no more" with Shared = hall.new(places) {
   tasks.cancel_when(() => {
     kept = List.filled_by(1000, number => start_and_abandon("room{number}"))
     expect not opens_a_seat(start_and_abandon("extra"))

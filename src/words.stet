@@ -7,6 +7,7 @@ import ./payment { Coin }
 import ./shop { Toy, Wager }
 
 pub const join_prompt = "> Type join NAME to take a seat, or help for the rules."
+pub const server_is_full = "! The server is full. Try again later."
 
 pub const help = """
   Everyone slips {game.coins_to_stuff} coins into the pig in secret. On your turn, name a toy and shake coins out
