@@ -1,7 +1,7 @@
 // These tests run the real main on a simulated network and clock. Each connection is named after
 // the player who uses it.
 import tasks
-import server/scenarios { checkpoint, close, send_sigterm, wait, write_bytes }
+import server/scenarios { checkpoint, close, main_host, send_sigterm, wait, write_bytes }
 
 fn with_server(scenario: fn()) {
   scenarios.run(main, settings: ["--listen", "127.0.0.1:8090"], scenario)
@@ -1100,6 +1100,34 @@ test "only the whole key of a seat that was held gets a result" with scenarios {
     }
 
     expect cut.try_key("cy") == result
+  })
+}
+
+test "players who come back while the server is paused get their seats" with scenarios {
+  with_server(() => {
+    back_lines = tasks.map_index(20, number => {
+      _ = receive("ann{number}")
+      (back, _) = split_join(send("ann{number}", "join ann room{number}\n"))
+      for name in ["bo", "cy"] { _ = send("{name}{number}", "join {name} room{number}\n") }
+      _ = send("ann{number}", "start\n")
+      back
+    })
+
+    cut = Started { at: checkpoint().at }
+    for number in 0..20 {
+      for name in trio { close("{name}{number}") }
+    }
+
+    cut.wait_until(1s)
+    main_host().pause(100s)
+    cut.wait_until(6s)
+    expect tasks.map_index(20, it => send("ann{it}", back_lines[it])).all(told => told == "")
+
+    cut.wait_until(101s + 5.8s)
+    for told in tasks.map_index(20, number => receive("ann{number}")) {
+      expect told.contains("\nann is back.\n")
+      for name in ["bo", "cy"] { expect told.contains("\n{name} has left, so the shopkeeper") }
+    }
   })
 }
 

@@ -1,6 +1,6 @@
 #!/usr/bin/env python3
 """Fills the built server with the most games that it keeps with nobody connected, and one more."""
-import os, resource, signal, socket, subprocess, time
+import contextlib, os, resource, signal, socket, subprocess, time
 
 PORT = int(os.environ["PORT"])
 KEPT, PLAYERS = 1000, 6
@@ -84,7 +84,8 @@ def keep_games_of_computers():
         player.hang_up()
 
 
-def with_server(check, descriptors=None):
+@contextlib.contextmanager
+def running_server(descriptors=None):
     def limit_descriptors():
         if descriptors:
             resource.setrlimit(resource.RLIMIT_NOFILE, (descriptors, descriptors))
@@ -93,11 +94,16 @@ def with_server(check, descriptors=None):
     server = subprocess.Popen(command, stdout=subprocess.PIPE, preexec_fn=limit_descriptors)
     try:
         assert server.stdout.readline().startswith(b"listening on")
-        check()
+        yield server
         server.send_signal(signal.SIGTERM)
         assert server.wait(10) == 0
     finally:
         server.kill()
+
+
+def with_server(check, descriptors=None):
+    with running_server(descriptors):
+        check()
 
 
 if __name__ == "__main__":
