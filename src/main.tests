@@ -1,7 +1,9 @@
 // These tests run the real main on a simulated network and clock. Each connection is named after
 // the player who uses it.
 import tasks
-import server/scenarios { checkpoint, close, main_host, send_sigterm, wait, write_bytes }
+import server/scenarios {
+  checkpoint, close, main_host, send_sigterm, wait, write_bytes, write_bytes_until,
+}
 
 fn with_server(scenario: fn()) {
   scenarios.run(main, settings: ["--listen", "127.0.0.1:8090"], scenario)
@@ -1128,6 +1130,73 @@ test "players who come back while the server is paused get their seats" with sce
       expect told.contains("\nann is back.\n")
       for name in ["bo", "cy"] { expect told.contains("\n{name} has left, so the shopkeeper") }
     }
+  })
+}
+
+// Each of the server's time limits, and how the answer begins if cy meets it.
+table Limit | time: Duration | answer: Str {
+  hold      | 90s            | "cy is back.\n"
+  result    | 90s            | "=== The game is over ===\n"
+  move      | 45s            | "cy has a word with the shopkeeper.\n"
+  silence   | 30m            | "Seated: cy.\n"
+}
+
+// Sets a limit running for cy. Times count from then. Also returns a line of hers that meets it.
+fn Limit.begin(self) -> (Started, Text) {
+  var began = match self {
+    :hold => start_timed()
+    :result => end_without_cy().0
+    :move => start_timed_turn("1 3 5 7")
+    :silence => Started { at: 0 }
+  }
+
+  if self is not :result { began.at = checkpoint().at }
+  match self {
+    :hold => close("cy")
+    :result => {}
+    :move => _ = send("ann", "buy kite\n") + receive("cy")
+    :silence => _ = join("cy")
+  }
+
+  line = match self {
+    :hold | :result => began.back.get("cy") else panic("cy was playing")
+    :move => "pass\n"
+    :silence => "look\n"
+  }
+
+  (began, line)
+}
+
+type Milliseconds = Int where 0 <= it <= 120_000
+
+test "a line that's sent in time counts, however the server is paused around its limit" (
+  limit: Limit,
+  lead: Milliseconds,
+  overrun: Milliseconds,
+) with scenarios {
+  with_server(() => {
+    (began, line) = limit.begin()
+    early = 10ms + Duration.from_ms(lead % 40_000)
+    began.wait_until(limit.time - early)
+    main_host().pause(early + Duration.from_ms(overrun))
+    sent = write_bytes_until("cy", line, 3m, reply => reply.bytes().contains(limit.answer))
+    expect sent.bytes().contains(limit.answer) and not sent.bytes().contains("cy is out of time")
+  })
+}
+
+test "a pause puts off a time-out or the end of a hold by 5 seconds at most" (
+  lead: Milliseconds,
+  length: Milliseconds,
+) with scenarios {
+  with_server(() => {
+    started = start_timed()
+    close("ann")
+    started.wait_until(89s - Duration.from_ms(lead % 80_000))
+    main_host().pause(Duration.from_ms(length))
+    wait(Duration.from_ms(length))
+    started.wait_until(max(91s, Duration.from_ms(checkpoint().at - started.at)) + 4.9s)
+    told = receive("cy")
+    expect told.contains("bo is out of time") and told.contains("ann has left")
   })
 }
 
