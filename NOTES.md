@@ -14,7 +14,8 @@
 5. Nobody is told what I put in the pig until the round is over, or my wager until the wagers close.
    Players may still work out some of my coins from those that fall and from the true odds.
 6. The odds shown after an attempt are the true ones.
-7. However a player stalls, leaves, is cut off or comes back, no move waits beyond its time limit.
+7. However a player stalls, leaves, is cut off or comes back, no move waits beyond its time limit,
+   apart from up to 5 seconds after a pause of the server.
 8. While my seat is held, my key brings me back unless the server is completely full, and no move is
    made for me before its time limit is up.
 9. The shopkeeper never names a toy in a turn's first 5 seconds.
@@ -28,6 +29,7 @@
 15. Someone who stops answering costs the others at most two time limits, one turn's shakes and one
     hold in a game.
 16. Only I am told my key, and it gets me only my own seat or my own game's result.
+17. What I send in time counts, even if the server is paused until my time is up.
 
 ## Other rules
 - The shaker can't stop early, and the fourth coin still counts.
@@ -41,6 +43,9 @@
 - Players get 90 seconds to stuff, 60 to name a toy, 45 to wager and 15 for each shake. Those
   times, holds, the shopkeeper's 5 seconds and a computer's waits are checked once a second, and a
   move or a `back` that arrives before the check counts.
+- The clock runs on while the server is paused. A check that comes late is put off by three times as
+  long again, and 3 seconds at most, so that what was sent meanwhile is read first. That puts off
+  computers' moves too, and a line that was sent late but before the check counts.
 - The shopkeeper stuffs random coins, names the toy with the best guess, passes and shakes. For a
   player who has left, that happens at once, except that the toy isn't named until the turn is 5
   seconds old. A shaker who is back before it's named has the rest of their 60 seconds. The wager of

@@ -82,6 +82,9 @@ with 256 descriptors. A tenth are kept for those who return. If more than nine t
 counting your own, `join` gets "! The server is full. Try again later.", and you're disconnected.
 `back` works while there's any place at all, but a completely full server refuses even a key.
 
+If the server is paused, as by SIGSTOP, a move or a `back` that you send in time still counts. When
+it resumes, it may take up to 5 seconds more to end holds and time players out.
+
 ## Computer players
 A computer has the same purse, marbles and rules as anyone, knows only what a person in its seat
 would, and can win. It plays by this rule:

@@ -25,8 +25,10 @@ def come_back_during_a_pause(server):
 
     replies = [player.read_until(f"p{seat} is back.", "! ") for seat, player in players]
     refused = sum(reply.startswith("!") for reply in replies)
-    print(f"{len(players)} answers took {time.monotonic() - resume_at:.2f} s.")
+    took = time.monotonic() - resume_at
+    print(f"{len(players)} answers took {took:.2f} s.")
     assert refused == 0, f"{refused} keys were refused"
+    assert took < 1, "that's too near the 3 seconds that the server allows for catching up"
     for _, player in players:
         player.read_until("p5 has left")
     took = time.monotonic() - resume_at

@@ -115,8 +115,7 @@ pub fn Hall.ask(edit self, edit tx: Tx, client: ClientId, request: Request) {
 
 // Runs until the server stops, and keeps every game moving.
 pub fn enforce_deadlines() {
-  while tasks.sleep(1s) is :woke {
-    now = Clock.monotonic()
+  while wait_for_next_check() is some(now) {
     shared_state.change(Shared, (state, _) => { state.checked_at = now })
     overdue = shared_state.read(
       Shared,
@@ -131,6 +130,22 @@ pub fn enforce_deadlines() {
       }
     }
   }
+}
+
+// Returns the time to check, once the lines that were sent before it have had their turn. Returns
+// none if the server is stopping.
+fn wait_for_next_check() -> MonotonicTime? {
+  due = Clock.monotonic() + 1s
+  if tasks.sleep(1s) is not :woke { return none }
+  now = Clock.monotonic()
+
+  // The later this woke, as after a pause, the more may be unread. The wait for that is in parts,
+  // so that another pause can't use it all up.
+  for _ in 0..3 {
+    if tasks.sleep(min(now - due, 1s)) is not :woke { return none }
+  }
+
+  now
 }
 
 fn Hall.keep_time(edit self, edit tx: Tx, name: Name, now: MonotonicTime) {

@@ -14,6 +14,7 @@ const max_silence = 30m  // Players wait for friends, and for each other's turns
 pub const options: listener.Options = listener.Options {
   idle_timeout: forever,  // It can't count from the start of a game, so `next_line` has its own.
   shutdown_timeout: 4s,
+  queues_new_callers: false,  // That's too slow for a crowd who came back during a pause.
   files_per_connection: 0,
   memory_per_connection: 128 << 10,  // a full outbox, and a share of a game
   limits: tasks.Limits { cpu: :per_slice(10s), memory: 4 << 20 },
@@ -54,8 +55,20 @@ fn next_line(
 ) -> List<u8>? {
   latest_start = shared_state.read(Shared, state => state.latest_start(client))
   silent_since = max(last_line_at, latest_start else last_line_at)
+  time_left = silent_since + max_silence - Clock.monotonic()
+  read_line_within(edit connection, client, time_left) catch :idle {
+    // After a pause, the time can be found to be up while a line that came in time is still unread.
+    read_line_within(edit connection, client, 100ms)
+  }
+}
+
+fn read_line_within(
+  edit connection: listener.Connection,
+  client: ClientId,
+  time: Duration,
+) -> List<u8>? {
   tasks.limit_waits(
-    silent_since + max_silence - Clock.monotonic(),
+    time,
     () => connection.read_line_or(
       max_line_size,
       hall.output_added.derive(client),
