@@ -1,10 +1,7 @@
 # Notes
 
 ## Open questions
-- Is it right that `look` shows another player's purse as it was when the round began? The ticket
-  asks for it "as it shows mine", but the four coins missing from a purse are the ones that its
-  player has just put in, and rule 5 keeps those secret. So they stay in the purse that others see
-  until the round is over. Showing them gone any sooner would mean giving up rule 5.
+None.
 
 ## What must always hold
 1. I get my toy exactly when some selection of the coins I shook out equals its price.
@@ -81,6 +78,8 @@
   computer, even in the refusal of a `start`.
 - Every open connection takes a place, even one without a seat, and a held seat takes none. A
   newcomer is refused for lack of places before their name or room is looked at.
+- Once three quarters of the places are in use, a public Internet address that holds half of them
+  gets no more, even for a `back`. An address on a private network has no such limit.
 - Names of players and rooms are 1 to 16 ASCII letters or digits. Case is ignored in all commands.
 - A connection is closed after 30 silent minutes, a line of over 256 bytes, 64 KB of output that's
   backed up in the server, a minute in which it takes none of its output, or a wrong key. An unknown

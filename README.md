@@ -47,7 +47,7 @@ most marbles at the end wins.
 | `bet yes 2`, `bet no 1`, `pass` | wager, or not |
 | `shake` | shake out one coin |
 | `look`, `help`, `quit` | see how things stand, read the rules, or leave |
-| `back ROOM KEY` | take your seat from another connection, with the line that you got when you joined |
+| `back ROOM KEY` | return on another connection, with the line that you got when you joined |
 
 During a game, `look` counts the other players' coins for you, and so does `back`. After the round
 and the marbles comes a line for each of them, in seat order:
@@ -73,9 +73,9 @@ same one again. Between games, no seat is held: a connection that's known to hav
 If you run out of time for two moves in a row, you're cut off, and told how to return. Missed shakes
 neither count nor break the run. A move of your own, a `back` or a new game starts the count again.
 
-If the game ends during your hold, your seat is given up, but your key gets you the result until your
-90 seconds are up. That's so even if the others have left or begun another game. You stay connected,
-and can `join` again. Results are kept for the latest 1,000 such games at most.
+If the game ends during your hold, your seat is given up, but your key gets you the result until
+your 90 seconds are up. That's so even if the others have left or begun another game. You stay
+connected, and can `join` again. Results are kept for the latest 1,000 such games at most.
 
 The server has as many places for connections as its file descriptors and memory allow, such as 160
 with 256 descriptors. A tenth are kept for those who return. If more than nine tenths are in use,
@@ -135,12 +135,18 @@ Proved:
   that their player still has.
 - **Keys.** A person's key is made from 16 random bytes when they sit down. A room lets a player
   back exactly when they give the whole key of one of its seats, and no other seat changes hands.
+- **Missed moves.** When a time-out is counted, a connected player is cut off exactly if it isn't
+  for a shake and they already have one against them. No other seat changes, and a `back` clears the
+  count. Time alone cuts nobody off unless a move's time is up.
+- **Results.** When a game ends, a result is made for every seat that's held. It matches only that
+  room's name and the whole key of such a seat, for just the rest of that seat's hold.
 - **Time.** Being cut off or coming back makes no move, and wins no more time. The shopkeeper
   doesn't move for a player who is connected, or whose seat is held, until their time is up. It
   never names a toy in a turn's first 5 seconds.
 - **Held seats.** A player who is cut off in a game gets a hold of 90 seconds, which the clock ends
-  no sooner. Every seat stays and keeps its key while the game is on. But a hold ends with its game,
-  and the server drops a game with nobody connected if it's already keeping 1,000 of those.
+  no sooner. Every seat stays and keeps its key while the game is on. But a held seat is given up
+  when its game ends, and the server drops a game with nobody connected if it's already keeping
+  1,000 of those.
 - **Computers don't cheat.** The move that's picked for a computer's seat is one that the rules
   allow there. It goes only by that seat's own coins and what everyone has been told, and not by
   what's in the pig, or anyone else's coins or sealed wager. Its coins and wager are as secret as
@@ -164,26 +170,31 @@ Only tested:
   long a reply takes isn't checked.
 - **The clock.** The proofs about time go by the deadline that was set for a move. Setting the four
   time limits and checking them each second are only tested, and so is that a stalled or absent
-  player can't hold up a game. Random games are compared each second with a plain model, in
-  src/model.tests.
+  player can't hold up a game. That includes counting each time-out, starting the count again after
+  a move or in a new game, and the most that a silent player costs the others. Random games are
+  compared each second with a plain model, in src/model.tests.
+- **Pauses.** That a line which is sent in time counts, whatever the limit, and that the server acts
+  within 5 seconds. slow/pause.py stops the built server for 100 seconds while 4,000 players return.
 - **Fair draws.** That every coin is equally likely in a random draw, as the system's generator
   promises.
 - **How computers play.** Which toy they name, what they bet, that they move as soon as their wait
   is over, and that they never stall a game or keep one alive. The same model checks each move and
   its time.
-- **Seats.** Telling a cut-off from a `quit`, that a key stops working when its seat is given up,
+- **Seats.** Telling a cut-off from a `quit`, that a key opens no seat once its own is given up,
   and which computer makes way for a person.
 - **Games with nobody connected.** That they're kept, up to the limit of 1,000. test/kept.py reaches
   that limit on the built server, with and without computers, and times another player's `look`.
+- **Keeping results.** That they're kept and found, up to the limit of 1,000, which test/results.py
+  reaches, and that they say what the others heard.
 - **Connections.** Their limits, such as the 30 silent minutes, and that one which is being closed
-  can't take a seat or make a move.
+  can't take a seat or make a move. test/full.py checks who is let in as the built server fills.
 - **Payments.** That each uses the fewest coins.
 
 ## The code
 In src/, `payment`, `money`, `odds`, `shop` and `game` are the rules, and `computer` picks a
 computer player's moves. `command` reads what players type, and `words` writes what they're told. A
-`room` runs one game for its seats, the `hall` holds all the rooms and outboxes, and `talk` serves
-one connection.
+`room` runs one game for its seats, the `hall` holds all the rooms, results and outboxes, and `talk`
+serves one connection.
 
 `promises` states what each move is proved to do, `secrecy` proves that the words keep secrets, and
 src/proofs/ has the steps for the odds.
