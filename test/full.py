@@ -1,6 +1,7 @@
 #!/usr/bin/env python3
 """Newcomers fill the built server, which has few file descriptors, while players try to return."""
 import random, sys
+from concurrent.futures import ThreadPoolExecutor
 
 sys.dont_write_bytecode = True
 from kept import Player, with_server
@@ -55,6 +56,16 @@ def return_after_a_newcomer():
     assert bo.read_until("! ") == "! You already have a seat.\n"
 
 
+def arrive_all_at_once():
+    """Of 160 places, 140 are in use. 12 newcomers and 8 who return call at the same time."""
+    seated = [join("p", f"room{number}") for number in range(140)]
+    with ThreadPoolExecutor(20) as pool:
+        newcomers = pool.map(join, ["p"] * 12, [f"new{number}" for number in range(12)])
+        returned = pool.map(come_back, [player.back_line for player in seated[:8]])
+        newcomers, returned = list(newcomers), list(returned)
+    assert all(returned) and sum(map(bool, newcomers)) <= 4
+
+
 def come_and_go_at_random():
     """Counts the places by filling them. Then the number in use wanders about the last fifth."""
     unseated = list(iter(ask_for_help, None))
@@ -67,7 +78,8 @@ def come_and_go_at_random():
     for step in range(600):
         in_use = len(seated) + len(unseated) + 1  # with the next caller
         is_filling = step // 100 % 2 == 0
-        action = rng.choice(["join", "back", "help", "hang up", "help" if is_filling else "hang up"])
+        likeliest = "help" if is_filling else "hang up"
+        action = rng.choice(["join", "back", "help", "hang up", likeliest])
         if action == "join":
             player = join("p", f"room{step}")
             assert bool(player) == (in_use * 10 <= places * 9), f"join at {in_use} of {places}"
@@ -86,5 +98,6 @@ def come_and_go_at_random():
 
 if __name__ == "__main__":
     with_server(return_after_a_newcomer, descriptors=256)
+    with_server(arrive_all_at_once, descriptors=256)
     for descriptors in [64, 100, 177, 256]:
         with_server(come_and_go_at_random, descriptors)

@@ -9,7 +9,7 @@ RESULTS, PLAYERS = 1000, 3
 
 
 def end_with_one_player_left():
-    """All but the last shaker hang up before the last shakes. Returns their lines for coming back."""
+    """All but the last shaker hang up before the last shakes. Returns their `back` lines."""
     players, back_lines = [], []
     for seat in range(PLAYERS):
         players.append(Player(f"join p{seat}"))
