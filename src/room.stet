@@ -513,7 +513,9 @@ fn Room.announce(edit self, events: [Event]) {
 }
 
 fn Room.end_game(edit self) {
-  // Everyone whose seat is held is owed the result.
+  // Everyone whose seat is held is owed the result, and nobody else is.
+  claim @ending == old @ending
+    or (@ending is some(ending) and ending.held.all(it => (old @seats).has(it)))
   claim every seat in old @seats {
     if seat.presence is :held(_) {
       @ending is some(ending) and ending.room == @name and ending.held.has(seat)
