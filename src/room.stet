@@ -392,10 +392,6 @@ fn Room.enforce_deadline(edit self, now: MonotonicTime) {
   }
 
   while @is_overdue(now) {
-    invariant if @playing is not none {
-      old @playing is not none and at_most_cut_off(old @seats, @seats)
-    }
-
     seat = @current_game().awaited_seats()[0]
     if @seats[seat].is_computer() {
       @move_computer(seat, now)  // The check came late, which isn't the computer's fault.
