@@ -212,6 +212,11 @@ fn Session.people(self) -> Size { @room.seats.count(seat => not seat.is_computer
 
 fn Session.pick_step(edit self, now: Game) -> Step {
   if @planned.pop() is some(step) { return step }
+
+  // A time-out mustn't leave too few present either.
+  at_risk = @room.seats.find_where(it => it.client() is not none and it.missed_last_move)
+  if at_risk is some(seat) and @safely_present() < @fewest_present { return :come_back(seat) }
+
   awaited = now.awaited_seats()
   anyone = @rng.below(now.players.size)
   seat = if @rng.chance(0.6) { awaited[@rng.below(awaited.size)] } else { anyone }
@@ -264,6 +269,11 @@ fn Session.take_step(edit self, step: Step) -> List<Letter> {
   }
 
   @room.take_letters()
+}
+
+// How many players are connected, and would still be after the next time-out.
+fn Session.safely_present(self) -> Size {
+  @room.seats.count(seat => seat.client() is not none and not seat.missed_last_move)
 }
 
 fn Session.can_spare_a_player(self) -> Bool {
@@ -369,7 +379,8 @@ test "whatever the players do, a look shows the others' purses less the coins th
     }
 
     letters = session.take_step(session.pick_step(now))
-    for letter in letters.filter(it => it.to == letters[0].to) {
+    listener = session.room.seats.filter_map(seat => seat.client())[0]
+    for letter in letters.filter(it => it.to == listener) {
       for line in letter.text.lines() {
         [name, "put", "in", a, b, c, d] = line.words().list() else continue
         edit purse = on_paper[name.strip_prefix("p")?.to_int() else continue]
