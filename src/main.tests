@@ -1150,6 +1150,7 @@ fn Limit.begin(self) -> (Started, Text) {
     :silence => Started { at: 0 }
   }
 
+  if self is :hold { _ = send("cy", "stuff 1 3 5 7\n") }  // so that no move of hers is due
   if self is not :result { began.at = checkpoint().at }
   match self {
     :hold => close("cy")
