@@ -1211,3 +1211,116 @@ test "a shutdown tells the players, and doesn't wait for them" with scenarios {
     expect receive("ann") == "! The server is shutting down.\n"
   })
 }
+
+test "a refusal says when the coins, the toy or the marbles aren't there" with scenarios {
+  with_server(() => {
+    start_game()
+    expect send("ann", "stuff 9 9 9 9\n") == "! Your purse doesn't hold those coins.\n"
+    for name in trio { _ = send(name, "stuff 1 1 1 3\n") }
+    expect attempt("ann", "yoyo", cys_wager: "bet no 3").contains("SOLD!")
+    expect send("bo", "buy yoyo\n") == "! That toy is sold until the next round.\n"
+
+    boat = attempt("bo", "boat", cys_wager: "bet yes 3")
+    expect boat.contains("CRACK!") and boat.contains("Marbles: ann 90, bo 50, cy 11.\n")
+    expect attempt("cy", "pony").contains("CRACK!")
+
+    for name in trio { _ = send(name, "stuff 7 9 9 9\n") }
+    _ = send("bo", "buy kite\n")
+    skip_output()
+    expect send("cy", "bet yes 3\n") == "! You don't have the marbles for that.\n"
+    expect send("cy", "bet yes 2\n") == "cy has a word with the shopkeeper.\n"
+    _ = send("ann", "pass\n")
+    expect shake_out("bo").contains("CRACK!")
+    expect attempt("cy", "kite").contains("CRACK!")
+    _ = send("ann", "buy yoyo\n")
+    expect receive("cy")
+      .starts_with("ann wants the yoyo, which costs 4.\nYou put in 7 9 9 9. You have 1 marble.\n")
+  })
+}
+
+// Shakes until the attempt ends, and returns what the shaker heard. Any spare shakes are refused.
+fn shake_out(shaker: Str) -> Text { send(shaker, "shake\n".repeat(4)) }
+
+// Plays one turn, in which only cy may bet. Returns what the shaker heard while shaking.
+fn attempt(shaker: Str, toy: Str, cys_wager: Str = "pass") -> Text {
+  _ = send(shaker, "buy {toy}\n")
+  for name in trio {
+    if name != shaker {
+      _ = send(name, if name == "cy" { "{cys_wager}\n" } else { "pass\n" })
+    }
+  }
+
+  heard = shake_out(shaker)
+  skip_output()
+  heard
+}
+
+test "only a computer can be dismissed, and none comes or goes in a game" with scenarios {
+  with_server(() => {
+    seat_computers()
+    expect send("ann", "dismiss ann\n") == "! No computer here has that name.\n"
+    _ = send("ann", "start\n")
+    for line in ["invite zed\n", "dismiss rex\n"] {
+      expect send("ann", line) == "! Computers only come and go between games.\n"
+    }
+  })
+}
+
+// Sends text, expects the server to end the connection, and returns what it said before that.
+fn last_words(connection: Str, text: Str = "") -> Text {
+  reply = write_bytes(connection, text, 1s)
+  expect reply.is_closed()
+  reply.bytes().utf8_lossy()
+}
+
+test "a line can have 256 bytes, and no more" with scenarios {
+  with_server(() => {
+    _ = receive("ann")
+    help = send("ann", "help\n")
+    expect help.starts_with("Everyone slips 4 coins")
+    expect send("ann", "help".pad_end(256) + "\n") == help
+    expect last_words("ann", "help".pad_end(257) + "\n") == "! That line is too long.\n"
+  })
+}
+
+test "someone without a seat can quit" with scenarios {
+  with_server(() => {
+    _ = receive("ann")
+    expect last_words("ann", "quit\n") == "Goodbye.\n"
+  })
+}
+
+test "a back line without its key is forgiven, and one in capitals works" with scenarios {
+  with_server(() => {
+    back = start_and_get_key()
+    close("bo")
+    _ = receive("bo again")
+    expect send("bo again", "back parlor\n")
+      == "! Type the whole line that you were given: back ROOM KEY\n"
+    expect not write_bytes("bo again", "", 1s).is_closed()
+    expect send("bo again", back.upper_ascii()).starts_with("bo is back.\n")
+  })
+}
+
+test "when nobody answers, each player is cut off with their own key, and the game is kept"
+    with scenarios {
+  with_server(() => {
+    started = start_timed()
+    started.wait_until(148s)
+    expect not write_bytes("ann", "", 200ms).is_closed()
+    started.wait_until(151s)
+    expect last_words("ann").ends_with(started.cut_off_reason("ann"))
+
+    started.wait_until(193s)
+    for name in ["bo", "cy"] { expect not write_bytes(name, "", 200ms).is_closed() }
+    started.wait_until(197s)
+    for name in ["bo", "cy"] {
+      expect last_words(name).ends_with(started.cut_off_reason(name))
+    }
+
+    started.wait_until(205s)
+    answer = started.try_key("bo")
+    expect answer.starts_with("bo is back.\n")
+    expect answer.ends_with("Waiting for ann to shake. Wagers are closed.\n")
+  })
+}
