@@ -153,8 +153,8 @@ pub fn Model.answer_to_key(self, seat: Size) -> Text {
 }
 
 // This changes whenever a game begins to wait for something new.
-pub fn stage(now: Game) -> (Int, Int, Phase, Int) {
-  (now.round, now.shaker(), now.phase, now.shaken().size)
+pub fn stage(current: Game) -> (Int, Int, Phase, Int) {
+  (current.round, current.shaker(), current.phase, current.shaken().size)
 }
 
 // The limits in NOTES.md.

@@ -61,7 +61,7 @@ pub type Room {
   name: Name,
   seats: List<Seat> = [],
   playing: Game? = none,
-  deadline: MonotonicTime? = none,  // for the moves that the game is waiting for
+  waiting_since: MonotonicTime? = none,  // when the game asked for the moves that it now awaits
   pub readonly latest_start: MonotonicTime? = none,
   letters: List<Letter> = [],
   ending: Ending? = none,
@@ -92,9 +92,6 @@ spec fn have_same_keys(before: [Seat], after: [Seat]) -> Bool {
   before.size == after.size and every at, seat in before { after[at].key == seat.key }
 }
 
-const time_to_choose = 60s
-const time_to_shake = 15s
-
 // The shopkeeper and the computers wait this long into a turn, so that a late bet on the last toy
 // is refused, and isn't taken as a bet on the next.
 const pause_before_naming = 5s
@@ -104,9 +101,9 @@ const pause_before_shaking = 2s
 
 table time_to_move(phase: Phase) -> Duration? {
   :stuffing    => 90s
-  :choosing    => time_to_choose
+  :choosing    => 60s
   :wagering(_) => 45s
-  :shaking(_)  => time_to_shake
+  :shaking(_)  => 15s
   :over        => none
 }
 
@@ -222,7 +219,7 @@ fn Room.hand_to_shopkeeper(edit self, seat: Size) {
 // For a client whose connection has ended without a `quit`.
 pub fn Room.cut_off(edit self, client: ClientId) {
   // Being cut off makes no move and wins no time. The seat is held for 90 seconds from now.
-  claim @deadline == old @deadline and identical(@playing, old @playing)
+  claim @waiting_since == old @waiting_since and identical(@playing, old @playing)
   claim if @playing is not none {
     any Clock.monotonic returned now {
       @seats[(old self).seat_of(client)].presence == :held(now + 90s)
@@ -248,7 +245,7 @@ pub data WrongKey {}
 // a connection can be dead for a long time before the server finds out.
 pub fn Room.come_back(edit self, client: ClientId, key: Str) -> ClientId? {
   // Coming back wins no more time, and changes nothing in the game.
-  claim @deadline == old @deadline and identical(@playing, old @playing)
+  claim @waiting_since == old @waiting_since and identical(@playing, old @playing)
 
   // Only a seat's whole key opens it, and no other seat changes hands.
   claim succeeds == (old @seats).any(it => it.key == key)
@@ -322,8 +319,8 @@ fn Room.back_line(self, seat: Seat) -> Text {
 }
 
 fn Room.look(self, seat: Size) -> Text {
-  now = @playing else return "{@seating()}\n{@lobby_prompt()}"
-  words.look(now, seat, @names())
+  current = @playing else return "{@seating()}\n{@lobby_prompt()}"
+  words.look(current, seat, @names())
 }
 
 fn Room.play(edit self, seat: Size, move: Move) {
@@ -331,13 +328,13 @@ fn Room.play(edit self, seat: Size, move: Move) {
 
   // Whoever stuffs or wagers, those who have yet to do so get no more or less time for it.
   claim if move is :stuff(_) | :wager(_) and @playing?.phase == old @playing?.phase {
-    @deadline == old @deadline
+    @waiting_since == old @waiting_since
   }
 
   names = @names()
-  edit now = @playing else fail Refused { reason: "The game hasn't started." }
-  events = now.play(seat, move) catch refusal {
-    fail Refused { reason: words.explain(refusal, now, names) }
+  edit current = @playing else fail Refused { reason: "The game hasn't started." }
+  events = current.play(seat, move) catch refusal {
+    fail Refused { reason: words.explain(refusal, current, names) }
   }
 
   @announce(events)
@@ -356,7 +353,7 @@ pub fn Room.keep_time(edit self, now: MonotonicTime) {
   claim if @playing is not none {
     @seats.size == old @seats.size and every at, before in old @seats {
       has_run_out = before.presence is :held(until) and now >= until
-      (before.presence is :connected(_) and old @deadline is some(due) and now >= due)
+      (before.presence is :connected(_) and (old self).deadline() is some(due) and now >= due)
         or @seats[at].presence == if has_run_out { Presence.left } else { before.presence }
     }
   }
@@ -378,15 +375,21 @@ fn Room.end_holds(edit self, now: MonotonicTime) {
   }
 }
 
-fn Room.is_overdue(self, now: MonotonicTime) -> Bool { @deadline is some(due) and now >= due }
+// When the time is up for the moves that the game is waiting for.
+fn Room.deadline(self) -> MonotonicTime? {
+  limit = try time_to_move(try @playing?.phase)
+  (try @waiting_since) + limit
+}
+
+fn Room.is_overdue(self, now: MonotonicTime) -> Bool { @deadline() is some(due) and now >= due }
 
 // If the time is up, moves for everyone who hasn't.
 fn Room.enforce_deadline(edit self, now: MonotonicTime) {
   // Nobody is moved for early.
-  claim (old @deadline is some(due) and now >= due) or identical(self, old self)
+  claim ((old self).deadline() is some(due) and now >= due) or identical(self, old self)
 
   // No move is still waited for after its time.
-  claim if @deadline is some(due) { now < due }
+  claim if @deadline() is some(due) { now < due }
   claim if @playing is not none {
     old @playing is not none and at_most_cut_off(old @seats, @seats)
   }
@@ -407,7 +410,7 @@ fn Room.enforce_deadline(edit self, now: MonotonicTime) {
 fn Room.count_missed_move(edit self, seat: Size) {
   require seat < @seats.size
   claim at_most_cut_off(old @seats, @seats)
-  claim @deadline == old @deadline and identical(@playing, old @playing)
+  claim @waiting_since == old @waiting_since and identical(@playing, old @playing)
 
   // Only a connected player's miss counts, and not a shake. The second gets a hold of 90 seconds.
   spec before = old @seats[seat]
@@ -447,28 +450,26 @@ fn Room.make_due_moves(edit self, now: MonotonicTime) {
 // The seat of a computer or a player who has left, if it's time for one's move.
 fn Room.due_to_move(self, now: MonotonicTime) -> Size? {
   current = try @playing
-  if current.phase is :choosing {
-    turn_began = (try @deadline) - time_to_choose
-    if now - turn_began < pause_before_naming { return none }
+  since = try @waiting_since
+  is_too_soon = match current.phase {
+    :choosing => now < since + pause_before_naming
+    :shaking(_) => @seats[current.shaker()].is_computer() and now < since + pause_before_shaking
+    :stuffing | :wagering(_) | :over => false
   }
 
-  if current.phase is :shaking(_) and @seats[current.shaker()].is_computer() {
-    wait_began = (try @deadline) - time_to_shake
-    if now - wait_began < pause_before_shaking { return none }
-  }
-
+  if is_too_soon { return none }
   current.awaited_seats().first_where(seat => @seats[seat].presence is :left | :computer)
 }
 
 fn Room.move_for(edit self, seat: Size, now: MonotonicTime) {
   // No move is made for a player who is connected, or whose seat is held, until its time is up.
-  proved require @seats.get(seat)?.presence == :left or (@deadline is some(due) and now >= due)
+  proved require @seats.get(seat)?.presence == :left or (@deadline() is some(due) and now >= due)
 
   // The shopkeeper never steps in for a computer.
   proved require @seats.get(seat)?.presence != :computer
 
-  // No toy is named in the first 5 of a turn's 60 seconds.
-  proved require if @playing?.phase == :choosing { @deadline is some(due) and due - now <= 55s }
+  // No toy is named in a turn's first 5 seconds.
+  proved require if @playing?.phase == :choosing { has_waited(self, 5s, now) }
 
   claim keeps_seats(old self, self)
 
@@ -478,11 +479,9 @@ fn Room.move_for(edit self, seat: Size, now: MonotonicTime) {
 fn Room.move_computer(edit self, seat: Size, now: MonotonicTime) {
   proved require @seats.get(seat)?.presence == :computer
 
-  // It names no toy in the first 5 of its 60 seconds, and doesn't shake in the first 2 of its 15.
-  proved require if @playing?.phase == :choosing { @deadline is some(due) and due - now <= 55s }
-  proved require if @playing?.phase is some(:shaking(_)) {
-    @deadline is some(due) and due - now <= 13s
-  }
+  // It waits 5 seconds to name a toy, and 2 before each shake.
+  proved require if @playing?.phase == :choosing { has_waited(self, 5s, now) }
+  proved require if @playing?.phase is some(:shaking(_)) { has_waited(self, 2s, now) }
 
   claim keeps_seats(old self, self)
 
@@ -490,21 +489,25 @@ fn Room.move_computer(edit self, seat: Size, now: MonotonicTime) {
   @play(seat, move) catch _ { panic("a computer's move was refused") }
 }
 
+spec fn has_waited(room: Room, time: Duration, now: MonotonicTime) -> Bool {
+  room.waiting_since is some(since) and now >= since + time
+}
+
 fn Room.current_game(self) -> read Game { @playing else panic("there's no game") }
 
 // Tells everyone what has happened, and then prompts whoever has a new move to make.
 fn Room.announce(edit self, events: [Event]) {
-  now = copy @current_game()
+  current = copy @current_game()
   names = @names()
-  for event in events { @tell_everyone(words.narrate(event, now, names)) }
+  for event in events { @tell_everyone(words.narrate(event, current, names)) }
 
   // After just one of these, the others are still thinking, and their time runs on.
   if events is [:stuffed(_)] | [:wager_sealed(_)] { return }
 
-  time = time_to_move(now.phase) else return @end_game()
-  @deadline = Clock.monotonic() + time
-  for seat in now.awaited_seats() {
-    @tell(seat, "{words.prompt(now, seat)}  [{time.seconds()}s]")
+  time = time_to_move(current.phase) else return @end_game()
+  @waiting_since = Clock.monotonic()
+  for seat in current.awaited_seats() {
+    @tell(seat, "{words.prompt(current, seat)}  [{time.seconds()}s]")
   }
 }
 
@@ -524,7 +527,7 @@ fn Room.end_game(edit self) {
   }
 
   @playing = none
-  @deadline = none
+  @waiting_since = none
   @seats.retain(seat => seat.presence is :connected(_) | :computer)
   @tell_everyone(@lobby_prompt())
 }

@@ -84,7 +84,7 @@ test "when a game ends, an empty seat's key stops working, and the rest can play
   var room = started()
   key = room.seats[bo].persons_key()
   room.leave(bo)
-  while room.deadline is some(due) {
+  while room.deadline() is some(due) {
     for client in [ann, cy] { room.stay(client) }
     _ = tasks.sleep(due - Clock.monotonic())
     room.keep_time(due)
@@ -96,7 +96,7 @@ test "when a game ends, an empty seat's key stops working, and the rest can play
   expect room.come_back(8, key) fails WrongKey {}
   room.ask(cy, :start)
   expect room.playing == game.new(3)
-  expect room.deadline == Clock.monotonic() + 90s
+  expect room.deadline() == Clock.monotonic() + 90s
 }
 
 test "a computer isn't out of time, however late the check comes" {
@@ -210,15 +210,15 @@ fn Session.new(people: Size, seed: u64, computers: Size = 0) -> Session {
 
 fn Session.people(self) -> Size { @room.seats.count(seat => not seat.is_computer()) }
 
-fn Session.pick_step(edit self, now: Game) -> Step {
+fn Session.pick_step(edit self, current: Game) -> Step {
   if @planned.pop() is some(step) { return step }
 
   // A time-out mustn't leave too few present either.
   at_risk = @room.seats.find_where(it => it.client() is not none and it.missed_last_move)
   if at_risk is some(seat) and @safely_present() < @fewest_present { return :come_back(seat) }
 
-  awaited = now.awaited_seats()
-  anyone = @rng.below(now.players.size)
+  awaited = current.awaited_seats()
+  anyone = @rng.below(current.players.size)
   seat = if @rng.chance(0.6) { awaited[@rng.below(awaited.size)] } else { anyone }
   if @room.seats[seat].is_computer() { return :wait(Duration.from_seconds(@rng.between(1, 5))) }
   if @room.seats[seat].client() is none { return :come_back(seat) }
@@ -230,10 +230,10 @@ fn Session.pick_step(edit self, now: Game) -> Step {
     5 => :send(seat, :start)
     6 => {
       phases: List<Phase> = [:stuffing, :choosing, :wagering(:kite), :shaking(:kite)]
-      :send(seat, :play(@pick_move(phases[@rng.below(4)], now.secrets(seat).purse)))
+      :send(seat, :play(@pick_move(phases[@rng.below(4)], current.secrets(seat).purse)))
     }
     7 if @can_spare_a_player() => :cut_off(seat)
-    else => :send(seat, :play(@pick_move(now.phase, now.secrets(seat).purse)))
+    else => :send(seat, :play(@pick_move(current.phase, current.secrets(seat).purse)))
   }
 }
 
@@ -319,10 +319,11 @@ test "whatever the players do, each move gets its own time and no more" (
 
 // Has everyone but the silent player come back if need be, and make each move at once.
 fn Session.play_around(edit self, silent: Size) {
-  while @room.playing is some(now)
-      and now.awaited_seats().first_where(it => it != silent and not @room.seats[it].is_computer())
+  while @room.playing is some(current)
+      and current.awaited_seats()
+          .first_where(it => it != silent and not @room.seats[it].is_computer())
         is some(seat) {
-    move = now.default_move(seat)
+    move = current.default_move(seat)
     _ = @take_step(:come_back(seat))
     _ = @take_step(:send(seat, :play(move)))
   }
@@ -346,13 +347,13 @@ test "someone who stops answering costs at most two time limits, one turn's shak
   var moves = List<(Int, Int, Phase, Int)>(), turns_of_shakes = List<Int>(), held_for = 0s
   loop {
     session.play_around(silent)
-    now = copy session.room.playing else break
-    if now.is_waiting_for(silent) {
+    current = copy session.room.playing else break
+    if current.is_waiting_for(silent) {
       match session.room.seats[silent].presence {
-        :connected(_) if now.phase is :shaking(_) => turns_of_shakes.push_unique(now.round)
-        :connected(_) => moves.push_unique(stage(now))
+        :connected(_) if current.phase is :shaking(_) => turns_of_shakes.push_unique(current.round)
+        :connected(_) => moves.push_unique(stage(current))
         :held(_) => held_for += 1s
-        :left | :computer => expect now.phase is :choosing  // for the shopkeeper's 5 seconds
+        :left | :computer => expect current.phase is :choosing  // for the shopkeeper's 5 seconds
       }
     }
 
@@ -370,7 +371,7 @@ test "whatever the players do, a look shows the others' purses less the coins th
   computers = Int(seed % 5) % (players - 1)
   var session = Session(players - computers, seed, computers)
   var on_paper = List.filled(players, "1 1 1 3 3 3 5 5 5 7 7 7 9 9 9".words().map(it => Text(it)))
-  while copy session.room.playing is some(now) {
+  while copy session.room.playing is some(current) {
     lines = List.filled_by(players, seat => "p{seat}'s purse: {on_paper[seat].join(" ")}")
     for seat in 0..players {
       shown = session.room.look(seat).lines().map(line => Text(line))
@@ -378,7 +379,7 @@ test "whatever the players do, a look shows the others' purses less the coins th
       expect shown.count(line => line.contains("'s purse")) == players - 1
     }
 
-    letters = session.take_step(session.pick_step(now))
+    letters = session.take_step(session.pick_step(current))
     listener = session.room.seats.filter_map(seat => seat.client())[0]
     for letter in letters.filter(it => it.to == listener) {
       for line in letter.text.lines() {
@@ -399,18 +400,18 @@ data Secret { kind: SecretKind, round: Round, seat: u8, turn: u8 }
 // Has the owner make the secret move, one way or the other, if now is its time.
 fn Session.act_in_secret(
   edit self,
-  now: Game,
+  current: Game,
   secret: Secret,
   is_other_way: Bool,
 ) -> List<Letter>? {
-  players = now.players.size
+  players = current.players.size
   owner = secret.seat % @people()
-  if now.round != secret.round or not now.is_waiting_for(owner) { return none }
+  if current.round != secret.round or not current.is_waiting_for(owner) { return none }
   if @room.seats[owner].presence is :held(_) { return none }  // They can act once they're back.
-  match (secret.kind, now.phase) {
+  match (secret.kind, current.phase) {
     (:own_stuffing, :stuffing) => {
       // The two ways often share some coins, so that the same ones can go on falling.
-      coins = @rng.sample(now.secrets(owner).purse, 7)
+      coins = @rng.sample(current.secrets(owner).purse, 7)
       shared = 1 + @rng.below(3)
       moves: List<Move> = if is_other_way {
         [:stuff([9, 9, 9, 9]), :stuff(coins[..shared] + coins[4..8 - shared])]
@@ -425,7 +426,7 @@ fn Session.act_in_secret(
       @take_step(:leave(owner))
     }
     (:wager, :wagering(_))
-        if now.shaker() == secret.turn % players and now.players[owner].marbles >= 24 => {
+        if current.shaker() == secret.turn % players and current.players[owner].marbles >= 24 => {
       wager = if is_other_way { Wager.bet(Side.all[secret.turn / 8 % 2], 3) } else { Wager.pass }
       @take_step(:send(owner, :play(:wager(wager))))
     }
