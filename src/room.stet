@@ -1,4 +1,6 @@
 // One room: who sits in it, and what each of them is told.
+part room/seats, room/lobby
+
 import codec
 import sha256
 import ./command { Name, Request }
@@ -14,34 +16,6 @@ pub data Letter { to: ClientId, text: Text, is_last: Bool = false }
 
 // Why a command changed nothing, in words for the player who typed it.
 pub data Refused { reason: Text }
-
-const hold_time = 90s
-
-// Outside a game, every seat's player is connected or a computer.
-type Presence = connected(ClientId) | held(until: MonotonicTime) | left | computer
-
-type Seat {
-  name: Name,
-  key: Text?,  // lets a person come back on a new connection
-  presence: Presence,
-  missed_last_move: Bool = false,  // while connected, and leaving aside missed shakes
-}
-
-fn Seat.client(self) -> ClientId? {
-  if @presence is :connected(client) { client } else { none }
-}
-
-fn Seat.is_computer(self) -> Bool { @presence is :computer }
-
-fn Seat.label(self) -> Text {
-  if @is_computer() { "{@name} (computer)" } else { @name }
-}
-
-fn Seat.has_key(self, key: Str) -> Bool { @key is some(own) and sha256.constant_time_eq(own, key) }
-
-fn Seat.hold_has_run_out(self, now: MonotonicTime) -> Bool {
-  @presence is :held(until) and now >= until
-}
 
 // How a game ended, for the players whose seats were held then.
 pub type Ending { room: Name, pub readonly standings: Text, held: List<Seat> }
@@ -109,169 +83,11 @@ table time_to_move(phase: Phase) -> Duration? {
 
 pub fn new(name: Name) -> Room { Room { name } }
 
-// Whether no person is connected or has a seat held.
-pub fn Room.is_deserted(self) -> Bool { @seats.all(seat => seat.presence is :left | :computer) }
-
-pub fn Room.has_connections(self) -> Bool { @seats.any(seat => seat.presence is :connected(_)) }
-
 // Hands over all that the room has had to say since the last call.
 pub fn Room.take_letters(edit self) -> List<Letter> { replace(edit @letters, []) }
 
 // Hands over the ending of a game that has just ended, if a seat was held then.
 pub fn Room.take_ending(edit self) -> Ending? { @ending.take() }
-
-pub fn Room.join(edit self, client: ClientId, name: Name) {
-  // Nobody can guess a seat's key, since it's 16 random bytes that were drawn for that seat.
-  claim if succeeds { Random.bytes.calls.size == 1 }
-  claim every Random.bytes(count) returned drawn {
-    count == 16 and @seats.last() is some(seat) and seat.key == codec.hex(drawn)
-  }
-
-  // Only people can keep a person out, no person loses their seat, and a refusal removes nobody.
-  claim succeeds == (old @playing is none and has_place_for(old @seats, name))
-  claim every seat in old @seats { seat.presence is :computer or @seats.has(seat) }
-  claim if fails { identical(self, old self) }
-
-  if @playing is not none {
-    fail Refused { reason: "A game is on in that room. {try_another_room}" }
-  }
-
-  is_full = @seats.size >= max_players
-  last_computer = @seats.find_last_where(seat => seat.is_computer())
-  if is_full and last_computer is none {
-    fail Refused { reason: "That room is full. {try_another_room}" }
-  }
-
-  @refuse_if_taken(name)
-  if is_full and last_computer is some(at) { @give_up_seat(at) }
-  seat = Seat { name, key: codec.hex(Random.bytes(16)), presence: :connected(client) }
-  text = "To take this seat from another connection, type: {@back_line(seat)}"
-  @letters.push(Letter { to: client, text })
-  @sit_down(seat)
-}
-
-spec fn has_place_for(seats: [Seat], name: Name) -> Bool {
-  seats.all(seat => seat.name != name)
-    and (seats.size < 6 or seats.any(seat => seat.presence is :computer))
-}
-
-const try_another_room = "Name another: join NAME ROOM."
-
-fn Room.invite(edit self, name: Name) {
-  if @playing is not none { fail Refused { reason: only_between_games } }
-  if @seats.size >= max_players { fail Refused { reason: "This room is full." } }
-  @refuse_if_taken(name)
-  @sit_down(Seat { name, key: none, presence: :computer })
-}
-
-fn Room.dismiss(edit self, name: Name) {
-  claim every seat in old @seats { seat.presence is :computer or @seats.has(seat) }
-
-  if @playing is not none { fail Refused { reason: only_between_games } }
-  seat = @seats.find_where(it => it.name == name and it.is_computer())
-    else fail Refused { reason: "No computer here has that name." }
-  @give_up_seat(seat)
-}
-
-const only_between_games = "Computers only come and go between games."
-
-fn Room.refuse_if_taken(self, name: Name) {
-  if @seats.any(seat => seat.name == name) { fail Refused { reason: "That name is taken here." } }
-}
-
-fn Room.sit_down(edit self, seat: Seat) {
-  require @playing is none
-  proved require (seat.key is none) == (seat.presence is :computer)
-
-  @seats.push(seat)
-  @tell_everyone("{seat.label()} sits down. {@seating()}")
-  @tell_everyone(@lobby_prompt())
-}
-
-fn Room.give_up_seat(edit self, seat: Size) {
-  require @playing is none
-
-  name = @seats.remove(seat).name
-  @tell_everyone("{name} has left.")
-  @tell_everyone(@lobby_prompt())
-}
-
-fn Room.seating(self) -> Text { "Seated: {@seats.map(seat => seat.label()).join(", ")}." }
-
-pub fn Room.leave(edit self, client: ClientId) {
-  seat = @seat_of(client)
-  if @playing is none {
-    @give_up_seat(seat)
-  } else {
-    @hand_to_shopkeeper(seat)
-    @make_due_moves(Clock.monotonic())
-  }
-}
-
-// The seat stays, since its coins are in the pig and its wager stands.
-fn Room.hand_to_shopkeeper(edit self, seat: Size) {
-  proved require @seats.get(seat)?.presence != :computer
-
-  @seats[seat].presence = :left
-  @tell_everyone("{@seats[seat].name} has left, so the shopkeeper will play that seat.")
-}
-
-// For a client whose connection has ended without a `quit`.
-pub fn Room.cut_off(edit self, client: ClientId) {
-  // Being cut off makes no move and wins no time. The seat is held for 90 seconds from now.
-  claim @waiting_since == old @waiting_since and identical(@playing, old @playing)
-  claim if @playing is not none {
-    any Clock.monotonic returned now {
-      @seats[(old self).seat_of(client)].presence == :held(now + 90s)
-    }
-  }
-
-  if @playing is none { return @leave(client) }
-  @hold(@seat_of(client))
-}
-
-fn Room.hold(edit self, seat: Size) {
-  proved require @seats.get(seat)?.presence != :computer
-
-  @seats[seat].presence = :held(Clock.monotonic() + hold_time)
-  @tell_everyone(
-    "{@seats[seat].name} is cut off. The seat is held for {hold_time.seconds()} seconds."
-  )
-}
-
-pub data WrongKey {}
-
-// Gives a client the seat that has this key. Returns the client that was still in it, if any, since
-// a connection can be dead for a long time before the server finds out.
-pub fn Room.come_back(edit self, client: ClientId, key: Str) -> ClientId? {
-  // Coming back wins no more time, and changes nothing in the game.
-  claim @waiting_since == old @waiting_since and identical(@playing, old @playing)
-
-  // Only a seat's whole key opens it, and no other seat changes hands.
-  claim succeeds == (old @seats).any(it => it.key == key)
-  claim if succeeds {
-    @seats.any(
-      it => it.key == key and it.presence == :connected(client) and not it.missed_last_move
-    )
-  }
-
-  claim @seats.size == old @seats.size
-    and every at, before in old @seats { before.key == key or @seats[at] == before }
-
-  seat = @seats.find_where(it => it.has_key(key)) else fail WrongKey {}
-  replaced = @seats[seat].client()
-  @seats[seat].presence = :connected(client)
-  @seats[seat].missed_last_move = false
-  @tell_everyone("{@seats[seat].name} is back.")
-  @tell(seat, @look(seat))
-  replaced
-}
-
-fn Room.lobby_prompt(self) -> Text {
-  if @seats.size >= min_players { return "> When everyone is here, type: start" }
-  missing = (min_players - @seats.size).with_noun("more player", "more players")
-  "Waiting for {missing}.\n> To add a computer player, type: invite NAME"
-}
 
 pub fn Room.ask(edit self, client: ClientId, request: Request) {
   // A look changes nothing, and only the player who asked hears the answer.
@@ -295,27 +111,6 @@ pub fn Room.ask(edit self, client: ClientId, request: Request) {
   }
 
   @make_due_moves(Clock.monotonic())
-}
-
-fn Room.start(edit self, seat: Size) {
-  if @playing is not none { fail Refused { reason: "The game has already started." } }
-  players = PlayerCount.of(@seats.size)
-    else fail Refused { reason: "It takes {min_players} to play. {@lobby_prompt()}" }
-  @playing = game.new(players)
-  @latest_start = Clock.monotonic()
-  @tell_everyone("{@seats[seat].name} starts the game.")
-  for other in 0..@seats.size {
-    if @seats[other].is_computer() { continue }
-    @seats[other].missed_last_move = false
-    @tell(other, "If you're cut off, connect again and type: {@back_line(@seats[other])}")
-  }
-
-  @announce([:round_began(1)])
-}
-
-// It has the seat's key, so it's only for the player in that seat.
-fn Room.back_line(self, seat: Seat) -> Text {
-  "back {@name} {seat.key else panic("a computer has no key")}"
 }
 
 fn Room.look(self, seat: Size) -> Text {
@@ -361,18 +156,6 @@ pub fn Room.keep_time(edit self, now: MonotonicTime) {
   @enforce_deadline(now)
   @end_holds(now)
   @make_due_moves(now)
-}
-
-fn Room.end_holds(edit self, now: MonotonicTime) {
-  // This goes for a hold that began at this check too.
-  claim @seats.size == old @seats.size and every at, before in old @seats {
-    has_run_out = before.presence is :held(until) and now >= until
-    @seats[at].presence == if has_run_out { Presence.left } else { before.presence }
-  }
-
-  for seat in 0..@seats.size {
-    if @seats[seat].hold_has_run_out(now) { @hand_to_shopkeeper(seat) }
-  }
 }
 
 // When the time is up for the moves that the game is waiting for.
@@ -530,12 +313,6 @@ fn Room.end_game(edit self) {
   @waiting_since = none
   @seats.retain(seat => seat.presence is :connected(_) | :computer)
   @tell_everyone(@lobby_prompt())
-}
-
-fn Room.names(self) -> List<Text> { @seats.map(seat => Text(seat.name)) }
-
-fn Room.seat_of(self, client: ClientId) -> Size {
-  @seats.find_where(seat => seat.client() == client) else panic("the client isn't in this room")
 }
 
 fn Room.tell(edit self, seat: Size, text: Str) {
