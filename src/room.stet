@@ -1,5 +1,5 @@
 // One room: who sits in it, and what each of them is told.
-part room/seats, room/lobby
+part room/seats, room/lobby, room/timing, room/missed_moves
 
 import codec
 import sha256
@@ -53,32 +53,8 @@ spec fn keeps_seats(before: Room, after: Room) -> Bool {
   after.playing is none or (before.playing is not none and identical(after.seats, before.seats))
 }
 
-// No seat changes hands, though a player who was connected may now have theirs held.
-spec fn at_most_cut_off(before: [Seat], after: [Seat]) -> Bool {
-  have_same_keys(before, after) and every at, seat in before {
-    after[at].name == seat.name
-      and (after[at].presence == seat.presence
-        or (seat.presence is :connected(_) and after[at].presence is :held(_)))
-  }
-}
-
 spec fn have_same_keys(before: [Seat], after: [Seat]) -> Bool {
   before.size == after.size and every at, seat in before { after[at].key == seat.key }
-}
-
-// The shopkeeper and the computers wait this long into a turn, so that a late bet on the last toy
-// is refused, and isn't taken as a bet on the next.
-const pause_before_naming = 5s
-
-// A computer waits this long before each shake, so that people can follow.
-const pause_before_shaking = 2s
-
-table time_to_move(phase: Phase) -> Duration? {
-  :stuffing    => 90s
-  :choosing    => 60s
-  :wagering(_) => 45s
-  :shaking(_)  => 15s
-  :over        => none
 }
 
 pub fn new(name: Name) -> Room { Room { name } }
@@ -133,115 +109,6 @@ fn Room.play(edit self, seat: Size, move: Move) {
   }
 
   @announce(events)
-}
-
-// Whether `keep_time` has anything to do.
-pub fn Room.has_work_due(self, now: MonotonicTime) -> Bool {
-  @is_overdue(now)
-    or @seats.any(seat => seat.hold_has_run_out(now))
-    or @due_to_move(now) is not none
-}
-
-pub fn Room.keep_time(edit self, now: MonotonicTime) {
-  // Unless the game is over, just the holds that have run out are ended. Otherwise only a player
-  // who is connected can be cut off, and only if a move's time is up.
-  claim if @playing is not none {
-    @seats.size == old @seats.size and every at, before in old @seats {
-      has_run_out = before.presence is :held(until) and now >= until
-      (before.presence is :connected(_) and (old self).deadline() is some(due) and now >= due)
-        or @seats[at].presence == if has_run_out { Presence.left } else { before.presence }
-    }
-  }
-
-  @enforce_deadline(now)
-  @end_holds(now)
-  @make_due_moves(now)
-}
-
-// When the time is up for the moves that the game is waiting for.
-fn Room.deadline(self) -> MonotonicTime? {
-  limit = try time_to_move(try @playing?.phase)
-  (try @waiting_since) + limit
-}
-
-fn Room.is_overdue(self, now: MonotonicTime) -> Bool { @deadline() is some(due) and now >= due }
-
-// If the time is up, moves for everyone who hasn't.
-fn Room.enforce_deadline(edit self, now: MonotonicTime) {
-  // Nobody is moved for early.
-  claim ((old self).deadline() is some(due) and now >= due) or identical(self, old self)
-
-  // No move is still waited for after its time.
-  claim if @deadline() is some(due) { now < due }
-  claim if @playing is not none {
-    old @playing is not none and at_most_cut_off(old @seats, @seats)
-  }
-
-  while @is_overdue(now) {
-    seat = @current_game().awaited_seats()[0]
-    if @seats[seat].is_computer() {
-      @move_computer(seat, now)  // The check came late, which isn't the computer's fault.
-    } else {
-      @tell_everyone("{@seats[seat].name} is out of time, so the shopkeeper steps in.")
-      @count_missed_move(seat)
-      @move_for(seat, now)
-    }
-  }
-}
-
-// A link can die without a sound, so a player who misses two moves in a row is cut off.
-fn Room.count_missed_move(edit self, seat: Size) {
-  require seat < @seats.size
-  claim at_most_cut_off(old @seats, @seats)
-  claim @waiting_since == old @waiting_since and identical(@playing, old @playing)
-
-  // Only a connected player's miss counts, and not a shake. The second gets a hold of 90 seconds.
-  spec before = old @seats[seat]
-  spec counts = before.presence is :connected(_) and (old @playing)?.phase is not some(:shaking(_))
-  claim @seats.size == old @seats.size
-    and every at, other in old @seats { (at == seat and counts) or @seats[at] == other }
-  claim if counts and before.missed_last_move {
-    any Clock.monotonic returned now {
-      @seats[seat] == Seat { ..before, presence: :held(now + 90s) }
-    }
-  } else if counts {
-    @seats[seat] == Seat { ..before, missed_last_move: true }
-  }
-
-  if @current_game().phase is :shaking(_) { return }
-  client = @seats[seat].client() else return
-  if @seats[seat].missed_last_move {
-    advice = "To return, connect again and type: {@back_line(@seats[seat])}"
-    text = "! You ran out of time twice in a row. {advice}"
-    @letters.push(Letter { to: client, text, is_last: true })
-    @hold(seat)
-  } else {
-    @seats[seat].missed_last_move = true
-  }
-}
-
-// Follows anything that can leave the game waiting for a computer, or a player who has left.
-fn Room.make_due_moves(edit self, now: MonotonicTime) {
-  claim keeps_seats(old self, self)
-
-  if @is_deserted() { return }
-  while @due_to_move(now) is some(seat) {
-    if @seats[seat].is_computer() { @move_computer(seat, now) } else { @move_for(seat, now) }
-  }
-}
-
-// The seat of a computer or a player who has left, if it's time for one's move.
-fn Room.due_to_move(self, now: MonotonicTime) -> Size? {
-  current = try @playing
-  since = try @waiting_since
-  is_too_soon = match current.phase {
-    :choosing => now < since + pause_before_naming
-    :shaking(_) => @seats[current.shaker()].is_computer() and now < since + pause_before_shaking
-    :stuffing | :wagering(_) | :over => false
-  }
-
-  if is_too_soon { return none }
-  current.awaited_seats().first_where(seat => @seats[seat].presence is :left | :computer)
 }
 
 fn Room.move_for(edit self, seat: Size, now: MonotonicTime) {

@@ -1,0 +1,72 @@
+// A room's clock: how long each move may take, and what falls due as time passes.
+part of room
+
+table time_to_move(phase: Phase) -> Duration? {
+  :stuffing    => 90s
+  :choosing    => 60s
+  :wagering(_) => 45s
+  :shaking(_)  => 15s
+  :over        => none
+}
+
+// The shopkeeper and the computers wait this long into a turn, so that a late bet on the last toy
+// is refused, and isn't taken as a bet on the next.
+const pause_before_naming = 5s
+
+// A computer waits this long before each shake, so that people can follow.
+const pause_before_shaking = 2s
+
+// When the time is up for the moves that the game is waiting for.
+fn Room.deadline(self) -> MonotonicTime? {
+  limit = try time_to_move(try @playing?.phase)
+  (try @waiting_since) + limit
+}
+
+fn Room.is_overdue(self, now: MonotonicTime) -> Bool { @deadline() is some(due) and now >= due }
+
+// Whether `keep_time` has anything to do.
+pub fn Room.has_work_due(self, now: MonotonicTime) -> Bool {
+  @is_overdue(now)
+    or @seats.any(seat => seat.hold_has_run_out(now))
+    or @due_to_move(now) is not none
+}
+
+pub fn Room.keep_time(edit self, now: MonotonicTime) {
+  // Unless the game is over, just the holds that have run out are ended. Otherwise only a player
+  // who is connected can be cut off, and only if a move's time is up.
+  claim if @playing is not none {
+    @seats.size == old @seats.size and every at, before in old @seats {
+      has_run_out = before.presence is :held(until) and now >= until
+      (before.presence is :connected(_) and (old self).deadline() is some(due) and now >= due)
+        or @seats[at].presence == if has_run_out { Presence.left } else { before.presence }
+    }
+  }
+
+  @enforce_deadline(now)
+  @end_holds(now)
+  @make_due_moves(now)
+}
+
+// Follows anything that can leave the game waiting for a computer, or a player who has left.
+fn Room.make_due_moves(edit self, now: MonotonicTime) {
+  claim keeps_seats(old self, self)
+
+  if @is_deserted() { return }
+  while @due_to_move(now) is some(seat) {
+    if @seats[seat].is_computer() { @move_computer(seat, now) } else { @move_for(seat, now) }
+  }
+}
+
+// The seat of a computer or a player who has left, if it's time for one's move.
+fn Room.due_to_move(self, now: MonotonicTime) -> Size? {
+  current = try @playing
+  since = try @waiting_since
+  is_too_soon = match current.phase {
+    :choosing => now < since + pause_before_naming
+    :shaking(_) => @seats[current.shaker()].is_computer() and now < since + pause_before_shaking
+    :stuffing | :wagering(_) | :over => false
+  }
+
+  if is_too_soon { return none }
+  current.awaited_seats().first_where(seat => @seats[seat].presence is :left | :computer)
+}
