@@ -1,0 +1,39 @@
+// The end of a game, and the result that's owed to those who were cut off then.
+part of room
+
+// How a game ended, for the players whose seats were held then.
+pub type Ending { room: Name, pub readonly standings: Text, held: List<Seat> }
+  claim every seat in @held { seat.presence is :held(_) }
+
+pub fn Ending.is_owed_to(self, room: Name, key: Str, now: MonotonicTime) -> Bool {
+  // It takes the whole key of one of this game's seats, and lasts for just the rest of its hold.
+  claim result
+    == (room == @room
+      and @held.any(seat => seat.key == key and seat.presence is :held(until) and now < until))
+
+  room == @room and @held.any(seat => seat.has_key(key) and not seat.hold_has_run_out(now))
+}
+
+fn Room.end_game(edit self) {
+  // Everyone whose seat is held is owed the result, and nobody else is.
+  claim @ending == old @ending
+    or (@ending is some(ending) and ending.held.all(it => (old @seats).has(it)))
+  claim every seat in old @seats {
+    if seat.presence is :held(_) {
+      @ending is some(ending) and ending.room == @name and ending.held.has(seat)
+    }
+  }
+
+  held = @seats.filter(seat => seat.presence is :held(_))
+  if not held.is_empty() {
+    @ending = Ending { room: @name, standings: words.standings(@current_game(), @names()), held }
+  }
+
+  @playing = none
+  @waiting_since = none
+  @seats.retain(seat => seat.presence is :connected(_) | :computer)
+  @tell_everyone(@lobby_prompt())
+}
+
+// Hands over the ending of a game that has just ended, if a seat was held then.
+pub fn Room.take_ending(edit self) -> Ending? { @ending.take() }
