@@ -60,7 +60,7 @@ pub fn Hall.disconnect(edit self, edit tx: Tx, client: ClientId) {
 
 // The player leaves now, however long their connection then takes to end.
 pub fn Hall.quit(edit self, edit tx: Tx, client: ClientId) {
-  @dismiss(edit tx, client, "Goodbye.")
+  @hang_up(edit tx, client, "Goodbye.")
   name = @clients.at_to_edit(client).room.take() else return
   @rooms.at_to_edit(name).leave(client)
   @deliver(edit tx, name)
@@ -78,7 +78,7 @@ fn Hall.is_full_for_newcomers(self) -> Bool { @clients.size() * 10 > @places * 9
 
 pub fn Hall.join(edit self, edit tx: Tx, client: ClientId, name: Name, room_name: Name) {
   if @is_seated(client) { fail Refused { reason: "You already have a seat." } }
-  if @is_full_for_newcomers() { return @dismiss(edit tx, client, words.server_is_full) }
+  if @is_full_for_newcomers() { return @hang_up(edit tx, client, words.server_is_full) }
   @rooms.get_or_insert(room_name, room.new(room_name)).join(client, name)
   @clients.at_to_edit(client).room = room_name
   @deliver(edit tx, room_name)
@@ -89,7 +89,7 @@ pub fn Hall.come_back(edit self, edit tx: Tx, client: ClientId, room_name: Name,
   edit found = @rooms.get_to_edit(room_name) else fail WrongKey {}
   if found.come_back(client, key) is some(replaced) {
     @clients.at_to_edit(replaced).room = none
-    @dismiss(edit tx, replaced, "! You've come back on another connection.")
+    @hang_up(edit tx, replaced, "! You've come back on another connection.")
   }
 
   @clients.at_to_edit(client).room = room_name
@@ -157,7 +157,7 @@ fn Hall.keep_time(edit self, edit tx: Tx, name: Name, now: MonotonicTime) {
 pub fn Hall.has_output(self, client: ClientId) -> Bool { @clients.at(client).outbox.text != "" }
 
 // Whether the client's connection will end as soon as its outbox is sent.
-pub fn Hall.is_dismissed(self, client: ClientId) -> Bool { @clients.at(client).outbox.is_last }
+pub fn Hall.is_closing(self, client: ClientId) -> Bool { @clients.at(client).outbox.is_last }
 
 pub fn Hall.take_outbox(edit self, client: ClientId) -> Outbox {
   replace(edit @clients.at_to_edit(client).outbox, Outbox {})
@@ -173,7 +173,7 @@ pub fn Hall.tell(edit self, edit tx: Tx, client: ClientId, text: Str) {
 }
 
 // Tells a client one last thing, after which its connection ends.
-pub fn Hall.dismiss(edit self, edit tx: Tx, client: ClientId, text: Str) {
+pub fn Hall.hang_up(edit self, edit tx: Tx, client: ClientId, text: Str) {
   @tell(edit tx, client, text)
   @clients.at_to_edit(client).outbox.is_last = true
 }
@@ -185,7 +185,7 @@ fn Hall.deliver(edit self, edit tx: Tx, name: Name) {
   for letter in letters {
     if letter.is_last {
       @clients.at_to_edit(letter.to).room = none
-      @dismiss(edit tx, letter.to, letter.text)
+      @hang_up(edit tx, letter.to, letter.text)
     } else {
       @tell(edit tx, letter.to, letter.text)
     }

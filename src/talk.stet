@@ -78,8 +78,8 @@ fn read_line_within(
 }
 
 fn run_line(client: ClientId, line: [u8]) {
-  // Another task may have dismissed the client while this line was being read.
-  if shared_state.read(Shared, state => state.is_dismissed(client)) { return }
+  // Another task may have hung up on the client while this line was being read.
+  if shared_state.read(Shared, state => state.is_closing(client)) { return }
 
   parsed = command.parse(line) catch bad {
     return match bad {
@@ -96,7 +96,7 @@ fn refuse_unknown(client: ClientId) {
   if shared_state.read(Shared, state => state.is_seated(client)) {
     tell(client, "! That isn't a command. Type help to list them.")
   } else {
-    dismiss(client, "! That isn't a command. Connect again, and type: join NAME")
+    hang_up(client, "! That isn't a command. Connect again, and type: join NAME")
   }
 }
 
@@ -112,7 +112,7 @@ fn run_command(client: ClientId, typed: Command) {
       ) catch WrongKey(_) {
         match shared_state.read(Shared, state => state.missed_result(room_name, key)) {
           some(standings) => tell(client, "{standings}\n{words.join_prompt}")
-          none => dismiss(client, "! No seat has that key. The game may have ended.")
+          none => hang_up(client, "! No seat has that key. The game may have ended.")
         }
       }
     }
@@ -126,8 +126,8 @@ fn tell(client: ClientId, text: Str) {
   shared_state.change(Shared, (state, tx) => state.tell(edit tx, client, text))
 }
 
-fn dismiss(client: ClientId, text: Str) {
-  shared_state.change(Shared, (state, tx) => state.dismiss(edit tx, client, text))
+fn hang_up(client: ClientId, text: Str) {
+  shared_state.change(Shared, (state, tx) => state.hang_up(edit tx, client, text))
 }
 
 // The listener calls this whenever a connection ends, unless handle_connection returned normally.

@@ -30,11 +30,11 @@ fn take_outbox(client: ClientId) -> hall.Outbox {
 
 fn take_outboxes() -> List<hall.Outbox> { List.filled_by(stranger + 1, take_outbox) }
 
-type Dismissal = replaced | quit | fell_behind | wrong_key | unknown_command
+type HangUpReason = replaced | quit | fell_behind | wrong_key | unknown_command
 
-// Gets one client dismissed for this reason, and returns it.
-fn cause(dismissal: Dismissal, back: Str) -> ClientId {
-  match dismissal {
+// Has the server hang up on one client for this reason, and returns that client.
+fn cause_hang_up(reason: HangUpReason, back: Str) -> ClientId {
+  match reason {
     :replaced => run_line(stranger, back)
     :quit => run_line(bo, "quit")
     :fell_behind => for _ in 0..100 { run_line(bo, "help") }
@@ -42,14 +42,14 @@ fn cause(dismissal: Dismissal, back: Str) -> ClientId {
     :unknown_command => run_line(stranger, "dance")
   }
 
-  if dismissal is :wrong_key | :unknown_command { stranger } else { bo }
+  if reason is :wrong_key | :unknown_command { stranger } else { bo }
 }
 
 // Every change to a room is announced, so if nobody hears more, nothing has happened.
-test "once a client is dismissed, nothing that it sends has any effect"
+test "once the server hangs up on a client, nothing that it sends has any effect"
     with Shared = hall.new(places) {
   back = start_game()
-  client = cause(each(Dismissal.all), back)
+  client = cause_hang_up(each(HangUpReason.all), back)
   unread = shared_state.read(Shared, state => {
     var draft = copy state
     List.filled_by(stranger + 1, other => draft.take_outbox(other))
