@@ -3,12 +3,12 @@
 import shared_state { KeyQueue, Queue, SharedState, Table, Tx, Visitor }
 import tasks
 import ./command { Name, Request }
-import ./room { ClientId, Ending, Refused, Room, WrongKey }
+import ./room { ClientId, GameResult, Refused, Room, WrongKey }
 import ./words
 
 const max_outbox_size = 64 << 10  // A client that falls further behind than this is disconnected.
 const max_kept_games = 1000       // with nobody connected
-const max_endings = 1000
+const max_results = 1000
 
 // Derive it by a client's id, to wait for that client's outbox.
 pub const output_added = tasks.Notify.new()
@@ -26,8 +26,8 @@ pub type Hall {
   clients: Table<ClientId, Client> = Table(),
   rooms: Table<Name, Room> = Table(),
   kept: KeyQueue<Name> = KeyQueue(),  // the rooms that have a held seat, and nobody connected
-  endings: Queue<Ending> = Queue(),  // oldest first
-  checked_at: MonotonicTime,  // An ending's holds, like a room's, last until a check of the time.
+  results: Queue<GameResult> = Queue(),  // oldest first
+  checked_at: MonotonicTime,  // A result's holds, like a room's, last until a check of the time.
   next_client: ClientId = 0,
 }
 
@@ -35,7 +35,7 @@ fn Hall.visit_tables(edit self, edit visitor: Visitor) {
   @clients.visit(edit visitor)
   @rooms.visit(edit visitor)
   @kept.visit(edit visitor)
-  @endings.visit(edit visitor)
+  @results.visit(edit visitor)
 }
 
 pub fn new(places: Int) -> SharedState<Hall> {
@@ -96,11 +96,11 @@ pub fn Hall.come_back(edit self, edit tx: Tx, client: ClientId, room_name: Name,
   @deliver(edit tx, room_name)
 }
 
-// The standings of a game that ended while this key's seat was held, if that hold hasn't run out.
+// The result of a game that ended while this key's seat was held, if that hold hasn't run out.
 pub fn Hall.missed_result(self, room_name: Name, key: Str) -> Text? {
-  for at in 0..@endings.size() {
-    if @endings.get(at) is some(ending) and ending.is_owed_to(room_name, key, @checked_at) {
-      return ending.standings
+  for at in 0..@results.size() {
+    if @results.get(at) is some(owed) and owed.is_owed_to(room_name, key, @checked_at) {
+      return owed.text
     }
   }
 
@@ -178,7 +178,7 @@ pub fn Hall.hang_up(edit self, edit tx: Tx, client: ClientId, text: Str) {
   @clients.at_to_edit(client).outbox.is_last = true
 }
 
-// Follows every change to a room. It posts the room's letters, files any ending, and keeps or drops
+// Follows every change to a room. It posts the room's letters, files any result, and keeps or drops
 // the room.
 fn Hall.deliver(edit self, edit tx: Tx, name: Name) {
   letters = @rooms.at_to_edit(name).take_letters()
@@ -191,9 +191,9 @@ fn Hall.deliver(edit self, edit tx: Tx, name: Name) {
     }
   }
 
-  if @rooms.at_to_edit(name).take_ending() is some(ending) {
-    if @endings.size() >= max_endings { @endings.pop_front() }
-    @endings.push_back(ending)
+  if @rooms.at_to_edit(name).take_result() is some(owed) {
+    if @results.size() >= max_results { @results.pop_front() }
+    @results.push_back(owed)
   }
 
   @kept.remove(name)

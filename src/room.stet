@@ -26,7 +26,7 @@ pub type Room {
   waiting_since: MonotonicTime? = none,  // when the game asked for the moves that it now awaits
   pub readonly latest_start: MonotonicTime? = none,
   letters: List<Letter> = [],
-  ending: Ending? = none,
+  owed_result: GameResult? = none,
 }
   // Just the people have keys, so nobody can come back to a computer's seat.
   claim every seat in @seats { (seat.key is none) == (seat.presence is :computer) }

@@ -111,7 +111,7 @@ fn run_command(client: ClientId, typed: Command) {
         (state, tx) => state.come_back(edit tx, client, room_name, key),
       ) catch WrongKey(_) {
         match shared_state.read(Shared, state => state.missed_result(room_name, key)) {
-          some(standings) => tell(client, "{standings}\n{words.join_prompt}")
+          some(result) => tell(client, "{result}\n{words.join_prompt}")
           none => hang_up(client, "! No seat has that key. The game may have ended.")
         }
       }

@@ -75,7 +75,7 @@ pub fn narrate(event: Event, now: Game, names: [Text]) -> Text {
       for seat, coins in stuffings { text.add("\n  {names[seat]} put in {list_coins(coins)}") }
       text
     }
-    :game_ended => "\n{standings(now, names)}"
+    :game_ended => "\n{game_result(now, names)}"
   }
 }
 
@@ -181,7 +181,7 @@ fn scores(now: Game, names: [Text]) -> Text {
   "Marbles: {counts.join(", ")}."
 }
 
-pub fn standings(now: Game, names: [Text]) -> Text {
+pub fn game_result(now: Game, names: [Text]) -> Text {
   seats = List.filled_by(names.size, seat => seat).sorted_by(seat => -now.players[seat].marbles)
   var text = "=== The game is over ==="
   for seat in seats {

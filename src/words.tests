@@ -12,7 +12,7 @@ expect told(:game_ended).ends_with("cy: 50 marbles (no toys)\nann and bo and cy 
 
 // Plays out a game in which nobody puts in a 1, so the whistle is never sold. `bets` has each
 // seat's wager on every attempt.
-fn ending(bets: [Wager]) -> Text {
+fn result_of(bets: [Wager]) -> Text {
   stuffings: List<game.Stuffing> = [[3, 3, 3, 5], [5, 5, 7, 7], [7, 9, 9, 9]]
   var now = game.new(3)
   while now.awaited_seats().first() is some(seat) {
@@ -28,7 +28,7 @@ fn ending(bets: [Wager]) -> Text {
 }
 
 test "the most marbles wins, from any seat" {
-  expect ending([:bet(:yes, 1), :pass, :bet(:no, 3)]) == """
+  expect result_of([:bet(:yes, 1), :pass, :bet(:no, 3)]) == """
 
     === The game is over ===
       cy: 86 marbles (no toys)
@@ -36,13 +36,13 @@ test "the most marbles wins, from any seat" {
       ann: 38 marbles (no toys)
     cy wins!
     """
-  expect ending([:bet(:no, 2), :bet(:no, 1), :pass]).ends_with("\nann wins!")
-  expect ending([:bet(:yes, 2), :bet(:yes, 1), :bet(:yes, 3)]).ends_with("\nbo wins!")
+  expect result_of([:bet(:no, 2), :bet(:no, 1), :pass]).ends_with("\nann wins!")
+  expect result_of([:bet(:yes, 2), :bet(:yes, 1), :bet(:yes, 3)]).ends_with("\nbo wins!")
 }
 
 test "only a tie for the most marbles shares the win" {
-  expect ending([:bet(:no, 1), :pass, :bet(:no, 1)]).ends_with("\nann and cy share the win!")
-  expect ending([:pass, :bet(:no, 1), :pass]).ends_with("\nbo wins!")
+  expect result_of([:bet(:no, 1), :pass, :bet(:no, 1)]).ends_with("\nann and cy share the win!")
+  expect result_of([:pass, :bet(:no, 1), :pass]).ends_with("\nbo wins!")
 }
 
 test hint {

@@ -2,10 +2,10 @@
 part of room
 
 // How a game ended, for the players whose seats were held then.
-pub type Ending { room: Name, pub readonly standings: Text, held: List<Seat> }
+pub type GameResult { room: Name, pub readonly text: Text, held: List<Seat> }
   claim every seat in @held { seat.presence is :held(_) }
 
-pub fn Ending.is_owed_to(self, room: Name, key: Str, now: MonotonicTime) -> Bool {
+pub fn GameResult.is_owed_to(self, room: Name, key: Str, now: MonotonicTime) -> Bool {
   // It takes the whole key of one of this game's seats, and lasts for just the rest of its hold.
   claim result
     == (room == @room
@@ -16,17 +16,21 @@ pub fn Ending.is_owed_to(self, room: Name, key: Str, now: MonotonicTime) -> Bool
 
 fn Room.end_game(edit self) {
   // Everyone whose seat is held is owed the result, and nobody else is.
-  claim @ending == old @ending
-    or (@ending is some(ending) and ending.held.all(it => (old @seats).has(it)))
+  claim @owed_result == old @owed_result
+    or (@owed_result is some(owed) and owed.held.all(it => (old @seats).has(it)))
   claim every seat in old @seats {
     if seat.presence is :held(_) {
-      @ending is some(ending) and ending.room == @name and ending.held.has(seat)
+      @owed_result is some(owed) and owed.room == @name and owed.held.has(seat)
     }
   }
 
   held = @seats.filter(seat => seat.presence is :held(_))
   if not held.is_empty() {
-    @ending = Ending { room: @name, standings: words.standings(@current_game(), @names()), held }
+    @owed_result = GameResult {
+      room: @name,
+      text: words.game_result(@current_game(), @names()),
+      held,
+    }
   }
 
   @playing = none
@@ -35,5 +39,5 @@ fn Room.end_game(edit self) {
   @tell_everyone(@lobby_prompt())
 }
 
-// Hands over the ending of a game that has just ended, if a seat was held then.
-pub fn Room.take_ending(edit self) -> Ending? { @ending.take() }
+// Hands over the result of a game that has just ended, if a seat was held then.
+pub fn Room.take_result(edit self) -> GameResult? { @owed_result.take() }
