@@ -60,8 +60,7 @@ pub fn Hall.disconnect(edit self, edit tx: Tx, client: ClientId) {
 
 // The player leaves now, however long their connection then takes to end.
 pub fn Hall.quit(edit self, edit tx: Tx, client: ClientId) {
-  @hang_up(edit tx, client, "Goodbye.")
-  name = @clients.at_to_edit(client).room.take() else return
+  name = @clients.at(client).room else return @hang_up(edit tx, client, room.goodbye)
   @rooms.at_to_edit(name).leave(client)
   @deliver(edit tx, name)
 }
@@ -87,11 +86,7 @@ pub fn Hall.join(edit self, edit tx: Tx, client: ClientId, name: Name, room_name
 pub fn Hall.come_back(edit self, edit tx: Tx, client: ClientId, room_name: Name, key: Str) {
   if @is_seated(client) { fail Refused { reason: "You already have a seat." } }
   edit found = @rooms.get_to_edit(room_name) else fail WrongKey {}
-  if found.come_back(client, key) is some(replaced) {
-    @clients.at_to_edit(replaced).room = none
-    @hang_up(edit tx, replaced, "! You've come back on another connection.")
-  }
-
+  found.come_back(client, key)
   @clients.at_to_edit(client).room = room_name
   @deliver(edit tx, room_name)
 }

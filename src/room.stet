@@ -80,6 +80,13 @@ fn Room.tell(edit self, seat: Size, text: Str) {
   if @seats[seat].client() is some(client) { @letters.push(Letter { to: client, text }) }
 }
 
+// Tells whoever is connected in this seat why their connection is ending. The caller then has to
+// take them out of the seat.
+fn Room.tell_last(edit self, seat: Size, text: Str) {
+  client = @seats[seat].client() else return
+  @letters.push(Letter { to: client, text, is_last: true })
+}
+
 fn Room.tell_everyone(edit self, text: Str) {
   for seat in 0..@seats.size { @tell(seat, text) }
 }

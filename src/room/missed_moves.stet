@@ -43,12 +43,10 @@ fn Room.count_missed_move(edit self, seat: Size) {
     @seats[seat] == Seat { ..before, missed_last_move: true }
   }
 
-  if @current_game().phase is :shaking(_) { return }
-  client = @seats[seat].client() else return
+  if @current_game().phase is :shaking(_) or @seats[seat].client() is none { return }
   if @seats[seat].missed_last_move {
     advice = "To return, connect again and type: {@back_line(@seats[seat])}"
-    text = "! You ran out of time twice in a row. {advice}"
-    @letters.push(Letter { to: client, text, is_last: true })
+    @tell_last(seat, "! You ran out of time twice in a row. {advice}")
     @hold(seat)
   } else {
     @seats[seat].missed_last_move = true

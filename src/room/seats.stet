@@ -3,6 +3,8 @@ part of room
 
 const hold_time = 90s
 
+pub const goodbye = "Goodbye."
+
 // Outside a game, every seat's player is connected or a computer.
 type Presence = connected(ClientId) | held(until: MonotonicTime) | left | computer
 
@@ -36,8 +38,10 @@ pub fn Room.is_deserted(self) -> Bool { @seats.all(seat => seat.presence is :lef
 
 pub fn Room.has_connections(self) -> Bool { @seats.any(seat => seat.presence is :connected(_)) }
 
+// For a client who has typed `quit`.
 pub fn Room.leave(edit self, client: ClientId) {
   seat = @seat_of(client)
+  @tell_last(seat, goodbye)
   if @playing is none {
     @give_up_seat(seat)
   } else {
@@ -64,8 +68,8 @@ pub fn Room.cut_off(edit self, client: ClientId) {
     }
   }
 
-  if @playing is none { return @leave(client) }
-  @hold(@seat_of(client))
+  seat = @seat_of(client)
+  if @playing is none { @give_up_seat(seat) } else { @hold(seat) }
 }
 
 fn Room.hold(edit self, seat: Size) {
@@ -96,9 +100,9 @@ fn Room.back_line(self, seat: Seat) -> Text {
 
 pub data WrongKey {}
 
-// Gives a client the seat that has this key. Returns the client that was still in it, if any, since
-// a connection can be dead for a long time before the server finds out.
-pub fn Room.come_back(edit self, client: ClientId, key: Str) -> ClientId? {
+// Gives a client the seat that has this key. Any client that's still in it has to go, since a
+// connection can be dead for a long time before the server finds out.
+pub fn Room.come_back(edit self, client: ClientId, key: Str) {
   // Coming back wins no more time, and changes nothing in the game.
   claim @waiting_since == old @waiting_since and identical(@playing, old @playing)
 
@@ -114,10 +118,9 @@ pub fn Room.come_back(edit self, client: ClientId, key: Str) -> ClientId? {
     and every at, before in old @seats { before.key == key or @seats[at] == before }
 
   seat = @seats.find_where(it => it.has_key(key)) else fail WrongKey {}
-  replaced = @seats[seat].client()
+  @tell_last(seat, "! You've come back on another connection.")
   @seats[seat].presence = :connected(client)
   @seats[seat].missed_last_move = false
   @tell_everyone("{@seats[seat].name} is back.")
   @tell(seat, @look(seat))
-  replaced
 }
