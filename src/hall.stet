@@ -3,7 +3,7 @@
 import shared_state { KeyQueue, Queue, SharedState, Table, Tx, Visitor }
 import tasks
 import ./command { Name, Request }
-import ./room { ClientId, GameResult, Refused, Room, WrongKey }
+import ./room { ClientId, GameResult, Refused, Room }
 import ./words
 
 const max_outbox_size = 64 << 10  // A client that falls further behind than this is disconnected.
@@ -83,16 +83,21 @@ pub fn Hall.join(edit self, edit tx: Tx, client: ClientId, name: Name, room_name
   @deliver(edit tx, room_name)
 }
 
+// A key gets its seat, or else its game's result. One that gets neither ends the connection.
 pub fn Hall.come_back(edit self, edit tx: Tx, client: ClientId, room_name: Name, key: Str) {
   if @is_seated(client) { fail Refused { reason: "You already have a seat." } }
-  edit found = @rooms.get_to_edit(room_name) else fail WrongKey {}
-  found.come_back(client, key)
-  @clients.at_to_edit(client).room = room_name
-  @deliver(edit tx, room_name)
+  if edit @rooms.get_to_edit(room_name) is some(found) and found.come_back(client, key) {
+    @clients.at_to_edit(client).room = room_name
+    @deliver(edit tx, room_name)
+  } else if @result_owed_to(room_name, key) is some(text) {
+    @tell(edit tx, client, "{text}\n{words.join_prompt}")
+  } else {
+    @hang_up(edit tx, client, "! No seat has that key. The game may have ended.")
+  }
 }
 
 // The result of a game that ended while this key's seat was held, if that hold hasn't run out.
-pub fn Hall.missed_result(self, room_name: Name, key: Str) -> Text? {
+fn Hall.result_owed_to(self, room_name: Name, key: Str) -> Text? {
   for at in 0..@results.size() {
     if @results.get(at) is some(owed) and owed.is_owed_to(room_name, key, @checked_at) {
       return owed.text

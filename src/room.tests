@@ -77,7 +77,7 @@ test "a turn doesn't give away who put in which coins" (anns: FirstStuffing, cys
 
 // Comes back, so as not to be cut off at the next time-out.
 fn Room.stay(edit self, client: ClientId) {
-  @come_back(client, @seats[@seat_of(client)].persons_key())
+  expect @come_back(client, @seats[@seat_of(client)].persons_key())
 }
 
 test "when a game ends, an empty seat's key stops working, and the rest can play afresh" {
@@ -91,9 +91,9 @@ test "when a game ends, an empty seat's key stops working, and the rest can play
   }
 
   expect room.names() == ["ann", "cy"]
-  expect room.come_back(7, key) fails WrongKey {}
+  expect not room.come_back(7, key)
   room.join(7, "bo")
-  expect room.come_back(8, key) fails WrongKey {}
+  expect not room.come_back(8, key)
   room.ask(cy, :start)
   expect room.playing == game.new(3)
   expect room.deadline() == Clock.monotonic() + 90s
@@ -259,7 +259,7 @@ fn Session.take_step(edit self, step: Step) -> List<Letter> {
     :leave(seat) => @room.leave(@client_in(seat))
     :cut_off(seat) => @room.cut_off(@client_in(seat))
     :come_back(seat) => {
-      @room.come_back(@next_client, @room.seats[seat].persons_key())
+      expect @room.come_back(@next_client, @room.seats[seat].persons_key())
       @next_client += 1
     }
     :wait(time) => {

@@ -5,7 +5,7 @@ import tasks
 import server/listener
 import ./command { Command }
 import ./hall { Shared }
-import ./room { ClientId, WrongKey }
+import ./room { ClientId }
 import ./words
 
 const max_line_size = 256
@@ -106,15 +106,7 @@ fn run_command(client: ClientId, typed: Command) {
       shared_state.change(Shared, (state, tx) => state.join(edit tx, client, name, room_name))
     }
     :back(room_name, key) => {
-      shared_state.change(
-        Shared,
-        (state, tx) => state.come_back(edit tx, client, room_name, key),
-      ) catch WrongKey(_) {
-        match shared_state.read(Shared, state => state.missed_result(room_name, key)) {
-          some(result) => tell(client, "{result}\n{words.join_prompt}")
-          none => hang_up(client, "! No seat has that key. The game may have ended.")
-        }
-      }
+      shared_state.change(Shared, (state, tx) => state.come_back(edit tx, client, room_name, key))
     }
     :ask(request) => shared_state.change(Shared, (state, tx) => state.ask(edit tx, client, request))
     :help => tell(client, words.help)

@@ -98,17 +98,16 @@ fn Room.back_line(self, seat: Seat) -> Text {
   "back {@name} {seat.key else panic("a computer has no key")}"
 }
 
-pub data WrongKey {}
-
-// Gives a client the seat that has this key. Any client that's still in it has to go, since a
-// connection can be dead for a long time before the server finds out.
-pub fn Room.come_back(edit self, client: ClientId, key: Str) {
+// Gives a client the seat that has this key, or returns false if none has. Any client that's still
+// in it has to go, since a connection can be dead for a long time before the server finds out.
+pub fn Room.come_back(edit self, client: ClientId, key: Str) -> Bool {
   // Coming back wins no more time, and changes nothing in the game.
   claim @waiting_since == old @waiting_since and identical(@playing, old @playing)
 
   // Only a seat's whole key opens it, and no other seat changes hands.
-  claim succeeds == (old @seats).any(it => it.key == key)
-  claim if succeeds {
+  claim result == (old @seats).any(it => it.key == key)
+  claim result or identical(self, old self)
+  claim if result {
     @seats.any(
       it => it.key == key and it.presence == :connected(client) and not it.missed_last_move
     )
@@ -117,10 +116,11 @@ pub fn Room.come_back(edit self, client: ClientId, key: Str) {
   claim @seats.size == old @seats.size
     and every at, before in old @seats { before.key == key or @seats[at] == before }
 
-  seat = @seats.find_where(it => it.has_key(key)) else fail WrongKey {}
+  seat = @seats.find_where(it => it.has_key(key)) else return false
   @tell_last(seat, "! You've come back on another connection.")
   @seats[seat].presence = :connected(client)
   @seats[seat].missed_last_move = false
   @tell_everyone("{@seats[seat].name} is back.")
   @tell(seat, @look(seat))
+  true
 }
