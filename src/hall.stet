@@ -52,7 +52,7 @@ pub fn Hall.connect(edit self) -> ClientId {
 pub fn Hall.disconnect(edit self, edit tx: Tx, client: ClientId) {
   if @clients.at(client).room is some(name) {
     @rooms.at_to_edit(name).cut_off(client)
-    @deliver(edit tx, name)
+    @follow_up(edit tx, name)
   }
 
   @clients.remove(client)
@@ -62,7 +62,7 @@ pub fn Hall.disconnect(edit self, edit tx: Tx, client: ClientId) {
 pub fn Hall.quit(edit self, edit tx: Tx, client: ClientId) {
   name = @clients.at(client).room else return @hang_up(edit tx, client, room.goodbye)
   @rooms.at_to_edit(name).leave(client)
-  @deliver(edit tx, name)
+  @follow_up(edit tx, name)
 }
 
 pub fn Hall.is_seated(self, client: ClientId) -> Bool { @clients.at(client).room is not none }
@@ -80,7 +80,7 @@ pub fn Hall.join(edit self, edit tx: Tx, client: ClientId, name: Name, room_name
   if @is_full_for_newcomers() { return @hang_up(edit tx, client, words.server_is_full) }
   @rooms.get_or_insert(room_name, room.new(room_name)).join(client, name)
   @clients.at_to_edit(client).room = room_name
-  @deliver(edit tx, room_name)
+  @follow_up(edit tx, room_name)
 }
 
 // A key gets its seat, or else its game's result. One that gets neither ends the connection.
@@ -88,7 +88,7 @@ pub fn Hall.come_back(edit self, edit tx: Tx, client: ClientId, room_name: Name,
   if @is_seated(client) { fail Refused { reason: "You already have a seat." } }
   if edit @rooms.get_to_edit(room_name) is some(found) and found.come_back(client, key) {
     @clients.at_to_edit(client).room = room_name
-    @deliver(edit tx, room_name)
+    @follow_up(edit tx, room_name)
   } else if @result_owed_to(room_name, key) is some(text) {
     @tell(edit tx, client, "{text}\n{words.join_prompt}")
   } else {
@@ -110,7 +110,7 @@ fn Hall.result_owed_to(self, room_name: Name, key: Str) -> Text? {
 pub fn Hall.ask(edit self, edit tx: Tx, client: ClientId, request: Request) {
   name = @clients.at(client).room else fail Refused { reason: "Take a seat first: join NAME" }
   @rooms.at_to_edit(name).ask(client, request)
-  @deliver(edit tx, name)
+  @follow_up(edit tx, name)
 }
 
 // Runs until the server stops, and keeps every game moving.
@@ -151,7 +151,7 @@ fn wait_for_next_check() -> MonotonicTime? {
 fn Hall.keep_time(edit self, edit tx: Tx, name: Name, now: MonotonicTime) {
   edit found = @rooms.get_to_edit(name) else return  // Its players may have just left.
   found.keep_time(now)
-  @deliver(edit tx, name)
+  @follow_up(edit tx, name)
 }
 
 pub fn Hall.has_output(self, client: ClientId) -> Bool { @clients.at(client).outbox.text != "" }
@@ -178,9 +178,14 @@ pub fn Hall.hang_up(edit self, edit tx: Tx, client: ClientId, text: Str) {
   @clients.at_to_edit(client).outbox.is_last = true
 }
 
-// Follows every change to a room. It posts the room's letters, files any result, and keeps or drops
-// the room.
-fn Hall.deliver(edit self, edit tx: Tx, name: Name) {
+// Has to follow every change to a room.
+fn Hall.follow_up(edit self, edit tx: Tx, name: Name) {
+  @post_letters(edit tx, name)
+  @file_result(name)
+  @keep_or_drop(name)
+}
+
+fn Hall.post_letters(edit self, edit tx: Tx, name: Name) {
   letters = @rooms.at_to_edit(name).take_letters()
   for letter in letters {
     if letter.is_last {
@@ -190,12 +195,17 @@ fn Hall.deliver(edit self, edit tx: Tx, name: Name) {
       @tell(edit tx, letter.to, letter.text)
     }
   }
+}
 
-  if @rooms.at_to_edit(name).take_result() is some(owed) {
-    if @results.size() >= max_results { @results.pop_front() }
-    @results.push_back(owed)
-  }
+// A result is kept apart from its room, which may be dropped before the result is asked for.
+fn Hall.file_result(edit self, name: Name) {
+  owed = @rooms.at_to_edit(name).take_result() else return
+  if @results.size() >= max_results { @results.pop_front() }
+  @results.push_back(owed)
+}
 
+// A room with nobody connected is kept only while it has a held seat, and only up to a limit.
+fn Hall.keep_or_drop(edit self, name: Name) {
   @kept.remove(name)
   if @rooms.at(name).has_connections() { return }
   if @rooms.at(name).is_deserted() or @kept.size() >= max_kept_games {
