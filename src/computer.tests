@@ -1,4 +1,5 @@
 import clock { FakeRandom }
+import ./fixtures { FirstStuffing }
 import ./game { PlayerCount, Stuffing }
 import ./model
 
@@ -31,9 +32,6 @@ fn after_attempt(before: Game, toy: Toy, positions: [Int], thirds_wager: Wager =
 }
 
 fn picture(now: Game, seat: Size) -> List<Coin> { view_from(now, seat).picture().sorted() }
-
-// A stuffing that any starting purse can supply.
-type FirstStuffing = List<Coin> where it.size == 4 and it.any(coin => coin != it[0])
 
 test "a computer bets by its own coins, whatever the shaker put in" (anns: FirstStuffing) {
   now = stuffed([anns, [1, 1, 1, 3], [5, 7, 9, 9]])

@@ -4,6 +4,7 @@ import tasks
 import server/scenarios {
   checkpoint, close, main_host, send_sigterm, wait, write_bytes, write_bytes_until,
 }
+import ./fixtures { back_line, join_offer, start_offer }
 
 fn with_server(scenario: fn()) {
   scenarios.run(main, settings: ["--listen", "127.0.0.1:8090"], scenario)
@@ -153,7 +154,7 @@ test "a player who leaves can't take back a wager, or hold up the game" with sce
 fn start_and_get_key() -> Text {
   for name in trio { _ = join(name) }
   _ = send("ann", "start\n")
-  line = receive("bo").cut_text("and type: ").1?.cut('\n').0 else panic("bo got no key")
+  line = back_line(receive("bo"), start_offer)
   expect not (receive("ann") + receive("cy")).contains(line)
   "{line}\n"
 }
@@ -248,7 +249,7 @@ fn start_timed() -> Started {
   at = checkpoint().at
   back = Map.of(trio, name => {
     told = send(name, if name == "ann" { "start\n" } else { "" })
-    line = told.cut_text("and type: ").1?.cut('\n').0 else panic("{name} got no key")
+    line = back_line(told, start_offer)
     (name, "{line}\n")
   })
 
@@ -679,7 +680,7 @@ test "people who join while computers come and go get all of the seats" with sce
 fn start_with_computers() -> Started {
   seat_computers()
   at = checkpoint().at
-  line = send("ann", "start\n").cut_text("and type: ").1?.cut('\n').0 else panic("ann got no key")
+  line = back_line(send("ann", "start\n"), start_offer)
   Started { at, back: Map.of_pairs([("ann", "{line}\n")]) }
 }
 
@@ -995,9 +996,8 @@ fn start_last_attempt() -> Started {
 
 // Returns the line for coming back that the answer to a join begins with, and the rest of it.
 fn split_join(answer: Str) -> (Text, Text) {
-  (line, rest) = answer.cut('\n')
-  expect line.starts_with("To take this seat from another connection, type: back ")
-  ("{line.cut(':').1?.trim() else ""}\n", rest else "")
+  expect answer.starts_with("{join_offer}back ")
+  ("{back_line(answer, join_offer)}\n", answer.cut('\n').1 else "")
 }
 
 test "a player can take their seat from another connection before any game" with scenarios {

@@ -1,6 +1,7 @@
 import clock { FakeRandom }
 import random
 import tasks
+import ./fixtures { FirstStuffing }
 import ./game { Stuffing }
 import ./model { promised_time, stage }
 import ./payment { Coin }
@@ -9,9 +10,6 @@ import ./shop { Side, Toy, Wager }
 const ann = 0
 const bo = 1
 const cy = 2
-
-// A stuffing that any starting purse can supply.
-type FirstStuffing = List<Coin> where it.size == 4 and it.any(coin => coin != it[0])
 
 fn Seat.persons_key(self) -> Text { @key else panic("a computer has no key") }
 

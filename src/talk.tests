@@ -1,5 +1,6 @@
 import random
 import tasks
+import ./fixtures { back_line, join_offer, start_offer }
 import ./game { Move, PlayerCount }
 import ./model { Model }
 
@@ -15,14 +16,10 @@ fn start_game() -> Text {
 
   for client, line in ["join ann", "join bo", "join cy", "join di attic"] { run_line(client, line) }
   run_line(ann, "start")
-  back_line(take_outboxes()[bo].text)
+  back_line(take_outboxes()[bo].text, start_offer)
 }
 
 fn connect() -> ClientId { shared_state.change(Shared, (state, _) => state.connect()) }
-
-fn back_line(told: Str) -> Text {
-  told.cut_text("and type: ").1?.cut('\n').0 else panic("the player got no key")
-}
 
 fn take_outbox(client: ClientId) -> hall.Outbox {
   shared_state.change(Shared, (state, _) => state.take_outbox(client))
@@ -124,7 +121,7 @@ fn Match.new(players: PlayerCount, computers: [Size]) -> Match {
   for seat, client in clients {
     if computers.has(seat) { continue }
     told = take_outbox(client).text
-    back_lines[seat] = back_line(told)
+    back_lines[seat] = back_line(told, start_offer)
     expect news(told.cut_text("=== Round 1").1 else panic("no game began")) == stuffed
   }
 
@@ -287,7 +284,7 @@ fn start_and_abandon(room_name: Str, last_line: Str = "") -> Text {
   clients = List.filled_by(3, _ => connect())
   for seat, client in clients { run_line(client, "join p{seat} {room_name}") }
   run_line(clients[0], "start")
-  back = back_line(take_outbox(clients[0]).text)
+  back = back_line(take_outbox(clients[0]).text, start_offer)
   for client in clients[..2] { disconnect(client) }
   run_line(clients[2], last_line)
   disconnect(clients[2])
