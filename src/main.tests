@@ -28,19 +28,6 @@ fn skip_output() {
   for name in trio { _ = receive(name) }
 }
 
-fn start_game() {
-  for name in trio { _ = join(name) }
-  _ = send("ann", "start\n")
-  skip_output()
-}
-
-// Starts a game in which everyone has put in the same coins, and it's ann's turn.
-fn start_stuffed(coins: Str) {
-  start_game()
-  for name in trio { _ = send(name, "stuff {coins}\n") }
-  skip_output()
-}
-
 test "a game needs three players, and takes no more once it's on" with scenarios {
   with_server(() => {
     expect send("ann", "help\nstart\n").ends_with("leave\n! Take a seat first: join NAME\n")
@@ -48,7 +35,7 @@ test "a game needs three players, and takes no more once it's on" with scenarios
     expect send("ann", "start\n")
       == "! It takes 3 to play. Waiting for 2 more players.\n{invite_prompt}"
     expect send("ann", "shake\n") == "! The game hasn't started.\n"
-    start_game()
+    _ = start_game()
     expect send("bo", "start\n") == "! The game has already started.\n"
     expect join("di").contains("! A game is on in that room.")
   })
@@ -56,7 +43,7 @@ test "a game needs three players, and takes no more once it's on" with scenarios
 
 test "a turn goes from naming a toy to the true odds" with scenarios {
   with_server(() => {
-    start_stuffed("1 1 1 3")
+    _ = start_first_turn("1 1 1 3")
     _ = send("ann", "buy yoyo\n")
     expect receive("bo") == """
       ann wants the yoyo, which costs 4.
@@ -83,7 +70,7 @@ test "a turn goes from naming a toy to the true odds" with scenarios {
 
 test "a refusal or a look reaches only the player who asked" with scenarios {
   with_server(() => {
-    start_game()
+    _ = start_game()
     expect send("bo", "stuff 9 9 9 9\nstuff 2\nstuf 1 1 5 9\n").count("! ") == 3
     expect send("bo", "stuff 1 1 5 9\nlook\nstuff 3 3 3 7\n").contains("You put in 1 1 5 9.")
     for name in ["ann", "cy"] {
@@ -94,7 +81,7 @@ test "a refusal or a look reaches only the player who asked" with scenarios {
 
 test "when bets race with a shake, no coin falls until they're all in" with scenarios {
   with_server(() => {
-    start_stuffed("7 9 9 9")
+    _ = start_first_turn("7 9 9 9")
     _ = send("ann", "buy kite\n")
     lines = ["shake\nshake\n", "bet yes 1\nbet no 3\n", "bet no 2\npass\n"]
     replies = simulate(only: [], () => tasks.map_index(3, i => send(trio[i], lines[i])))
@@ -107,7 +94,7 @@ test "when bets race with a shake, no coin falls until they're all in" with scen
 
 test "a player who stalls has a move made for them, and a late bet is refused" with scenarios {
   with_server(() => {
-    start_stuffed("7 9 9 9")
+    _ = start_first_turn("7 9 9 9")
     _ = send("ann", "buy kite\n")
     wait(40s)
     _ = send("bo", "bet no 1\n")
@@ -128,7 +115,7 @@ test "a player who stalls has a move made for them, and a late bet is refused" w
 
 test "a player who leaves can't take back a wager, or hold up the game" with scenarios {
   with_server(() => {
-    start_stuffed("7 9 9 9")
+    _ = start_first_turn("7 9 9 9")
     _ = send("ann", "buy kite\n")
     _ = send("bo", "bet yes 3\n")
     _ = send("bo", "quit\n")
@@ -150,18 +137,10 @@ test "a player who leaves can't take back a wager, or hold up the game" with sce
   })
 }
 
-// Starts a game, and returns the line that would bring bo back to it.
-fn start_and_get_key() -> Text {
-  for name in trio { _ = join(name) }
-  _ = send("ann", "start\n")
-  line = back_line(receive("bo"), start_offer)
-  expect not (receive("ann") + receive("cy")).contains(line)
-  "{line}\n"
-}
-
 test "only its key brings a player back to a seat" with scenarios {
   with_server(() => {
-    back = start_and_get_key()
+    (backs, _) = start_game()
+    back = backs.of("bo")
     _ = send("bo", "stuff 1 1 5 9\n")
     close("bo")
     guesses = [
@@ -183,41 +162,34 @@ test "only its key brings a player back to a seat" with scenarios {
   })
 }
 
-// Expects the shopkeeper to step in for the player after just this long. Time is checked once a
-// second, and the last few lines took up to a second of it.
-fn expect_time_out(name: Str, time_left: Duration) {
-  wait(time_left - 2s)
-  expect not receive("cy").contains("out of time")
-  wait(3s)
-  expect receive("cy").contains("{name} is out of time, so the shopkeeper steps in.\n")
-}
-
 test "players get 90 seconds to stuff" with scenarios {
   with_server(() => {
-    start_game()
-    expect_time_out("bo", 90s)
+    (_, started) = start_game()
+    expect started.heard_at(90s).contains(time_out_notice("bo"))
   })
 }
 
 test "the shaker gets 60 seconds to name a toy" with scenarios {
   with_server(() => {
-    start_stuffed("7 9 9 9")
-    expect_time_out("ann", 60s)
+    (_, turn) = start_first_turn("7 9 9 9")
+    expect turn.heard_at(60s).contains(time_out_notice("ann"))
   })
 }
 
 test "coming back doesn't win a player more time" with scenarios {
   with_server(() => {
-    back = start_and_get_key()
-    wait(60s)
-    expect send("bo again", back + "look\n").contains("> Pick your secret coins")
-    expect_time_out("bo", 30s)
+    (backs, started) = start_game()
+    started.wait_until(60s)
+    expect send("bo again", backs.of("bo") + "look\n").contains("> Pick your secret coins")
+    expect receive("cy") == "bo is back.\n"
+    expect started.heard_at(90s).contains(time_out_notice("bo"))
   })
 }
 
 test "when several connections claim a seat at once, one keeps it" with scenarios {
   with_server(() => {
-    back = start_and_get_key()
+    (backs, _) = start_game()
+    back = backs.of("bo")
     was_closed = simulate(only: [], () => tasks.map_index(3, i => {
       write_bytes("bo{i}", back, 1s).is_closed() or write_bytes("bo{i}", "", 1s).is_closed()
     }))
@@ -230,7 +202,8 @@ test "when several connections claim a seat at once, one keeps it" with scenario
 
 test "when two connections keep claiming a seat, it isn't left empty" with scenarios {
   with_server(() => {
-    back = start_and_get_key()
+    (backs, _) = start_game()
+    back = backs.of("bo")
     connections = ["bo", "bo again"]
     was_closed = simulate(only: [], () => tasks.map(connections, name => {
       write_bytes(name, back.repeat(200), 1s).is_closed() or write_bytes(name, "", 1s).is_closed()
@@ -241,46 +214,81 @@ test "when two connections keep claiming a seat, it isn't left empty" with scena
   })
 }
 
-// The date in milliseconds when something began, and the line that brings each player back.
-type Started { at: Int, back: Map<Text, Text> = Map() }
+// Measures a scene's time, from when it's made.
+type Stopwatch { started_at_ms: Int }
 
-fn start_timed() -> Started {
-  for name in trio { _ = join(name) }
-  at = checkpoint().at
-  back = Map.of(trio, name => {
-    told = send(name, if name == "ann" { "start\n" } else { "" })
-    line = back_line(told, start_offer)
-    (name, "{line}\n")
-  })
+fn Stopwatch.new() -> Stopwatch { Stopwatch { started_at_ms: checkpoint().at } }
 
-  Started { at, back }
-}
+fn Stopwatch.elapsed(self) -> Duration { Duration.from_ms(checkpoint().at - @started_at_ms) }
 
-// Begins ann's turn, with everyone's coins the same. Times count from the start of that turn.
-fn start_timed_turn(coins: Str) -> Started {
-  var started = start_timed()
-  for name in trio {
-    started.at = checkpoint().at
-    _ = send(name, "stuff {coins}\n")
-  }
+fn Stopwatch.wait_until(self, time: Duration) { wait(time - @elapsed()) }
 
-  skip_output()
-  started
-}
-
-fn Started.wait_until(self, time: Duration) { wait(time - Duration.from_ms(checkpoint().at - @at)) }
-
-fn Started.come_back(self, name: Str) -> Text {
-  send(name, @back.get(name) else panic("{name} isn't playing"))
-}
+fn Stopwatch.is_just_after(self, time: Duration) -> Bool { time <= @elapsed() <= time + 3s }
 
 // Expects a player to hear nothing before this time, and returns what comes within a second of it.
-fn Started.heard_at(self, time: Duration, name: Str = "cy") -> Text {
+fn Stopwatch.heard_at(self, time: Duration, name: Str = "cy") -> Text {
   @wait_until(time - 300ms)
   expect receive(name) == ""
   @wait_until(time + 1s)
   receive(name)
 }
+
+// The line that brings each person back to their game.
+type BackLines { by_name: Map<Text, Text> }
+
+fn BackLines.of(self, name: Str) -> Text {
+  line = @by_name.get(name) else panic("{name} isn't playing")
+  "{line}\n"
+}
+
+// Returns the answer to a player's key on the connection that has their name.
+fn BackLines.come_back(self, name: Str) -> Text { send(name, @of(name)) }
+
+// Returns the answer to a player's key on a new connection.
+fn BackLines.try_key(self, name: Str) -> Text {
+  connection = "{name} at {checkpoint().at}"
+  _ = receive(connection)
+  send(connection, @of(name))
+}
+
+fn BackLines.cut_off_reason(self, name: Str) -> Text {
+  "! You ran out of time twice in a row. To return, connect again and type: {@of(name)}"
+}
+
+// Has the first of these seated people type `start`, and all of them read the answer. The stopwatch
+// counts from the start.
+fn type_start(people: [Text]) -> (BackLines, Stopwatch) {
+  started = Stopwatch()
+  answers = people.map(name => send(name, if name == people[0] { "start\n" } else { "" }))
+  var by_name = Map<Text, Text>()
+  for at, name in people {
+    line = back_line(answers[at], start_offer)
+    expect answers.count(answer => answer.contains(line)) == 1
+    by_name[name] = line
+  }
+
+  (BackLines { by_name }, started)
+}
+
+// Seats the trio, and starts their game. The stopwatch counts from the start.
+fn start_game() -> (BackLines, Stopwatch) {
+  for name in trio { _ = join(name) }
+  type_start(trio)
+}
+
+// Starts a game in which everyone puts in the same coins. The stopwatch counts from ann's turn.
+fn start_first_turn(coins: Str) -> (BackLines, Stopwatch) {
+  (backs, _) = start_game()
+  for name in ["ann", "bo"] { _ = send(name, "stuff {coins}\n") }
+  turn = Stopwatch()
+  _ = send("cy", "stuff {coins}\n")
+  skip_output()
+  (backs, turn)
+}
+
+fn time_out_notice(name: Str) -> Text { "{name} is out of time, so the shopkeeper steps in.\n" }
+
+const anns_time_out = time_out_notice("ann")
 
 fn cut_off_notice(name: Str) -> Text { "{name} is cut off. The seat is held for 90 seconds.\n" }
 
@@ -288,13 +296,13 @@ const no_seat = "! No seat has that key. The game may have ended.\n"
 
 test "a player who is cut off can come back and make their own move" with scenarios {
   with_server(() => {
-    started = start_timed()
+    (backs, started) = start_game()
     started.wait_until(10s)
     close("bo")
     for name in ["ann", "cy"] { expect receive(name) == cut_off_notice("bo") }
 
     started.wait_until(40s)
-    _ = started.come_back("bo")
+    _ = backs.come_back("bo")
     expect receive("cy") == "bo is back.\n"
     expect send("bo", "stuff 1 1 1 3\n") == "bo slips some coins into the pig.\n"
   })
@@ -302,11 +310,11 @@ test "a player who is cut off can come back and make their own move" with scenar
 
 test "being cut off doesn't change a move's time limit" with scenarios {
   with_server(() => {
-    started = start_timed()
+    (backs, started) = start_game()
     started.wait_until(10s)
     close("bo")
     started.wait_until(40s)
-    _ = started.come_back("bo")
+    _ = backs.come_back("bo")
     expect receive("cy") == cut_off_notice("bo") + "bo is back.\n"
     expect started.heard_at(90s)
       .contains("bo is out of time, so the shopkeeper steps in.\nbo slips some coins")
@@ -315,7 +323,7 @@ test "being cut off doesn't change a move's time limit" with scenarios {
 
 test "a held seat is waited for, until its hold runs out and the player has left" with scenarios {
   with_server(() => {
-    turn = start_timed_turn("1 3 5 7")
+    (backs, turn) = start_first_turn("1 3 5 7")
     turn.wait_until(5s)
     close("ann")
     expect receive("cy") == cut_off_notice("ann")
@@ -327,18 +335,18 @@ test "a held seat is waited for, until its hold runs out and the player has left
     _ = send("bo", "pass\n")
     expect send("cy", "pass\n").contains("--- bo picks up the pig")
     turn.wait_until(110s)
-    expect turn.come_back("ann").contains("ann is back.\n")
+    expect backs.come_back("ann").contains("ann is back.\n")
   })
 }
 
 test "a game outlasts all of its connections, for as long as a seat is held" with scenarios {
   is_in_time = each(true, false)
   with_server(() => {
-    started = start_timed()
+    (backs, started) = start_game()
     _ = send("ann", "stuff 1 3 5 7\n")
     for name in trio { close(name) }
     started.wait_until(if is_in_time { 30s } else { 95s })
-    expect started.come_back("ann").ends_with(
+    expect backs.come_back("ann").ends_with(
       if is_in_time {
         "You put in 1 3 5 7. Waiting for bo, cy to stuff the pig.\n"
       } else {
@@ -350,7 +358,7 @@ test "a game outlasts all of its connections, for as long as a seat is held" wit
 
 test "a player who quits leaves at once, and doesn't end another's hold" with scenarios {
   with_server(() => {
-    started = start_timed()
+    (backs, _) = start_game()
     expect send("bo", "quit\n") == "Goodbye.\n"
     for name in ["ann", "cy"] {
       expect receive(name)
@@ -360,13 +368,13 @@ test "a player who quits leaves at once, and doesn't end another's hold" with sc
     close("ann")
     _ = send("cy", "quit\n")
     wait(30s)
-    expect started.come_back("ann").contains("> Pick your secret coins")
+    expect backs.come_back("ann").contains("> Pick your secret coins")
   })
 }
 
 test "a player whom the server disconnects is cut off too" with scenarios {
   with_server(() => {
-    start_game()
+    _ = start_game()
     _ = send("bo", "x".repeat(300))
     expect receive("cy") == cut_off_notice("bo")
   })
@@ -374,10 +382,10 @@ test "a player whom the server disconnects is cut off too" with scenarios {
 
 test "when all the players reconnect at once, no move is made for any of them" with scenarios {
   with_server(() => {
-    started = start_timed()
+    (backs, _) = start_game()
     _ = simulate(only: [], () => tasks.map(trio, name => {
       close(name)
-      started.come_back(name)
+      backs.come_back(name)
     }))
 
     expect send("ann", "stuff 1 3 5 7\nlook\n").ends_with("Waiting for bo, cy to stuff the pig.\n")
@@ -386,12 +394,12 @@ test "when all the players reconnect at once, no move is made for any of them" w
 
 test "a bet that's sent twice doesn't land on the next toy" with scenarios {
   with_server(() => {
-    var turn = start_timed_turn("1 3 5 7")
+    (_, turn) = start_first_turn("1 3 5 7")
     for name in ["ann", "bo"] { _ = send(name, "quit\n") }
     expect receive("cy").lines().all(line => line.contains("has left"))
     expect turn.heard_at(5s).starts_with("ann wants the drum")
 
-    turn.at = checkpoint().at
+    next_turn = Stopwatch()
     seen = send("cy", "bet no 3\nbet no 3\n")
     marbles = if seen.contains("SOLD!") { 38 } else { 68 }
     expect seen.count("Marbles: ") == 1 and seen.contains("bo 50, cy {marbles}.\n")
@@ -399,7 +407,7 @@ test "a bet that's sent twice doesn't land on the next toy" with scenarios {
     expect seen.ends_with(refusal)
     expect send("cy", "pass\n") == refusal
 
-    asked = turn.heard_at(5s)
+    asked = next_turn.heard_at(5s)
     expect asked.starts_with("bo wants the ") and asked.contains("You have {marbles} marbles.")
     expect asked.ends_with("or pass  [45s]\nann has a word with the shopkeeper.\n")
   })
@@ -409,12 +417,12 @@ test "a shaker who quits and is back before a toy is named has the rest of their
     with scenarios {
   does_buy = each(true, false)
   with_server(() => {
-    turn = start_timed_turn("1 3 5 7")
+    (backs, turn) = start_first_turn("1 3 5 7")
     turn.wait_until(1s)
     _ = send("ann", "quit\n")
     close("ann")
     turn.wait_until(3s)
-    expect turn.come_back("ann").ends_with("> Name a toy: buy TOY\n")
+    expect backs.come_back("ann").ends_with("> Name a toy: buy TOY\n")
     skip_output()
     if does_buy {
       turn.wait_until(30s)
@@ -427,7 +435,7 @@ test "a shaker who quits and is back before a toy is named has the rest of their
 
 test "a room is free again once all of its players have left" with scenarios {
   with_server(() => {
-    start_game()
+    _ = start_game()
     _ = simulate(only: [], () => tasks.map(trio, name => send(name, "quit\n")))
     expect join("di").contains("Seated: di.\n")
   })
@@ -447,7 +455,7 @@ test "players hear who comes and goes in their own room" with scenarios {
     close("bo")
     expect receive("ann") == "bo has left.\nWaiting for 2 more players.\n{invite_prompt}"
     expect receive("zed") == ""
-    expect write_bytes("ann", "quit\n", 1s).is_closed()
+    expect last_words("ann", "quit\n") == "Goodbye.\n"
   })
 }
 
@@ -465,8 +473,7 @@ test "a player's typo is forgiven, and a stranger's ends the connection" with sc
     expect send("ann", "dance\n\n").starts_with("! That isn't a command.")
     expect not write_bytes("ann", "", 1s).is_closed()
 
-    reply = write_bytes("stranger", "EHLO there\njoin sly\n", 1s)
-    expect reply.is_closed()
+    expect last_words("stranger", "EHLO there\njoin sly\n").contains("! That isn't a command.")
     expect receive("ann") == ""
     expect send("ann", "x".repeat(300)) == "! That line is too long.\n"
   })
@@ -493,7 +500,7 @@ const too_silent = "! You were silent for too long.\n"
 
 test "waiting for friends doesn't disconnect a player in their first move" with scenarios {
   with_server(() => {
-    joined = Started { at: checkpoint().at }
+    joined = Stopwatch()
     _ = join("ann")
     _ = join("zed", "attic")
     joined.wait_until(29m + 30s)
@@ -526,7 +533,7 @@ test "30 silent minutes count from a player's last line or the start of their la
     with scenarios {
   happenings = [(9m, each(Happening.all)), (29m, each(Happening.all))]
   with_server(() => {
-    joined = Started { at: checkpoint().at }
+    joined = Stopwatch()
     _ = join("ann")
     var counts_from = 0s
     for (time, happening) in happenings {
@@ -676,27 +683,20 @@ test "people who join while computers come and go get all of the seats" with sce
   })
 }
 
-// Has ann start a game with rex and sue.
-fn start_with_computers() -> Started {
+// Plays ann's first turn in a game with rex and sue. The stopwatch counts from the start of rex's.
+fn start_computers_turn() -> (BackLines, Stopwatch) {
   seat_computers()
-  at = checkpoint().at
-  line = back_line(send("ann", "start\n"), start_offer)
-  Started { at, back: Map.of_pairs([("ann", "{line}\n")]) }
-}
-
-// Plays ann's first turn. Times count from the start of rex's.
-fn start_computers_turn() -> Started {
-  var turn = start_with_computers()
+  (backs, _) = type_start(["ann"])
   _ = send("ann", "stuff 1 3 5 7\nbuy pony\n")
   loop {
-    turn.at = checkpoint().at
-    if send("ann", "shake\n").contains("--- rex picks up the pig") { return turn }
+    turn = Stopwatch()
+    if send("ann", "shake\n").contains("--- rex picks up the pig") { return (backs, turn) }
   }
 }
 
 test "a computer names its toy after 5 seconds, and shakes every 2" with scenarios {
   with_server(() => {
-    turn = start_computers_turn()
+    (_, turn) = start_computers_turn()
     turn.wait_until(4s)
     expect send("ann", "bet no 1\npass\n")
       == "! You can't do that now. Waiting for rex to name a toy.\n".repeat(2)
@@ -716,10 +716,10 @@ test "a computer names its toy after 5 seconds, and shakes every 2" with scenari
 
 test "computers play on while their person is cut off" with scenarios {
   with_server(() => {
-    turn = start_computers_turn()
+    (backs, turn) = start_computers_turn()
     close("ann")
     turn.wait_until(30s)
-    told = turn.come_back("ann")
+    told = backs.come_back("ann")
     expect told.contains("\nrex wants the ") and told.ends_with("bet yes N, bet no N, or pass\n")
 
     // Her 45 seconds began when rex named his toy.
@@ -730,11 +730,12 @@ test "computers play on while their person is cut off" with scenarios {
 test "computers don't keep a game whose person has left" with scenarios {
   does_quit = each(true, false)
   with_server(() => {
-    started = start_with_computers()
+    seat_computers()
+    (backs, started) = type_start(["ann"])
     if does_quit { _ = send("ann", "quit\n") }
     close("ann")
     if not does_quit { started.wait_until(95s) }
-    expect started.come_back("ann").ends_with(no_seat)
+    expect backs.come_back("ann").ends_with(no_seat)
   })
 }
 
@@ -760,7 +761,7 @@ fn purses_shown_to(name: Str) -> List<Text> { purses_in(send(name, "look\n")) }
 
 test "a look shows the other players' purses, straight after its first line" with scenarios {
   with_server(() => {
-    start_game()
+    _ = start_game()
     expect send("ann", "look\n") == """
       Round 1 of 3. Marbles: ann 50, bo 50, cy 50.
       bo's purse: {full_purse}
@@ -784,7 +785,7 @@ test "a look shows the other players' purses, straight after its first line" wit
 
 test "only its owner sees this round's coins gone from a purse" with scenarios {
   with_server(() => {
-    start_game()
+    _ = start_game()
     told = send("ann", "stuff 1 1 1 3\nlook\n")
     expect purses_in(told) == ["bo's purse: {full_purse}", "cy's purse: {full_purse}"]
     expect told.contains("\nYour purse: 3 3 5 5 5 7 7 7 9 9 9\n")
@@ -810,10 +811,11 @@ fn play_round(stuffings: [Text]) {
 
 const first_stuffings: List<Text> = ["1 1 1 3", "9 5 9 7", "3 5 7 9"]
 const second_stuffings: List<Text> = ["3 3 5 5", "1 1 1 9", "1 3 5 7"]
+const third_stuffings: List<Text> = ["5 7 7 7", "3 3 3 5", "1 1 3 5"]
 
 test "each round's coins leave the purses that others see once it's over" with scenarios {
   with_server(() => {
-    start_game()
+    _ = start_game()
     play_round(first_stuffings)
     expect purses_shown_to("bo")
       == ["ann's purse: 3 3 5 5 5 7 7 7 9 9 9", "cy's purse: 1 1 1 3 3 5 5 7 7 9 9"]
@@ -825,21 +827,21 @@ test "each round's coins leave the purses that others see once it's over" with s
 test "a player who is cut off keeps their line, and is shown the others' when they're back"
     with scenarios {
   with_server(() => {
-    started = start_timed()
+    (backs, _) = start_game()
     play_round(first_stuffings)
     close("ann")
     cys = "cy's purse: 1 1 1 3 3 5 5 7 7 9 9"
     expect purses_shown_to("bo") == ["ann's purse: 3 3 5 5 5 7 7 7 9 9 9", cys]
-    expect purses_in(started.come_back("ann")) == ["bo's purse: 1 1 1 3 3 3 5 5 7 7 9", cys]
+    expect purses_in(backs.come_back("ann")) == ["bo's purse: 1 1 1 3 3 3 5 5 7 7 9", cys]
   })
 }
 
 test "no purses are shown between games, and the next game's are full" with scenarios {
   with_server(() => {
-    start_game()
+    _ = start_game()
     play_round(first_stuffings)
     play_round(second_stuffings)
-    play_round(["5 7 7 7", "3 3 3 5", "1 1 3 5"])
+    play_round(third_stuffings)
     expect send("cy", "look\n") == "Seated: ann, bo, cy.\n{start_prompt}"
     for name in ["dee", "eve", "fay"] { _ = join(name) }
     _ = send("ann", "start\n")
@@ -883,37 +885,24 @@ fn play_until(news: Str) -> Text {
   heard
 }
 
-fn Started.is_just_after(self, time: Duration) -> Bool {
-  time <= Duration.from_ms(checkpoint().at - @at) <= time + 3s
-}
-
-fn Started.cut_off_reason(self, name: Str) -> Text {
-  back = @back.get(name) else panic("{name} isn't playing")
-  "! You ran out of time twice in a row. To return, connect again and type: {back}"
-}
-
-const anns_time_out = "ann is out of time, so the shopkeeper steps in.\n"
-
 // Starts a game, and plays until ann has missed her stuffing.
-fn start_without_ann() -> Started {
-  started = start_timed()
+fn start_without_ann() -> (BackLines, Stopwatch) {
+  (backs, started) = start_game()
   for name in ["bo", "cy"] { _ = send(name, "stuff 1 3 5 7\n") }
   _ = play_until(anns_time_out)
   expect started.is_just_after(90s)
   expect not write_bytes("ann", "", 200ms).is_closed()
-  started
+  (backs, started)
 }
 
 test "a player who runs out of time twice in a row is cut off, and then not waited for"
     with scenarios {
   with_server(() => {
-    started = start_without_ann()
+    (backs, started) = start_without_ann()
     expect play_until(anns_time_out)
       .starts_with("{anns_time_out}{cut_off_notice("ann")}ann wants the drum")
     expect started.is_just_after(150s)
-    last = write_bytes("ann", "", 1s)
-    expect last.is_closed()
-    expect last.bytes().utf8_lossy() == anns_time_out + started.cut_off_reason("ann")
+    expect last_words("ann") == anns_time_out + backs.cut_off_reason("ann")
 
     held = play_until("ann has left, so the shopkeeper will play that seat.\n")
     expect started.is_just_after(240s) and not held.contains("is cut off")
@@ -923,42 +912,42 @@ test "a player who runs out of time twice in a row is cut off, and then not wait
 
 // From ann's first turn, she misses her shakes and her wager on bo's turn, and then the one on
 // cy's.
-fn Started.expect_cut_off_on_cys_turn(self) {
+fn expect_cut_off_on_cys_turn(backs: BackLines) {
   heard = play_until("cy wants the ")
   expect heard.count(anns_time_out) == heard.cut_text("--- bo picks up").0.count("Clink!") + 1
   expect not heard.contains("is cut off") and not write_bytes("ann", "", 200ms).is_closed()
 
   expect play_until(anns_time_out).contains(anns_time_out + cut_off_notice("ann"))
-  expect receive("ann").ends_with(@cut_off_reason("ann"))
+  expect receive("ann").ends_with(backs.cut_off_reason("ann"))
 }
 
 test "a player's own move starts the count again, and missed shakes don't count" with scenarios {
   with_server(() => {
-    started = start_without_ann()
+    (backs, _) = start_without_ann()
     _ = send("ann", "buy pony\n")
-    started.expect_cut_off_on_cys_turn()
+    expect_cut_off_on_cys_turn(backs)
   })
 }
 
 test "coming back starts the count again" with scenarios {
   with_server(() => {
-    started = start_without_ann()
+    (backs, started) = start_without_ann()
     expect play_until(anns_time_out).contains(cut_off_notice("ann"))
     close("ann")
     started.wait_until(155s)
-    expect started.come_back("ann").contains("ann is back.\n")
-    started.expect_cut_off_on_cys_turn()
+    expect backs.come_back("ann").contains("ann is back.\n")
+    expect_cut_off_on_cys_turn(backs)
   })
 }
 
 test "missed shakes, a look or a refused move don't start the count again" with scenarios {
   with_server(() => {
-    started = start_timed_turn("1 3 5 7")
+    (backs, _) = start_first_turn("1 3 5 7")
     _ = play_until(anns_time_out)
     expect send("ann", "look\nbuy kite\n").contains("! You can't do that now.")
     expect not play_until("bo wants the ").contains("is cut off")
     expect play_until(anns_time_out).contains(anns_time_out + cut_off_notice("ann"))
-    expect receive("ann").ends_with(started.cut_off_reason("ann"))
+    expect receive("ann").ends_with(backs.cut_off_reason("ann"))
   })
 }
 
@@ -974,24 +963,17 @@ test "a new game starts the count again" with scenarios {
   })
 }
 
-// Plays a game until bo has named its last toy. Times count from then.
-fn start_last_attempt() -> Started {
-  started = start_timed()
+// Plays a game until bo has named its last toy.
+fn start_last_attempt() -> BackLines {
+  (backs, _) = start_game()
   play_round(first_stuffings)
   play_round(second_stuffings)
-  for seat, name in trio {
-    _ = send(name, "stuff {["5 7 7 7", "3 3 3 5", "1 1 3 5"][seat]}\n")
-  }
-
-  for (shaker, toy) in [("cy", "kite"), ("ann", "drum")] {
-    _ = send(shaker, "buy {toy}\n")
-    for name in trio { _ = send(name, "pass\n") }
-    _ = send(shaker, "shake\n".repeat(4))
-  }
-
+  for seat, name in trio { _ = send(name, "stuff {third_stuffings[seat]}\n") }
+  _ = attempt("cy", "kite")
+  _ = attempt("ann", "drum")
   expect send("bo", "buy pony\n").ends_with("bo wants the pony, which costs 21.\n")
   skip_output()
-  Started { ..started, at: checkpoint().at }
+  backs
 }
 
 // Returns the line for coming back that the answer to a join begins with, and the rest of it.
@@ -1028,49 +1010,42 @@ test "between games, a key goes with its seat when the connection ends" with sce
   })
 }
 
-// Has cy wager on the last attempt and be cut off, and bo shake it out. Times count from the cut.
-// Also returns what her key should then get her.
-fn end_without_cy(does_ann_quit: Bool = false) -> (Started, Text) {
-  var cut = start_last_attempt()
+// Has cy wager on the last attempt and be cut off, and bo shake it out. The stopwatch counts from
+// the cut. The text is what her key should then get her.
+fn end_without_cy(does_ann_quit: Bool = false) -> (BackLines, Stopwatch, Text) {
+  backs = start_last_attempt()
   _ = send("ann", if does_ann_quit { "quit\n" } else { "pass\n" })
   _ = send("cy", "bet no 1\n")
-  cut.at = checkpoint().at
+  cut = Stopwatch()
   close("cy")
-  told = send("bo", "shake\n".repeat(4))
+  told = shake_out("bo")
   _ = receive("ann")
 
   heading = "=== The game is over ===\n"
-  standings = told.cut_text(heading).1?.cut('!').0 else panic("the game didn't end")
-  (cut, "{heading}{standings}!\n> Type join NAME to take a seat, or help for the rules.\n")
-}
-
-// Returns the answer to a player's key on a new connection.
-fn Started.try_key(self, name: Str) -> Text {
-  connection = "{name} at {checkpoint().at}"
-  _ = receive(connection)
-  send(connection, @back.get(name) else panic("{name} isn't playing"))
+  result = told.cut_text(heading).1?.cut('!').0 else panic("the game didn't end")
+  (backs, cut, "{heading}{result}!\n> Type join NAME to take a seat, or help for the rules.\n")
 }
 
 test "a player whose game ended during their hold gets its result, and no seat" with scenarios {
   with_server(() => {
-    (cut, result) = end_without_cy()
+    (backs, cut, result) = end_without_cy()
     expect send("ann", "look\n").starts_with("Seated: ann, bo.\n")
     cut.wait_until(10s)
     _ = receive("cy")
-    expect cut.come_back("cy") == result
+    expect backs.come_back("cy") == result
     for name in ["ann", "bo"] { expect receive(name) == "" }
     expect send("cy", "look\n") == "! Take a seat first: join NAME\n"
 
     (back, rest) = split_join(join("cy"))
-    expect rest.starts_with("cy sits down. Seated: ann, bo, cy.\n") and back != cut.back.get("cy")
-    expect cut.come_back("cy") == "! You already have a seat.\n"
+    expect rest.starts_with("cy sits down. Seated: ann, bo, cy.\n") and back != backs.of("cy")
+    expect backs.come_back("cy") == "! You already have a seat.\n"
   })
 }
 
 test "a result lasts for the rest of the hold, whatever becomes of the room" with scenarios {
   is_another_game_on = each(false, true)
   with_server(() => {
-    (cut, result) = end_without_cy()
+    (backs, cut, result) = end_without_cy()
     if is_another_game_on {
       expect send("ann", "invite cy\nstart\n").contains("ann starts the game.")
     } else {
@@ -1080,28 +1055,28 @@ test "a result lasts for the rest of the hold, whatever becomes of the room" wit
 
     for time in [60s, 70s, 89s] {
       cut.wait_until(time)
-      expect cut.try_key("cy") == result
+      expect backs.try_key("cy") == result
     }
 
     cut.wait_until(91s)
-    expect cut.try_key("cy") == no_seat
+    expect backs.try_key("cy") == no_seat
   })
 }
 
 test "only the whole key of a seat that was held gets a result" with scenarios {
   with_server(() => {
-    (cut, result) = end_without_cy(does_ann_quit: true)
+    (backs, _, result) = end_without_cy(does_ann_quit: true)
     _ = send("bo", "quit\n")
-    for name in ["ann", "bo"] { expect cut.try_key(name) == no_seat }
+    for name in ["ann", "bo"] { expect backs.try_key(name) == no_seat }
 
-    back = cut.back.get("cy") else panic("cy was playing")
+    back = backs.of("cy")
     guesses = [back.replace("parlor", "attic"), back.replace("\n", "0\n"), "{back[..20]}\n"]
     for guess in guesses {
       expect send("thief", guess).ends_with(no_seat)
       close("thief")
     }
 
-    expect cut.try_key("cy") == result
+    expect backs.try_key("cy") == result
   })
 }
 
@@ -1115,7 +1090,7 @@ test "players who come back while the server is paused get their seats" with sce
       back
     })
 
-    cut = Started { at: checkpoint().at }
+    cut = Stopwatch()
     for number in 0..20 {
       for name in trio { close("{name}{number}") }
     }
@@ -1141,31 +1116,33 @@ table Limit | time: Duration | answer: Str {
   silence   | 30m            | "Seated: cy.\n"
 }
 
-// Sets a limit running for cy. Times count from then. Also returns a line of hers that meets it.
-fn Limit.begin(self) -> (Started, Text) {
-  var began = match self {
-    :hold => start_timed()
-    :result => end_without_cy().0
-    :move => start_timed_turn("1 3 5 7")
-    :silence => Started { at: 0 }
-  }
-
-  if self is :hold { _ = send("cy", "stuff 1 3 5 7\n") }  // so that no move of hers is due
-  if self is not :result { began.at = checkpoint().at }
+// Sets a limit running for cy. The stopwatch counts from then, and the text is a line that meets
+// it.
+fn Limit.begin(self) -> (Stopwatch, Text) {
   match self {
-    :hold => close("cy")
-    :result => {}
-    :move => _ = send("ann", "buy kite\n") + receive("cy")
-    :silence => _ = join("cy")
+    :hold => {
+      (backs, _) = start_game()
+      _ = send("cy", "stuff 1 3 5 7\n")  // so that no move of hers is due
+      cut = Stopwatch()
+      close("cy")
+      (cut, backs.of("cy"))
+    }
+    :result => {
+      (backs, cut, _) = end_without_cy()
+      (cut, backs.of("cy"))
+    }
+    :move => {
+      _ = start_first_turn("1 3 5 7")
+      asked = Stopwatch()
+      _ = send("ann", "buy kite\n") + receive("cy")
+      (asked, "pass\n")
+    }
+    :silence => {
+      joined = Stopwatch()
+      _ = join("cy")
+      (joined, "look\n")
+    }
   }
-
-  line = match self {
-    :hold | :result => began.back.get("cy") else panic("cy was playing")
-    :move => "pass\n"
-    :silence => "look\n"
-  }
-
-  (began, line)
 }
 
 type Milliseconds = Int where 0 <= it <= 120_000
@@ -1190,12 +1167,12 @@ test "a pause puts off a time-out or the end of a hold by 5 seconds at most" (
   length: Milliseconds,
 ) with scenarios {
   with_server(() => {
-    started = start_timed()
+    (_, started) = start_game()
     close("ann")
     started.wait_until(89s - Duration.from_ms(lead % 80_000))
     main_host().pause(Duration.from_ms(length))
     wait(Duration.from_ms(length))
-    started.wait_until(max(91s, Duration.from_ms(checkpoint().at - started.at)) + 4.9s)
+    started.wait_until(max(91s, started.elapsed()) + 4.9s)
     told = receive("cy")
     expect told.contains("bo is out of time") and told.contains("ann has left")
   })
@@ -1214,7 +1191,7 @@ test "a shutdown tells the players, and doesn't wait for them" with scenarios {
 
 test "a refusal says when the coins, the toy or the marbles aren't there" with scenarios {
   with_server(() => {
-    start_game()
+    _ = start_game()
     expect send("ann", "stuff 9 9 9 9\n") == "! Your purse doesn't hold those coins.\n"
     for name in trio { _ = send(name, "stuff 1 1 1 3\n") }
     expect attempt("ann", "yoyo", cys_wager: "bet no 3").contains("SOLD!")
@@ -1292,7 +1269,8 @@ test "someone without a seat can quit" with scenarios {
 
 test "a back line without its key is forgiven, and one in capitals works" with scenarios {
   with_server(() => {
-    back = start_and_get_key()
+    (backs, _) = start_game()
+    back = backs.of("bo")
     close("bo")
     _ = receive("bo again")
     expect send("bo again", "back parlor\n")
@@ -1305,21 +1283,21 @@ test "a back line without its key is forgiven, and one in capitals works" with s
 test "when nobody answers, each player is cut off with their own key, and the game is kept"
     with scenarios {
   with_server(() => {
-    started = start_timed()
+    (backs, started) = start_game()
     started.wait_until(148s)
     expect not write_bytes("ann", "", 200ms).is_closed()
     started.wait_until(151s)
-    expect last_words("ann").ends_with(started.cut_off_reason("ann"))
+    expect last_words("ann").ends_with(backs.cut_off_reason("ann"))
 
     started.wait_until(193s)
     for name in ["bo", "cy"] { expect not write_bytes(name, "", 200ms).is_closed() }
     started.wait_until(197s)
     for name in ["bo", "cy"] {
-      expect last_words(name).ends_with(started.cut_off_reason(name))
+      expect last_words(name).ends_with(backs.cut_off_reason(name))
     }
 
     started.wait_until(205s)
-    answer = started.try_key("bo")
+    answer = backs.try_key("bo")
     expect answer.starts_with("bo is back.\n")
     expect answer.ends_with("Waiting for ann to shake. Wagers are closed.\n")
   })
