@@ -4,28 +4,12 @@ import tasks
 import server/scenarios {
   checkpoint, close, main_host, send_sigterm, wait, write_bytes, write_bytes_until,
 }
-import ./fixtures { back_line, join_offer, start_offer }
-
-fn with_server(scenario: fn()) {
-  scenarios.run(main, settings: ["--listen", "127.0.0.1:8090"], scenario)
-}
-
-// Sends text on the named connection, which stays open, and returns what arrives next.
-fn send(connection: Str, text: Str) -> Text {
-  write_bytes(connection, text, 200ms).bytes().utf8_lossy()
-}
-
-fn receive(connection: Str) -> Text { send(connection, "") }
-
-fn join(name: Str, room: Str = "parlor") -> Text { send(name, "join {name} {room}\n") }
-
-const trio: List<Text> = ["ann", "bo", "cy"]
-
-const invite_prompt = "> To add a computer player, type: invite NAME\n"
-const start_prompt = "> When everyone is here, type: start\n"
-
-fn skip_output() {
-  for name in trio { _ = receive(name) }
+import ./scenes/helpers {
+  BackLines, Stopwatch, answer_prompts, attempt, cut_off_notice, end_without_cy, first_stuffings,
+  invite_prompt, join, last_words, no_seat, play_round, receive, reply_to, seat_computers,
+  second_stuffings, send, shake_out, skip_output, split_join, start_first_turn, start_game,
+  start_last_attempt, start_prompt, stays_open, third_stuffings, time_out_notice, trio, type_start,
+  with_server,
 }
 
 test "a game needs three players, and takes no more once it's on" with scenarios {
@@ -214,85 +198,7 @@ test "when two connections keep claiming a seat, it isn't left empty" with scena
   })
 }
 
-// Measures a scene's time, from when it's made.
-type Stopwatch { started_at_ms: Int }
-
-fn Stopwatch.new() -> Stopwatch { Stopwatch { started_at_ms: checkpoint().at } }
-
-fn Stopwatch.elapsed(self) -> Duration { Duration.from_ms(checkpoint().at - @started_at_ms) }
-
-fn Stopwatch.wait_until(self, time: Duration) { wait(time - @elapsed()) }
-
-fn Stopwatch.is_just_after(self, time: Duration) -> Bool { time <= @elapsed() <= time + 3s }
-
-// Expects a player to hear nothing before this time, and returns what comes within a second of it.
-fn Stopwatch.heard_at(self, time: Duration, name: Str = "cy") -> Text {
-  @wait_until(time - 300ms)
-  expect receive(name) == ""
-  @wait_until(time + 1s)
-  receive(name)
-}
-
-// The line that brings each person back to their game.
-type BackLines { by_name: Map<Text, Text> }
-
-fn BackLines.of(self, name: Str) -> Text {
-  line = @by_name.get(name) else panic("{name} isn't playing")
-  "{line}\n"
-}
-
-// Returns the answer to a player's key on the connection that has their name.
-fn BackLines.come_back(self, name: Str) -> Text { send(name, @of(name)) }
-
-// Returns the answer to a player's key on a new connection.
-fn BackLines.try_key(self, name: Str) -> Text {
-  connection = "{name} at {checkpoint().at}"
-  _ = receive(connection)
-  send(connection, @of(name))
-}
-
-fn BackLines.cut_off_reason(self, name: Str) -> Text {
-  "! You ran out of time twice in a row. To return, connect again and type: {@of(name)}"
-}
-
-// Has the first of these seated people type `start`, and all of them read the answer. The stopwatch
-// counts from the start.
-fn type_start(people: [Text]) -> (BackLines, Stopwatch) {
-  started = Stopwatch()
-  answers = people.map(name => send(name, if name == people[0] { "start\n" } else { "" }))
-  var by_name = Map<Text, Text>()
-  for at, name in people {
-    line = back_line(answers[at], start_offer)
-    expect answers.count(answer => answer.contains(line)) == 1
-    by_name[name] = line
-  }
-
-  (BackLines { by_name }, started)
-}
-
-// Seats the trio, and starts their game. The stopwatch counts from the start.
-fn start_game() -> (BackLines, Stopwatch) {
-  for name in trio { _ = join(name) }
-  type_start(trio)
-}
-
-// Starts a game in which everyone puts in the same coins. The stopwatch counts from ann's turn.
-fn start_first_turn(coins: Str) -> (BackLines, Stopwatch) {
-  (backs, _) = start_game()
-  for name in ["ann", "bo"] { _ = send(name, "stuff {coins}\n") }
-  turn = Stopwatch()
-  _ = send("cy", "stuff {coins}\n")
-  skip_output()
-  (backs, turn)
-}
-
-fn time_out_notice(name: Str) -> Text { "{name} is out of time, so the shopkeeper steps in.\n" }
-
 const anns_time_out = time_out_notice("ann")
-
-fn cut_off_notice(name: Str) -> Text { "{name} is cut off. The seat is held for 90 seconds.\n" }
-
-const no_seat = "! No seat has that key. The game may have ended.\n"
 
 test "a player who is cut off can come back and make their own move" with scenarios {
   with_server(() => {
@@ -471,7 +377,7 @@ test "a player's typo is forgiven, and a stranger's ends the connection" with sc
   with_server(() => {
     _ = join("ann")
     expect send("ann", "dance\n\n").starts_with("! That isn't a command.")
-    expect not write_bytes("ann", "", 1s).is_closed()
+    expect stays_open("ann", 1s)
 
     expect last_words("stranger", "EHLO there\njoin sly\n").contains("! That isn't a command.")
     expect receive("ann") == ""
@@ -565,24 +471,6 @@ test "30 silent minutes count from a player's last line or the start of their la
   })
 }
 
-// ann joins, and invites rex and sue.
-fn seat_computers() {
-  _ = join("ann")
-  _ = send("ann", "invite rex\ninvite sue\n")
-}
-
-// Answers a prompt, if the text ends with one.
-fn reply_to(told: Str) -> Text {
-  if told.cut_text("Your purse: ").1 is some(purse) { return "stuff {purse[..7]}\n" }
-  if told.contains("> Name a toy") {
-    shelf = told.cut_text("shopkeeper's guess\n").1 else panic("the prompt lists no toys")
-    return "buy {shelf.words().list()[0]}\n"
-  }
-
-  if told.contains("> Will it be paid?") { return "pass\n" }
-  if told.contains("> Type: shake") { "shake\n" } else { "" }
-}
-
 test "one person plays a whole game with two computers, and can start another" with scenarios {
   with_server(() => {
     _ = join("ann")
@@ -622,7 +510,7 @@ test "a refused invitation or dismissal is one line, which nobody else hears" wi
     _ = receive("stranger")
     expect send("stranger", "invite zed\ndismiss rex\n")
       == "! Take a seat first: join NAME\n".repeat(2)
-    expect not write_bytes("stranger", "", 1s).is_closed()
+    expect stays_open("stranger", 1s)
     expect receive("bo") == ""
 
     _ = send("ann", "start\n")
@@ -794,25 +682,6 @@ test "only its owner sees this round's coins gone from a purse" with scenarios {
   })
 }
 
-// The trio put in these coins, and take their turns. Nobody bets, and a move out of turn is
-// refused.
-fn play_round(stuffings: [Text]) {
-  for seat, name in trio { _ = send(name, "stuff {stuffings[seat]}\n") }
-  var told = ""
-  while not told.contains("Now it can be told:") {
-    for name in trio {
-      told += send(name, "buy kite\nbuy drum\nbuy boat\npass\nshake\n")
-    }
-  }
-
-  expect not told.contains("'s purse")
-  skip_output()
-}
-
-const first_stuffings: List<Text> = ["1 1 1 3", "9 5 9 7", "3 5 7 9"]
-const second_stuffings: List<Text> = ["3 3 5 5", "1 1 1 9", "1 3 5 7"]
-const third_stuffings: List<Text> = ["5 7 7 7", "3 3 3 5", "1 1 3 5"]
-
 test "each round's coins leave the purses that others see once it's over" with scenarios {
   with_server(() => {
     _ = start_game()
@@ -862,17 +731,6 @@ test "a computer and a player who has left are listed by name, and their coins s
   })
 }
 
-// Has a player make each move that they're asked for, and returns what they heard.
-fn answer_prompts(name: Str) -> Text {
-  var heard = "", told = receive(name)
-  while told != "" {
-    heard += told
-    told = send(name, reply_to(told))
-  }
-
-  heard
-}
-
 // Has bo and cy make each move at once, until bo hears this news. Returns all that he heard.
 fn play_until(news: Str) -> Text {
   var heard = ""
@@ -891,7 +749,7 @@ fn start_without_ann() -> (BackLines, Stopwatch) {
   for name in ["bo", "cy"] { _ = send(name, "stuff 1 3 5 7\n") }
   _ = play_until(anns_time_out)
   expect started.is_just_after(90s)
-  expect not write_bytes("ann", "", 200ms).is_closed()
+  expect stays_open("ann", 200ms)
   (backs, started)
 }
 
@@ -915,7 +773,7 @@ test "a player who runs out of time twice in a row is cut off, and then not wait
 fn expect_cut_off_on_cys_turn(backs: BackLines) {
   heard = play_until("cy wants the ")
   expect heard.count(anns_time_out) == heard.cut_text("--- bo picks up").0.count("Clink!") + 1
-  expect not heard.contains("is cut off") and not write_bytes("ann", "", 200ms).is_closed()
+  expect not heard.contains("is cut off") and stays_open("ann", 200ms)
 
   expect play_until(anns_time_out).contains(anns_time_out + cut_off_notice("ann"))
   expect receive("ann").ends_with(backs.cut_off_reason("ann"))
@@ -963,25 +821,6 @@ test "a new game starts the count again" with scenarios {
   })
 }
 
-// Plays a game until bo has named its last toy.
-fn start_last_attempt() -> BackLines {
-  (backs, _) = start_game()
-  play_round(first_stuffings)
-  play_round(second_stuffings)
-  for seat, name in trio { _ = send(name, "stuff {third_stuffings[seat]}\n") }
-  _ = attempt("cy", "kite")
-  _ = attempt("ann", "drum")
-  expect send("bo", "buy pony\n").ends_with("bo wants the pony, which costs 21.\n")
-  skip_output()
-  backs
-}
-
-// Returns the line for coming back that the answer to a join begins with, and the rest of it.
-fn split_join(answer: Str) -> (Text, Text) {
-  expect answer.starts_with("{join_offer}back ")
-  ("{back_line(answer, join_offer)}\n", answer.cut('\n').1 else "")
-}
-
 test "a player can take their seat from another connection before any game" with scenarios {
   with_server(() => {
     _ = join("bo", "attic")
@@ -1008,22 +847,6 @@ test "between games, a key goes with its seat when the connection ends" with sce
     expect receive("bo").contains("ann has left.\n")
     expect send("ann", back).ends_with(no_seat)
   })
-}
-
-// Has cy wager on the last attempt and be cut off, and bo shake it out. The stopwatch counts from
-// the cut. The text is what her key should then get her.
-fn end_without_cy(does_ann_quit: Bool = false) -> (BackLines, Stopwatch, Text) {
-  backs = start_last_attempt()
-  _ = send("ann", if does_ann_quit { "quit\n" } else { "pass\n" })
-  _ = send("cy", "bet no 1\n")
-  cut = Stopwatch()
-  close("cy")
-  told = shake_out("bo")
-  _ = receive("ann")
-
-  heading = "=== The game is over ===\n"
-  result = told.cut_text(heading).1?.cut('!').0 else panic("the game didn't end")
-  (backs, cut, "{heading}{result}!\n> Type join NAME to take a seat, or help for the rules.\n")
 }
 
 test "a player whose game ended during their hold gets its result, and no seat" with scenarios {
@@ -1215,23 +1038,6 @@ test "a refusal says when the coins, the toy or the marbles aren't there" with s
   })
 }
 
-// Shakes until the attempt ends, and returns what the shaker heard. Any spare shakes are refused.
-fn shake_out(shaker: Str) -> Text { send(shaker, "shake\n".repeat(4)) }
-
-// Plays one turn, in which only cy may bet. Returns what the shaker heard while shaking.
-fn attempt(shaker: Str, toy: Str, cys_wager: Str = "pass") -> Text {
-  _ = send(shaker, "buy {toy}\n")
-  for name in trio {
-    if name != shaker {
-      _ = send(name, if name == "cy" { "{cys_wager}\n" } else { "pass\n" })
-    }
-  }
-
-  heard = shake_out(shaker)
-  skip_output()
-  heard
-}
-
 test "only a computer can be dismissed, and none comes or goes in a game" with scenarios {
   with_server(() => {
     seat_computers()
@@ -1241,13 +1047,6 @@ test "only a computer can be dismissed, and none comes or goes in a game" with s
       expect send("ann", line) == "! Computers only come and go between games.\n"
     }
   })
-}
-
-// Sends text, expects the server to end the connection, and returns what it said before that.
-fn last_words(connection: Str, text: Str = "") -> Text {
-  reply = write_bytes(connection, text, 1s)
-  expect reply.is_closed()
-  reply.bytes().utf8_lossy()
 }
 
 test "a line can have 256 bytes, and no more" with scenarios {
@@ -1275,7 +1074,7 @@ test "a back line without its key is forgiven, and one in capitals works" with s
     _ = receive("bo again")
     expect send("bo again", "back parlor\n")
       == "! Type the whole line that you were given: back ROOM KEY\n"
-    expect not write_bytes("bo again", "", 1s).is_closed()
+    expect stays_open("bo again", 1s)
     expect send("bo again", back.upper_ascii()).starts_with("bo is back.\n")
   })
 }
@@ -1285,12 +1084,12 @@ test "when nobody answers, each player is cut off with their own key, and the ga
   with_server(() => {
     (backs, started) = start_game()
     started.wait_until(148s)
-    expect not write_bytes("ann", "", 200ms).is_closed()
+    expect stays_open("ann", 200ms)
     started.wait_until(151s)
     expect last_words("ann").ends_with(backs.cut_off_reason("ann"))
 
     started.wait_until(193s)
-    for name in ["bo", "cy"] { expect not write_bytes(name, "", 200ms).is_closed() }
+    for name in ["bo", "cy"] { expect stays_open(name, 200ms) }
     started.wait_until(197s)
     for name in ["bo", "cy"] {
       expect last_words(name).ends_with(backs.cut_off_reason(name))
