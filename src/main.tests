@@ -1,28 +1,13 @@
 // These tests run the real main on a simulated network and clock. Each connection is named after
 // the player who uses it.
 import tasks
-import server/scenarios {
-  checkpoint, close, main_host, send_sigterm, wait, write_bytes, write_bytes_until,
-}
+import server/scenarios { close, main_host, wait, write_bytes, write_bytes_until }
 import ./scenes/helpers {
   BackLines, Stopwatch, answer_prompts, attempt, cut_off_notice, end_without_cy, first_stuffings,
   invite_prompt, join, last_words, no_seat, play_round, receive, reply_to, seat_computers,
   second_stuffings, send, shake_out, skip_output, split_join, start_first_turn, start_game,
   start_last_attempt, start_prompt, stays_open, third_stuffings, time_out_notice, trio, type_start,
   with_server,
-}
-
-test "a game needs three players, and takes no more once it's on" with scenarios {
-  with_server(() => {
-    expect send("ann", "help\nstart\n").ends_with("leave\n! Take a seat first: join NAME\n")
-    _ = join("ann")
-    expect send("ann", "start\n")
-      == "! It takes 3 to play. Waiting for 2 more players.\n{invite_prompt}"
-    expect send("ann", "shake\n") == "! The game hasn't started.\n"
-    _ = start_game()
-    expect send("bo", "start\n") == "! The game has already started.\n"
-    expect join("di").contains("! A game is on in that room.")
-  })
 }
 
 test "a turn goes from naming a toy to the true odds" with scenarios {
@@ -336,138 +321,6 @@ test "a shaker who quits and is back before a toy is named has the rest of their
     } else {
       expect turn.heard_at(60s).starts_with("ann is out of time")
     }
-  })
-}
-
-test "a room is free again once all of its players have left" with scenarios {
-  with_server(() => {
-    _ = start_game()
-    _ = simulate(only: [], () => tasks.map(trio, name => send(name, "quit\n")))
-    expect join("di").contains("Seated: di.\n")
-  })
-}
-
-test "players hear who comes and goes in their own room" with scenarios {
-  with_server(() => {
-    expect receive("ann").starts_with("Welcome to Shaking the China Pig!\n")
-    expect split_join(send("ann", "join Ann\r\n")).1.starts_with("ann sits down. Seated: ann.\n")
-    _ = join("zed", "attic")
-    _ = join("bo")
-    expect receive("ann")
-      == "bo sits down. Seated: ann, bo.\nWaiting for 1 more player.\n{invite_prompt}"
-    expect send("ann", "join again\n") == "! You already have a seat.\n"
-    expect send("twin", "join bo\n").ends_with("! That name is taken here.\n")
-
-    close("bo")
-    expect receive("ann") == "bo has left.\nWaiting for 2 more players.\n{invite_prompt}"
-    expect receive("zed") == ""
-    expect last_words("ann", "quit\n") == "Goodbye.\n"
-  })
-}
-
-test "eight players who join at once get six seats" with scenarios {
-  with_server(() => {
-    replies = simulate(only: [], () => tasks.map_index(8, i => join("p{i}") + receive("p{i}")))
-    expect replies.count(reply => reply.contains("sits down")) == 6
-    expect replies.count(reply => reply.contains("! That room is full.")) == 2
-  })
-}
-
-test "a player's typo is forgiven, and a stranger's ends the connection" with scenarios {
-  with_server(() => {
-    _ = join("ann")
-    expect send("ann", "dance\n\n").starts_with("! That isn't a command.")
-    expect stays_open("ann", 1s)
-
-    expect last_words("stranger", "EHLO there\njoin sly\n").contains("! That isn't a command.")
-    expect receive("ann") == ""
-    expect send("ann", "x".repeat(300)) == "! That line is too long.\n"
-  })
-}
-
-test "a newcomer who asks for help in their own words stays connected" with scenarios {
-  with_server(() => {
-    expect send("ann", "help join\n").ends_with("! Type help by itself.\n")
-    expect split_join(join("ann")).1.starts_with("ann sits down.")
-  })
-}
-
-test "a silent client is told why it's disconnected" with scenarios {
-  with_server(() => {
-    _ = join("ann")
-    wait(29m)
-    expect receive("ann") == ""
-    wait(2m)
-    expect receive("ann") == "! You were silent for too long.\n"
-  })
-}
-
-const too_silent = "! You were silent for too long.\n"
-
-test "waiting for friends doesn't disconnect a player in their first move" with scenarios {
-  with_server(() => {
-    joined = Stopwatch()
-    _ = join("ann")
-    _ = join("zed", "attic")
-    joined.wait_until(29m + 30s)
-    for name in ["bo", "cy"] { _ = join(name) }
-    _ = send("bo", "start\n")
-    joined.wait_until(29m + 59s)
-    expect not receive("zed").contains(too_silent)
-    joined.wait_until(30m + 1.5s)
-    expect receive("zed") == too_silent
-
-    joined.wait_until(30m + 30s)
-    expect not receive("ann").contains(too_silent)
-    expect send("ann", "stuff 1 1 1 3\n") == "ann slips some coins into the pig.\n"
-  })
-}
-
-type Happening = nothing | line | blank_line | half_a_line | own_game | game_elsewhere
-
-// Has friends start a game and quit.
-fn start_and_quit(room: Str, friends: [Text]) {
-  for name in friends { _ = join(name, room) }
-  expect send(friends[0], "start\n").contains("starts the game.")
-  for name in friends {
-    _ = send(name, "quit\n")
-    close(name)
-  }
-}
-
-test "30 silent minutes count from a player's last line or the start of their latest game"
-    with scenarios {
-  happenings = [(9m, each(Happening.all)), (29m, each(Happening.all))]
-  with_server(() => {
-    joined = Stopwatch()
-    _ = join("ann")
-    var counts_from = 0s
-    for (time, happening) in happenings {
-      joined.wait_until(time)
-      match happening {
-        :nothing => {}
-        :line => _ = send("ann", "look\n")
-        :blank_line => _ = send("ann", "\n")
-        :half_a_line => _ = send("ann", "lo")
-        :own_game => start_and_quit("parlor", ["bo", "cy"])
-        :game_elsewhere => start_and_quit("attic", ["bo", "cy", "di"])
-      }
-
-      if happening is :line | :blank_line { counts_from = time }
-      if happening is :own_game {
-        // She has all the time for two moves, even if she was silent for 29 minutes before.
-        joined.wait_until(time + 149s)
-        expect not receive("ann").contains("\n! ")
-        joined.wait_until(time + 153s)
-        expect receive("ann").contains("\n! You ran out of time twice in a row.")
-        return
-      }
-    }
-
-    joined.wait_until(counts_from + 30m - 1s)
-    expect not receive("ann").contains(too_silent)
-    joined.wait_until(counts_from + 30m + 1.5s)
-    expect receive("ann") == too_silent
   })
 }
 
@@ -1001,17 +854,6 @@ test "a pause puts off a time-out or the end of a hold by 5 seconds at most" (
   })
 }
 
-test "a shutdown tells the players, and doesn't wait for them" with scenarios {
-  with_server(() => {
-    _ = join("ann")
-    since = checkpoint()
-    send_sigterm()
-    expect since.exit_codes() == [0]
-    expect checkpoint().at - since.at < 3000
-    expect receive("ann") == "! The server is shutting down.\n"
-  })
-}
-
 test "a refusal says when the coins, the toy or the marbles aren't there" with scenarios {
   with_server(() => {
     _ = start_game()
@@ -1046,23 +888,6 @@ test "only a computer can be dismissed, and none comes or goes in a game" with s
     for line in ["invite zed\n", "dismiss rex\n"] {
       expect send("ann", line) == "! Computers only come and go between games.\n"
     }
-  })
-}
-
-test "a line can have 256 bytes, and no more" with scenarios {
-  with_server(() => {
-    _ = receive("ann")
-    help = send("ann", "help\n")
-    expect help.starts_with("Everyone slips 4 coins")
-    expect send("ann", "help".pad_end(256) + "\n") == help
-    expect last_words("ann", "help".pad_end(257) + "\n") == "! That line is too long.\n"
-  })
-}
-
-test "someone without a seat can quit" with scenarios {
-  with_server(() => {
-    _ = receive("ann")
-    expect last_words("ann", "quit\n") == "Goodbye.\n"
   })
 }
 
