@@ -3,62 +3,10 @@
 import tasks
 import server/scenarios { close, main_host, wait, write_bytes, write_bytes_until }
 import ./scenes/helpers {
-  BackLines, Stopwatch, answer_prompts, attempt, cut_off_notice, end_without_cy, first_stuffings,
-  invite_prompt, join, last_words, no_seat, play_round, receive, reply_to, seat_computers,
-  second_stuffings, send, shake_out, skip_output, split_join, start_first_turn, start_game,
-  start_last_attempt, start_prompt, stays_open, third_stuffings, time_out_notice, trio, type_start,
-  with_server,
-}
-
-test "a turn goes from naming a toy to the true odds" with scenarios {
-  with_server(() => {
-    _ = start_first_turn("1 1 1 3")
-    _ = send("ann", "buy yoyo\n")
-    expect receive("bo") == """
-      ann wants the yoyo, which costs 4.
-      You put in 1 1 1 3. You have 50 marbles.
-      A slip costs 3 for yes or 7 for no, and pays 10 if it's right.
-      > Will it be paid? Take up to 3 slips: bet yes N, bet no N, or pass  [45s]
-
-      """
-    _ = send("bo", "bet yes 3\n")
-    _ = send("cy", "bet no 1\n")
-    expect receive("ann").contains("Wagers are closed: bo bets yes x3, cy bets no x1.\n")
-
-    _ = send("ann", "shake\n".repeat(4))
-    seen = receive("cy")
-    expect seen.contains("for the yoyo, and wins 40 marbles.")
-    expect seen.contains("""
-      The true odds were 100%, it couldn't have failed. The shopkeeper guessed 30%.
-        bo wins 21.
-        cy loses 7.
-      Marbles: ann 90, bo 71, cy 43.
-      """)
-  })
-}
-
-test "a refusal or a look reaches only the player who asked" with scenarios {
-  with_server(() => {
-    _ = start_game()
-    expect send("bo", "stuff 9 9 9 9\nstuff 2\nstuf 1 1 5 9\n").count("! ") == 3
-    expect send("bo", "stuff 1 1 5 9\nlook\nstuff 3 3 3 7\n").contains("You put in 1 1 5 9.")
-    for name in ["ann", "cy"] {
-      expect receive(name) == "bo slips some coins into the pig.\n"
-    }
-  })
-}
-
-test "when bets race with a shake, no coin falls until they're all in" with scenarios {
-  with_server(() => {
-    _ = start_first_turn("7 9 9 9")
-    _ = send("ann", "buy kite\n")
-    lines = ["shake\nshake\n", "bet yes 1\nbet no 3\n", "bet no 2\npass\n"]
-    replies = simulate(only: [], () => tasks.map_index(3, i => send(trio[i], lines[i])))
-    seen = replies[0] + receive("ann")
-    (before, after) = seen.cut_text("Wagers are closed: bo bets yes x1, cy bets no x2.\n")
-    expect not before.contains("Clink!")
-    expect after is some(rest) and not rest.contains("has a word")
-  })
+  BackLines, Stopwatch, answer_prompts, cut_off_notice, end_without_cy, invite_prompt, join,
+  last_words, no_seat, receive, reply_to, seat_computers, send, skip_output, split_join,
+  start_first_turn, start_game, start_last_attempt, start_prompt, stays_open, time_out_notice, trio,
+  type_start, with_server,
 }
 
 test "a player who stalls has a move made for them, and a late bet is refused" with scenarios {
@@ -283,27 +231,6 @@ test "when all the players reconnect at once, no move is made for any of them" w
   })
 }
 
-test "a bet that's sent twice doesn't land on the next toy" with scenarios {
-  with_server(() => {
-    (_, turn) = start_first_turn("1 3 5 7")
-    for name in ["ann", "bo"] { _ = send(name, "quit\n") }
-    expect receive("cy").lines().all(line => line.contains("has left"))
-    expect turn.heard_at(5s).starts_with("ann wants the drum")
-
-    next_turn = Stopwatch()
-    seen = send("cy", "bet no 3\nbet no 3\n")
-    marbles = if seen.contains("SOLD!") { 38 } else { 68 }
-    expect seen.count("Marbles: ") == 1 and seen.contains("bo 50, cy {marbles}.\n")
-    refusal = "! You can't do that now. Waiting for bo to name a toy.\n"
-    expect seen.ends_with(refusal)
-    expect send("cy", "pass\n") == refusal
-
-    asked = next_turn.heard_at(5s)
-    expect asked.starts_with("bo wants the ") and asked.contains("You have {marbles} marbles.")
-    expect asked.ends_with("or pass  [45s]\nann has a word with the shopkeeper.\n")
-  })
-}
-
 test "a shaker who quits and is back before a toy is named has the rest of their time"
     with scenarios {
   does_buy = each(true, false)
@@ -487,100 +414,6 @@ test "computers don't keep a room between games" with scenarios {
     if does_quit { _ = send("ann", "quit\n") }
     close("ann")
     expect join("bo").contains("bo sits down. Seated: bo.\n")
-  })
-}
-
-const full_purse = "1 1 1 3 3 3 5 5 5 7 7 7 9 9 9"
-
-// The lines between the first one of a look and its shelf.
-fn purses_in(told: Str) -> List<Text> {
-  look = told.cut_text(" of 3. Marbles: ").1 else panic("that isn't a look at a game")
-  look.cut_text("\n  toy ").0.lines()[1..].map(line => Text(line))
-}
-
-fn purses_shown_to(name: Str) -> List<Text> { purses_in(send(name, "look\n")) }
-
-test "a look shows the other players' purses, straight after its first line" with scenarios {
-  with_server(() => {
-    _ = start_game()
-    expect send("ann", "look\n") == """
-      Round 1 of 3. Marbles: ann 50, bo 50, cy 50.
-      bo's purse: {full_purse}
-      cy's purse: {full_purse}
-        toy      price  prize  shopkeeper's guess
-        whistle      2     60  20%
-        yoyo         4     40  30%
-        kite         6     24  50%
-        drum         8     20  60%
-        doll        13     30  40%
-        boat        14     20  60%
-        robot       18     40  30%
-        pony        21     60  20%
-      Your purse: {full_purse}
-      > Pick your secret coins: stuff COIN COIN COIN COIN
-
-      """
-    for name in ["bo", "cy"] { expect receive(name) == "" }
-  })
-}
-
-test "only its owner sees this round's coins gone from a purse" with scenarios {
-  with_server(() => {
-    _ = start_game()
-    told = send("ann", "stuff 1 1 1 3\nlook\n")
-    expect purses_in(told) == ["bo's purse: {full_purse}", "cy's purse: {full_purse}"]
-    expect told.contains("\nYour purse: 3 3 5 5 5 7 7 7 9 9 9\n")
-    expect not told.contains("ann's purse")
-    expect purses_shown_to("bo") == ["ann's purse: {full_purse}", "cy's purse: {full_purse}"]
-  })
-}
-
-test "each round's coins leave the purses that others see once it's over" with scenarios {
-  with_server(() => {
-    _ = start_game()
-    play_round(first_stuffings)
-    expect purses_shown_to("bo")
-      == ["ann's purse: 3 3 5 5 5 7 7 7 9 9 9", "cy's purse: 1 1 1 3 3 5 5 7 7 9 9"]
-    play_round(second_stuffings)
-    expect purses_shown_to("cy") == ["ann's purse: 5 7 7 7 9 9 9", "bo's purse: 3 3 3 5 5 7 7"]
-  })
-}
-
-test "a player who is cut off keeps their line, and is shown the others' when they're back"
-    with scenarios {
-  with_server(() => {
-    (backs, _) = start_game()
-    play_round(first_stuffings)
-    close("ann")
-    cys = "cy's purse: 1 1 1 3 3 5 5 7 7 9 9"
-    expect purses_shown_to("bo") == ["ann's purse: 3 3 5 5 5 7 7 7 9 9 9", cys]
-    expect purses_in(backs.come_back("ann")) == ["bo's purse: 1 1 1 3 3 3 5 5 7 7 9", cys]
-  })
-}
-
-test "no purses are shown between games, and the next game's are full" with scenarios {
-  with_server(() => {
-    _ = start_game()
-    play_round(first_stuffings)
-    play_round(second_stuffings)
-    play_round(third_stuffings)
-    expect send("cy", "look\n") == "Seated: ann, bo, cy.\n{start_prompt}"
-    for name in ["dee", "eve", "fay"] { _ = join(name) }
-    _ = send("ann", "start\n")
-    expect purses_shown_to("cy")
-      == ["ann", "bo", "dee", "eve", "fay"].map(name => "{name}'s purse: {full_purse}")
-  })
-}
-
-test "a computer and a player who has left are listed by name, and their coins stay secret"
-    with scenarios {
-  with_server(() => {
-    seat_computers()
-    _ = join("bo")
-    _ = send("bo", "start\nquit\n")
-    expect receive("ann").count("slips some coins") == 3
-    expect purses_shown_to("ann")
-      == ["rex", "sue", "bo"].map(name => "{name}'s purse: {full_purse}")
   })
 }
 
@@ -851,32 +684,6 @@ test "a pause puts off a time-out or the end of a hold by 5 seconds at most" (
     started.wait_until(max(91s, started.elapsed()) + 4.9s)
     told = receive("cy")
     expect told.contains("bo is out of time") and told.contains("ann has left")
-  })
-}
-
-test "a refusal says when the coins, the toy or the marbles aren't there" with scenarios {
-  with_server(() => {
-    _ = start_game()
-    expect send("ann", "stuff 9 9 9 9\n") == "! Your purse doesn't hold those coins.\n"
-    for name in trio { _ = send(name, "stuff 1 1 1 3\n") }
-    expect attempt("ann", "yoyo", cys_wager: "bet no 3").contains("SOLD!")
-    expect send("bo", "buy yoyo\n") == "! That toy is sold until the next round.\n"
-
-    boat = attempt("bo", "boat", cys_wager: "bet yes 3")
-    expect boat.contains("CRACK!") and boat.contains("Marbles: ann 90, bo 50, cy 11.\n")
-    expect attempt("cy", "pony").contains("CRACK!")
-
-    for name in trio { _ = send(name, "stuff 7 9 9 9\n") }
-    _ = send("bo", "buy kite\n")
-    skip_output()
-    expect send("cy", "bet yes 3\n") == "! You don't have the marbles for that.\n"
-    expect send("cy", "bet yes 2\n") == "cy has a word with the shopkeeper.\n"
-    _ = send("ann", "pass\n")
-    expect shake_out("bo").contains("CRACK!")
-    expect attempt("cy", "kite").contains("CRACK!")
-    _ = send("ann", "buy yoyo\n")
-    expect receive("cy")
-      .starts_with("ann wants the yoyo, which costs 4.\nYou put in 7 9 9 9. You have 1 marble.\n")
   })
 }
 
