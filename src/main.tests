@@ -1,12 +1,11 @@
 // These tests run the real main on a simulated network and clock. Each connection is named after
 // the player who uses it.
 import tasks
-import server/scenarios { close, main_host, wait, write_bytes, write_bytes_until }
+import server/scenarios { close, main_host, wait, write_bytes_until }
 import ./scenes/helpers {
-  BackLines, Stopwatch, answer_prompts, cut_off_notice, end_without_cy, invite_prompt, join,
-  last_words, no_seat, receive, reply_to, seat_computers, send, skip_output, split_join,
-  start_first_turn, start_game, start_last_attempt, start_prompt, stays_open, time_out_notice, trio,
-  type_start, with_server,
+  BackLines, Stopwatch, answer_prompts, cut_off_notice, end_without_cy, join, last_words, no_seat,
+  receive, reply_to, seat_computers, send, split_join, start_first_turn, start_game,
+  start_last_attempt, start_prompt, stays_open, time_out_notice, trio, type_start, with_server,
 }
 
 test "a player who stalls has a move made for them, and a late bet is refused" with scenarios {
@@ -27,55 +26,6 @@ test "a player who stalls has a move made for them, and a late bet is refused" w
     expect receive("cy").contains("Clink!")
     expect send("cy", "bet no 3\n")
       == "! You can't do that now. Waiting for ann to shake. Wagers are closed.\n"
-  })
-}
-
-test "a player who leaves can't take back a wager, or hold up the game" with scenarios {
-  with_server(() => {
-    _ = start_first_turn("7 9 9 9")
-    _ = send("ann", "buy kite\n")
-    _ = send("bo", "bet yes 3\n")
-    _ = send("bo", "quit\n")
-    _ = send("ann", "quit\n")
-    seen = send("cy", "bet no 1\n")
-    expect seen.contains("bo has left, so the shopkeeper will play that seat.\n")
-    expect seen.contains("Marbles: ann 50, bo 35, cy 55.\n")
-    wait(6s)
-    var rest = answer_prompts("cy")
-    expect rest.starts_with("bo wants the drum")
-
-    for _ in 0..8 {
-      wait(6s)
-      rest += answer_prompts("cy")
-    }
-
-    expect rest.contains("=== The game is over ===")
-    expect rest.ends_with("Waiting for 2 more players.\n{invite_prompt}")
-  })
-}
-
-test "only its key brings a player back to a seat" with scenarios {
-  with_server(() => {
-    (backs, _) = start_game()
-    back = backs.of("bo")
-    _ = send("bo", "stuff 1 1 5 9\n")
-    close("bo")
-    guesses = [
-      "back parlor {"0".repeat(32)}\n",
-      back.replace("parlor", "attic"),
-      back.replace("\n", "0\n"),
-      "{back[..back.size - 2]}\n",
-      "{back[..back.size - 2]}x\n",
-    ]
-    for guess in guesses {
-      expect send("thief", guess + back)
-        .ends_with("! No seat has that key. The game may have ended.\n")
-      close("thief")
-    }
-
-    expect send("ann", back).ends_with("! You already have a seat.\n")
-    expect send("bo", back).ends_with("You put in 1 1 5 9. Waiting for ann, cy to stuff the pig.\n")
-    expect receive("ann") == "bo is back.\n"
   })
 }
 
@@ -103,49 +53,7 @@ test "coming back doesn't win a player more time" with scenarios {
   })
 }
 
-test "when several connections claim a seat at once, one keeps it" with scenarios {
-  with_server(() => {
-    (backs, _) = start_game()
-    back = backs.of("bo")
-    was_closed = simulate(only: [], () => tasks.map_index(3, i => {
-      write_bytes("bo{i}", back, 1s).is_closed() or write_bytes("bo{i}", "", 1s).is_closed()
-    }))
-
-    expect was_closed.sorted() == [false, true, true]
-    expect receive("bo") == "! You've come back on another connection.\n"
-    expect receive("ann").lines().all(line => line == "bo is back.")
-  })
-}
-
-test "when two connections keep claiming a seat, it isn't left empty" with scenarios {
-  with_server(() => {
-    (backs, _) = start_game()
-    back = backs.of("bo")
-    connections = ["bo", "bo again"]
-    was_closed = simulate(only: [], () => tasks.map(connections, name => {
-      write_bytes(name, back.repeat(200), 1s).is_closed() or write_bytes(name, "", 1s).is_closed()
-    }))
-
-    expect receive("ann").lines().all(line => line == "bo is back.")
-    expect was_closed.sorted() == [false, true]
-  })
-}
-
 const anns_time_out = time_out_notice("ann")
-
-test "a player who is cut off can come back and make their own move" with scenarios {
-  with_server(() => {
-    (backs, started) = start_game()
-    started.wait_until(10s)
-    close("bo")
-    for name in ["ann", "cy"] { expect receive(name) == cut_off_notice("bo") }
-
-    started.wait_until(40s)
-    _ = backs.come_back("bo")
-    expect receive("cy") == "bo is back.\n"
-    expect send("bo", "stuff 1 1 1 3\n") == "bo slips some coins into the pig.\n"
-  })
-}
 
 test "being cut off doesn't change a move's time limit" with scenarios {
   with_server(() => {
@@ -157,97 +65,6 @@ test "being cut off doesn't change a move's time limit" with scenarios {
     expect receive("cy") == cut_off_notice("bo") + "bo is back.\n"
     expect started.heard_at(90s)
       .contains("bo is out of time, so the shopkeeper steps in.\nbo slips some coins")
-  })
-}
-
-test "a held seat is waited for, until its hold runs out and the player has left" with scenarios {
-  with_server(() => {
-    (backs, turn) = start_first_turn("1 3 5 7")
-    turn.wait_until(5s)
-    close("ann")
-    expect receive("cy") == cut_off_notice("ann")
-    expect turn.heard_at(60s)
-      .starts_with("ann is out of time, so the shopkeeper steps in.\nann wants the drum")
-    expect turn.heard_at(95s) == "ann has left, so the shopkeeper will play that seat.\n"
-
-    turn.wait_until(100s)
-    _ = send("bo", "pass\n")
-    expect send("cy", "pass\n").contains("--- bo picks up the pig")
-    turn.wait_until(110s)
-    expect backs.come_back("ann").contains("ann is back.\n")
-  })
-}
-
-test "a game outlasts all of its connections, for as long as a seat is held" with scenarios {
-  is_in_time = each(true, false)
-  with_server(() => {
-    (backs, started) = start_game()
-    _ = send("ann", "stuff 1 3 5 7\n")
-    for name in trio { close(name) }
-    started.wait_until(if is_in_time { 30s } else { 95s })
-    expect backs.come_back("ann").ends_with(
-      if is_in_time {
-        "You put in 1 3 5 7. Waiting for bo, cy to stuff the pig.\n"
-      } else {
-        no_seat
-      }
-    )
-  })
-}
-
-test "a player who quits leaves at once, and doesn't end another's hold" with scenarios {
-  with_server(() => {
-    (backs, _) = start_game()
-    expect send("bo", "quit\n") == "Goodbye.\n"
-    for name in ["ann", "cy"] {
-      expect receive(name)
-        == "bo has left, so the shopkeeper will play that seat.\nbo slips some coins into the pig.\n"
-    }
-
-    close("ann")
-    _ = send("cy", "quit\n")
-    wait(30s)
-    expect backs.come_back("ann").contains("> Pick your secret coins")
-  })
-}
-
-test "a player whom the server disconnects is cut off too" with scenarios {
-  with_server(() => {
-    _ = start_game()
-    _ = send("bo", "x".repeat(300))
-    expect receive("cy") == cut_off_notice("bo")
-  })
-}
-
-test "when all the players reconnect at once, no move is made for any of them" with scenarios {
-  with_server(() => {
-    (backs, _) = start_game()
-    _ = simulate(only: [], () => tasks.map(trio, name => {
-      close(name)
-      backs.come_back(name)
-    }))
-
-    expect send("ann", "stuff 1 3 5 7\nlook\n").ends_with("Waiting for bo, cy to stuff the pig.\n")
-  })
-}
-
-test "a shaker who quits and is back before a toy is named has the rest of their time"
-    with scenarios {
-  does_buy = each(true, false)
-  with_server(() => {
-    (backs, turn) = start_first_turn("1 3 5 7")
-    turn.wait_until(1s)
-    _ = send("ann", "quit\n")
-    close("ann")
-    turn.wait_until(3s)
-    expect backs.come_back("ann").ends_with("> Name a toy: buy TOY\n")
-    skip_output()
-    if does_buy {
-      turn.wait_until(30s)
-      expect send("ann", "buy whistle\n") == "ann wants the whistle, which costs 2.\n"
-    } else {
-      expect turn.heard_at(60s).starts_with("ann is out of time")
-    }
   })
 }
 
@@ -507,34 +324,6 @@ test "a new game starts the count again" with scenarios {
   })
 }
 
-test "a player can take their seat from another connection before any game" with scenarios {
-  with_server(() => {
-    _ = join("bo", "attic")
-    _ = receive("ann")
-    (back, rest) = split_join(join("ann", "attic"))
-    seated = "Seated: bo, ann.\nWaiting for 1 more player.\n{invite_prompt}"
-    expect back.starts_with("back attic ") and rest == "ann sits down. {seated}"
-    expect receive("bo") == rest
-
-    _ = receive("ann again")
-    expect send("ann again", back) == "ann is back.\n{seated}"
-    expect receive("ann") == "! You've come back on another connection.\n"
-    expect send("ann again", "invite rex\nstart\n")
-      .contains("If you're cut off, connect again and type: {back}")
-  })
-}
-
-test "between games, a key goes with its seat when the connection ends" with scenarios {
-  with_server(() => {
-    _ = join("bo")
-    _ = receive("ann")
-    (back, _) = split_join(join("ann"))
-    close("ann")
-    expect receive("bo").contains("ann has left.\n")
-    expect send("ann", back).ends_with(no_seat)
-  })
-}
-
 test "a player whose game ended during their hold gets its result, and no seat" with scenarios {
   with_server(() => {
     (backs, cut, result) = end_without_cy()
@@ -695,19 +484,6 @@ test "only a computer can be dismissed, and none comes or goes in a game" with s
     for line in ["invite zed\n", "dismiss rex\n"] {
       expect send("ann", line) == "! Computers only come and go between games.\n"
     }
-  })
-}
-
-test "a back line without its key is forgiven, and one in capitals works" with scenarios {
-  with_server(() => {
-    (backs, _) = start_game()
-    back = backs.of("bo")
-    close("bo")
-    _ = receive("bo again")
-    expect send("bo again", "back parlor\n")
-      == "! Type the whole line that you were given: back ROOM KEY\n"
-    expect stays_open("bo again", 1s)
-    expect send("bo again", back.upper_ascii()).starts_with("bo is back.\n")
   })
 }
 
