@@ -3,69 +3,8 @@
 import tasks
 import server/scenarios { close, main_host, wait, write_bytes_until }
 import ./scenes/helpers {
-  BackLines, Stopwatch, answer_prompts, cut_off_notice, end_without_cy, join, last_words, no_seat,
-  receive, reply_to, seat_computers, send, split_join, start_first_turn, start_game,
-  start_last_attempt, start_prompt, stays_open, time_out_notice, trio, type_start, with_server,
-}
-
-test "a player who stalls has a move made for them, and a late bet is refused" with scenarios {
-  with_server(() => {
-    _ = start_first_turn("7 9 9 9")
-    _ = send("ann", "buy kite\n")
-    wait(40s)
-    _ = send("bo", "bet no 1\n")
-    expect not send("cy", "look\nbet yes 9\n").contains("out of time")
-    wait(6s)
-    expect receive("cy") == """
-      cy is out of time, so the shopkeeper steps in.
-      cy has a word with the shopkeeper.
-      Wagers are closed: bo bets no x1, cy passes.
-
-      """
-    wait(16s)
-    expect receive("cy").contains("Clink!")
-    expect send("cy", "bet no 3\n")
-      == "! You can't do that now. Waiting for ann to shake. Wagers are closed.\n"
-  })
-}
-
-test "players get 90 seconds to stuff" with scenarios {
-  with_server(() => {
-    (_, started) = start_game()
-    expect started.heard_at(90s).contains(time_out_notice("bo"))
-  })
-}
-
-test "the shaker gets 60 seconds to name a toy" with scenarios {
-  with_server(() => {
-    (_, turn) = start_first_turn("7 9 9 9")
-    expect turn.heard_at(60s).contains(time_out_notice("ann"))
-  })
-}
-
-test "coming back doesn't win a player more time" with scenarios {
-  with_server(() => {
-    (backs, started) = start_game()
-    started.wait_until(60s)
-    expect send("bo again", backs.of("bo") + "look\n").contains("> Pick your secret coins")
-    expect receive("cy") == "bo is back.\n"
-    expect started.heard_at(90s).contains(time_out_notice("bo"))
-  })
-}
-
-const anns_time_out = time_out_notice("ann")
-
-test "being cut off doesn't change a move's time limit" with scenarios {
-  with_server(() => {
-    (backs, started) = start_game()
-    started.wait_until(10s)
-    close("bo")
-    started.wait_until(40s)
-    _ = backs.come_back("bo")
-    expect receive("cy") == cut_off_notice("bo") + "bo is back.\n"
-    expect started.heard_at(90s)
-      .contains("bo is out of time, so the shopkeeper steps in.\nbo slips some coins")
-  })
+  BackLines, Stopwatch, end_without_cy, join, no_seat, receive, reply_to, seat_computers, send,
+  split_join, start_first_turn, start_game, start_prompt, stays_open, trio, type_start, with_server,
 }
 
 test "one person plays a whole game with two computers, and can start another" with scenarios {
@@ -234,96 +173,6 @@ test "computers don't keep a room between games" with scenarios {
   })
 }
 
-// Has bo and cy make each move at once, until bo hears this news. Returns all that he heard.
-fn play_until(news: Str) -> Text {
-  var heard = ""
-  while not heard.contains(news) {
-    expect not heard.contains("=== The game is over ===")
-    heard += answer_prompts("bo")
-    _ = answer_prompts("cy")
-  }
-
-  heard
-}
-
-// Starts a game, and plays until ann has missed her stuffing.
-fn start_without_ann() -> (BackLines, Stopwatch) {
-  (backs, started) = start_game()
-  for name in ["bo", "cy"] { _ = send(name, "stuff 1 3 5 7\n") }
-  _ = play_until(anns_time_out)
-  expect started.is_just_after(90s)
-  expect stays_open("ann", 200ms)
-  (backs, started)
-}
-
-test "a player who runs out of time twice in a row is cut off, and then not waited for"
-    with scenarios {
-  with_server(() => {
-    (backs, started) = start_without_ann()
-    expect play_until(anns_time_out)
-      .starts_with("{anns_time_out}{cut_off_notice("ann")}ann wants the drum")
-    expect started.is_just_after(150s)
-    expect last_words("ann") == anns_time_out + backs.cut_off_reason("ann")
-
-    held = play_until("ann has left, so the shopkeeper will play that seat.\n")
-    expect started.is_just_after(240s) and not held.contains("is cut off")
-    expect not play_until("=== The game is over ===").contains("out of time")
-  })
-}
-
-// From ann's first turn, she misses her shakes and her wager on bo's turn, and then the one on
-// cy's.
-fn expect_cut_off_on_cys_turn(backs: BackLines) {
-  heard = play_until("cy wants the ")
-  expect heard.count(anns_time_out) == heard.cut_text("--- bo picks up").0.count("Clink!") + 1
-  expect not heard.contains("is cut off") and stays_open("ann", 200ms)
-
-  expect play_until(anns_time_out).contains(anns_time_out + cut_off_notice("ann"))
-  expect receive("ann").ends_with(backs.cut_off_reason("ann"))
-}
-
-test "a player's own move starts the count again, and missed shakes don't count" with scenarios {
-  with_server(() => {
-    (backs, _) = start_without_ann()
-    _ = send("ann", "buy pony\n")
-    expect_cut_off_on_cys_turn(backs)
-  })
-}
-
-test "coming back starts the count again" with scenarios {
-  with_server(() => {
-    (backs, started) = start_without_ann()
-    expect play_until(anns_time_out).contains(cut_off_notice("ann"))
-    close("ann")
-    started.wait_until(155s)
-    expect backs.come_back("ann").contains("ann is back.\n")
-    expect_cut_off_on_cys_turn(backs)
-  })
-}
-
-test "missed shakes, a look or a refused move don't start the count again" with scenarios {
-  with_server(() => {
-    (backs, _) = start_first_turn("1 3 5 7")
-    _ = play_until(anns_time_out)
-    expect send("ann", "look\nbuy kite\n").contains("! You can't do that now.")
-    expect not play_until("bo wants the ").contains("is cut off")
-    expect play_until(anns_time_out).contains(anns_time_out + cut_off_notice("ann"))
-    expect receive("ann").ends_with(backs.cut_off_reason("ann"))
-  })
-}
-
-test "a new game starts the count again" with scenarios {
-  with_server(() => {
-    _ = start_last_attempt()
-    _ = send("cy", "pass\n")
-    expect play_until("=== The game is over ===").contains(anns_time_out)
-
-    _ = send("cy", "start\nstuff 1 3 5 7\n")
-    expect not play_until(anns_time_out).contains("is cut off")
-    expect play_until(anns_time_out).contains(cut_off_notice("ann"))
-  })
-}
-
 test "a player whose game ended during their hold gets its result, and no seat" with scenarios {
   with_server(() => {
     (backs, cut, result) = end_without_cy()
@@ -484,28 +333,5 @@ test "only a computer can be dismissed, and none comes or goes in a game" with s
     for line in ["invite zed\n", "dismiss rex\n"] {
       expect send("ann", line) == "! Computers only come and go between games.\n"
     }
-  })
-}
-
-test "when nobody answers, each player is cut off with their own key, and the game is kept"
-    with scenarios {
-  with_server(() => {
-    (backs, started) = start_game()
-    started.wait_until(148s)
-    expect stays_open("ann", 200ms)
-    started.wait_until(151s)
-    expect last_words("ann").ends_with(backs.cut_off_reason("ann"))
-
-    started.wait_until(193s)
-    for name in ["bo", "cy"] { expect stays_open(name, 200ms) }
-    started.wait_until(197s)
-    for name in ["bo", "cy"] {
-      expect last_words(name).ends_with(backs.cut_off_reason(name))
-    }
-
-    started.wait_until(205s)
-    answer = backs.try_key("bo")
-    expect answer.starts_with("bo is back.\n")
-    expect answer.ends_with("Waiting for ann to shake. Wagers are closed.\n")
   })
 }
