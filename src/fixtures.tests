@@ -8,7 +8,8 @@ pub type FirstStuffing = List<Coin> where it.size == 4 and it.any(coin => coin !
 pub const join_offer = "To take this seat from another connection, type: "
 pub const start_offer = "If you're cut off, connect again and type: "
 
-// The `back` line that follows this offer, without its line ending.
+// The latest `back` line that follows these words, without its line ending.
 pub fn back_line(told: Str, offer: Str) -> Text {
-  told.cut_text(offer).1?.cut('\n').0 else panic("the player got no key")
+  lines = told.lines().filter_map(line => line.cut_text(offer).1)
+  lines.last_where(line => line.starts_with("back ")) else panic("the player got no key")
 }

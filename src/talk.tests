@@ -1,6 +1,6 @@
 import random
 import tasks
-import ./fixtures { back_line, join_offer, start_offer }
+import ./fixtures { back_line, start_offer }
 import ./game { Move, PlayerCount }
 import ./model { Model }
 
@@ -82,11 +82,11 @@ test "whoever has a seat has been told how to take it back, and nobody else has"
     if not shared_state.read(Shared, state => state.is_seated(clients[person])) { continue }
 
     // The link dies without a sound.
-    offers = heard[person].lines().filter_map(line => line.cut_text("type: back ").1)
-    offer = offers.last() else panic("the player got no key")
-    expect heard.count(told => told.contains(offer.cut(' ').1 else "")) == 1
+    back = back_line(heard[person], "type: ")  // from a `join` or a `start`
+    key = back.words().list()[2]
+    expect heard.count(told => told.contains(key)) == 1
     dead = replace(edit clients[person], connect())
-    run_line(clients[person], "back {offer}")
+    run_line(clients[person], back)
     expect take_outbox(clients[person]).text.starts_with("p{person} is back.\n")
     expect take_outbox(dead).is_last
     disconnect(dead)
