@@ -6,9 +6,8 @@ This takes two minutes, so the gate doesn't run it:  PROGRAM=tmp/main PORT=9000 
 """
 import os, signal, sys, time
 
-sys.dont_write_bytecode = True
 sys.path.append(os.path.join(os.path.dirname(__file__), "..", "test"))
-from kept import KEPT, Player, running_server, start_and_abandon
+from harness import KEPT, Player, running_server, start_and_abandon
 
 RETURNING = 4  # in each game, as the system queues about 4,000 new connections at most
 

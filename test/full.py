@@ -1,10 +1,9 @@
 #!/usr/bin/env python3
 """Newcomers fill the built server, which has few file descriptors, while players try to return."""
-import random, sys
+import random
 from concurrent.futures import ThreadPoolExecutor
 
-sys.dont_write_bytecode = True
-from kept import Player, with_server
+from harness import Player, back_line_in, with_server
 
 FULL = "! The server is full. Try again later.\n"
 
@@ -23,7 +22,7 @@ def admitted(line, answer):
 
 def join(name, room):
     if player := admitted(f"join {name} {room}", "type: back "):
-        player.back_line = player.answer.split("type: ")[1].strip()
+        player.back_line = back_line_in(player.answer)
     return player
 
 

@@ -1,10 +1,9 @@
 #!/usr/bin/env python3
 """A full table with the longest names stuffs the pig, and then all of them keep looking at once."""
-import sys, time
+import time
 from concurrent.futures import ThreadPoolExecutor
 
-sys.dont_write_bytecode = True
-from kept import Player, with_server
+from harness import Player, with_server
 
 NAMES = [letter * 16 for letter in "abcdef"]
 FULL_PURSE = "1 1 1 3 3 3 5 5 5 7 7 7 9 9 9"

@@ -1,10 +1,11 @@
 #!/usr/bin/env python3
 """Bots play whole games on the built server, many at once, and audit all that they're told."""
-import asyncio, itertools, os, random, re, signal, subprocess
+import asyncio, itertools, random, re
 from collections import Counter
 from fractions import Fraction
 
-PORT = int(os.environ["PORT"])
+from harness import PORT, with_server
+
 ROOMS = 40
 
 
@@ -133,24 +134,16 @@ async def run_rooms():
     return await asyncio.wait_for(asyncio.gather(*map(run_room, range(ROOMS))), 120)
 
 
-def main():
-    command = [os.environ["PROGRAM"], "--listen", f"127.0.0.1:{PORT}"]
-    server = subprocess.Popen(command, stdout=subprocess.PIPE)
-    try:
-        assert server.stdout.readline().startswith(b"listening on")
-        for transcripts in asyncio.run(run_rooms()):
-            transcript, players = transcripts[0], len(transcripts)
-            rounds = transcript.split("=== Round")[1:]
-            assert len(rounds) == 3
-            for text in rounds:
-                audit_round(text, players)
-            audit_marbles(transcript, players)
-            audit_secrets(transcripts)
-        server.send_signal(signal.SIGTERM)
-        assert server.wait(10) == 0
-    finally:
-        server.kill()
+def play_and_audit():
+    for transcripts in asyncio.run(run_rooms()):
+        transcript, players = transcripts[0], len(transcripts)
+        rounds = transcript.split("=== Round")[1:]
+        assert len(rounds) == 3
+        for text in rounds:
+            audit_round(text, players)
+        audit_marbles(transcript, players)
+        audit_secrets(transcripts)
 
 
 if __name__ == "__main__":
-    main()
+    with_server(play_and_audit)

@@ -1,11 +1,11 @@
 #!/usr/bin/env python3
 """Ends the most games whose results the built server keeps, and one more, all in the same room."""
-import sys, time
+import time
 
-sys.dont_write_bytecode = True
-from kept import Player, with_server
+from harness import Player, back_line_in, key_gets, with_server
 
 RESULTS, PLAYERS = 1000, 3
+GAME_OVER = "=== The game is over ==="
 
 
 def end_with_one_player_left():
@@ -13,7 +13,7 @@ def end_with_one_player_left():
     players, back_lines = [], []
     for seat in range(PLAYERS):
         players.append(Player(f"join p{seat}"))
-        back_lines.append(players[-1].read_until("type: back ").split("type: ")[1].strip())
+        back_lines.append(back_line_in(players[-1].read_until("type: back ")))
     players[0].send("start")
     for number in range(3):
         for player in players:
@@ -32,23 +32,16 @@ def end_with_one_player_left():
                 for player in others:
                     player.hang_up()
             shaker.send("\n".join(["shake"] * 4))
-    shaker.read_until("=== The game is over ===")
+    shaker.read_until(GAME_OVER)
     shaker.hang_up()
     return back_lines[:seat] + back_lines[seat + 1 :]
 
 
-def gets_a_result(back_line):
-    player = Player(back_line)
-    reply = player.read_until("=== The game is over ===", "! No seat has that key.")
-    player.hang_up()
-    return "over" in reply
-
-
 def keep_results():
     oldest, *latest = [end_with_one_player_left() for _ in range(RESULTS + 1)]
-    assert not any(map(gets_a_result, oldest))
+    assert not any(key_gets(GAME_OVER, line) for line in oldest)
     began = time.monotonic()
-    assert all(gets_a_result(line) for lines in latest for line in lines)
+    assert all(key_gets(GAME_OVER, line) for lines in latest for line in lines)
     print(f"{RESULTS * (PLAYERS - 1)} results took {time.monotonic() - began:.2f} s.")
 
 
