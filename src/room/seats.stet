@@ -81,18 +81,6 @@ fn Room.hold(edit self, seat: Size) {
   )
 }
 
-fn Room.end_holds(edit self, now: MonotonicTime) {
-  // This goes for a hold that began at this check too.
-  claim @seats.size == old @seats.size and every at, before in old @seats {
-    has_run_out = before.presence is :held(until) and now >= until
-    @seats[at].presence == if has_run_out { Presence.left } else { before.presence }
-  }
-
-  for seat in 0..@seats.size {
-    if @seats[seat].hold_has_run_out(now) { @hand_to_shopkeeper(seat) }
-  }
-}
-
 // It has the seat's key, so it's only for the player in that seat.
 fn Room.back_line(self, seat: Seat) -> Text {
   "back {@name} {seat.key else panic("a computer has no key")}"

@@ -32,18 +32,38 @@ pub fn Room.has_work_due(self, now: MonotonicTime) -> Bool {
 }
 
 pub fn Room.keep_time(edit self, now: MonotonicTime) {
-  // Unless the game is over, just the holds that have run out are ended. Otherwise only a player
-  // who is connected can be cut off, and only if a move's time is up.
   claim if @playing is not none {
     @seats.size == old @seats.size and every at, before in old @seats {
-      has_run_out = before.presence is :held(until) and now >= until
-      (before.presence is :connected(_) and (old self).deadline() is some(due) and now >= due)
-        or @seats[at].presence == if has_run_out { Presence.left } else { before.presence }
+      after = @seats[at].presence
+      match before.presence {
+        // A hold that has run out is ended.
+        :held(until) if now >= until => after is :left
+
+        // Once a move's time is up, a player stays on the same connection, or is cut off with a
+        // hold.
+        :connected(_) if (old self).deadline() is some(due) and now >= due =>
+          after == before.presence or after is :held(_)
+
+        // Time does nothing else to a seat, unless the game ends.
+        else => after == before.presence
+      }
     }
   }
 
+  // A time-out is told first, but any hold that it begins is for a later check to end.
+  has_run_out = @seats.map(seat => seat.hold_has_run_out(now))
   @enforce_deadline(now)
-  @end_holds(now)
+  if @playing is none { return }  // The game has ended, and given up its held seats.
+  spec after_time_outs = @seats
+  for seat in 0..@seats.size {
+    invariant @seats.size == after_time_outs.size and every at, before in after_time_outs {
+      @seats[at].presence
+        == if at < seat and has_run_out[at] { Presence.left } else { before.presence }
+    }
+
+    if has_run_out[seat] { @hand_to_shopkeeper(seat) }
+  }
+
   @make_due_moves(now)
 }
 
