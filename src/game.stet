@@ -181,33 +181,41 @@ pub fn draw_stuffing(purse: [Coin]) -> Stuffing {
   coins
 }
 
+// The claims are grouped under README.md's names for the rules, and promises.stet spells them out.
 pub fn Game.play(edit self, seat: Size, move: Move) -> List<Event> fails Refusal {
+  // Moves: just the allowed ones are taken. A refusal gives the right reason, and changes nothing.
   claim succeeds == is_allowed(old self, seat, move)
   claim if fails { identical(self, old self) }
   claim if fails refusal { refusal == reason_against(old self, seat, move) }
+
+  // Wagers: none is taken once a coin has fallen.
   claim if move is :wager(_) and not (old @money.shaken).is_empty() { fails }
 
-  // A wager that's in time and affordable is taken, as it was made.
+  // Wagers: one that's in time and affordable is taken, as it was made.
   claim if move is :wager(wager)
       and old @phase is :wagering(toy)
       and (old self).is_waiting_for(seat) {
     if wager.cost(toy) <= (old @players)[seat].marbles { succeeds and @wagers[seat] == wager }
   }
 
-  claim if succeeds { moves_on(old self, self, move) }
-  claim if succeeds { keeps_secrets(old self, self, seat, move, result) }
-
-  // What each player put in stays on record until the pig is opened.
-  claim if move is not :stuff(_) and @phase is not :stuffing | :over {
-    @stuffings == old @stuffings
-  }
-
-  // Nobody's move changes a wager of another's, short of settling it.
+  // Wagers: nobody's move changes another's, short of settling it.
   claim if @phase is :wagering(_) | :shaking(_) {
     every other, wager in @wagers { other == seat or wager == (old @wagers)[other] }
   }
 
-  // Where the coins go.
+  // Turns: the game moves on once everyone has made their move, and goes round the table.
+  claim if succeeds { moves_on(old self, self, move) }
+
+  // Secrets: neither the events nor the public purses tell of coins or wagers too soon.
+  claim if succeeds { keeps_secrets(old self, self, seat, move, result) }
+  claim if succeeds { shows_only_revealed_coins_gone(old self, self) }
+
+  // Secrets: what each player put in stays on record until the pig is opened.
+  claim if move is not :stuff(_) and @phase is not :stuffing | :over {
+    @stuffings == old @stuffings
+  }
+
+  // Coins: only a stuffing takes any from a purse, and then from the player's own.
   claim if succeeds {
     match move {
       :stuff(coins) => stuffs_own_coins(old self, self, seat, coins)
@@ -216,22 +224,28 @@ pub fn Game.play(edit self, seat: Size, move: Move) -> List<Event> fails Refusal
     }
   }
 
-  claim if succeeds { shows_only_revealed_coins_gone(old self, self) }
-  claim if succeeds { notes_payments(old self, self, result) }
+  // Chance: a shake draws one coin from the pig, and no other move draws any.
   claim Money.shake.calls.size == Int(succeeds and move is :shake)
+
+  // Buying: that coin and those before it decide whether the toy is sold or the pig cracks.
   claim if succeeds and old @phase is :shaking(toy) {
     every Money.shake returned coin { shakes_out(old self, self, toy, coin, result) }
   }
 
-  // Where the marbles and the toys go.
+  // Marbles: they and the toys change hands only when an attempt ends, by just what was won or
+  // lost.
   claim move is :shake or @players == old @players
   claim if succeeds and old @phase is :shaking(toy) {
     every Money.shake returned coin { pays_out(old self, self, toy, coin) }
   }
 
+  // Odds: an attempt ends with its true ones.
   claim if succeeds and old @phase is :shaking(toy) { shows_true_odds(old self, self, toy, result) }
 
-  // A new game is funded, and only a move changes one, so every game always is.
+  // Computers: the payments that they go by are just those that everyone was told of.
+  claim if succeeds { notes_payments(old self, self, result) }
+
+  // Nothing runs out: a new game is funded, and only a move changes one, so every game always is.
   claim stays_funded(old self, self)
 
   if not @is_waiting_for(seat) { fail Refusal.not_now }
@@ -287,28 +301,36 @@ fn Game.placed_wagers(self) -> List<(Size, Wager)> {
   placed
 }
 
+// Game.play's claims about a shake rest on these.
 fn Game.shake(edit self, toy: Toy) -> List<Event> {
   require @phase is :shaking(_)
 
-  // The shaker gets the toy exactly when the coins that have fallen, with this one, can pay for it.
+  // Chance: just one coin is drawn.
   claim Money.shake.calls.size == 1
-  claim every Money.shake returned fallen {
-    @players[(old self).shaker()].toys
-      == (old @players)[(old self).shaker()].toys
-        + if payment.can_pay(old @money.shaken + [fallen], toy.price) { [toy] } else { [] }
-  }
 
+  // Buying and marbles: the shaker gets the toy and its prize exactly when the coins that have
+  // fallen, with this one, can pay for it. The wagers are settled when the attempt ends.
   claim every Money.shake returned fallen { shakes_out(old self, self, toy, fallen, result) }
   claim every Money.shake returned fallen { pays_out(old self, self, toy, fallen) }
+
+  // Coins: none leaves a purse, or goes back to one.
   claim @money.purses == old @money.purses
-  claim @phase is :stuffing | :over or @stuffings == old @stuffings
+
+  // Turns: the end of an attempt passes the turn on.
   claim moves_on(old self, self, :shake)
+
+  // Secrets: who put in what stays on record, and is told only once the round is over.
+  claim @phase is :stuffing | :over or @stuffings == old @stuffings
   claim keeps_secrets(old self, self, (old self).shaker(), :shake, result)
-  claim shows_true_odds(old self, self, toy, result)
-  claim notes_payments(old self, self, result)
   claim shows_only_revealed_coins_gone(old self, self)
 
-  // This is stays_funded, which is only proved here a part at a time.
+  // Odds: an attempt ends with its true ones.
+  claim shows_true_odds(old self, self, toy, result)
+
+  // Computers: the payments that they go by are just those that everyone was told of.
+  claim notes_payments(old self, self, result)
+
+  // Nothing runs out: this is stays_funded, which is only proved here a part at a time.
   claim if pig_will_last(old self) { pig_will_last(self) }
   claim if purses_will_last(old self) { purses_will_last(self) }
   claim if wagers_are_covered(old self) { wagers_are_covered(self) }
