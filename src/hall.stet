@@ -4,11 +4,13 @@ import shared_state { KeyQueue, Queue, SharedState, Table, Tx, Visitor }
 import tasks
 import ./command { Name, Request }
 import ./room { ClientId, GameResult, Refused, Room }
-import ./words
 
 const max_outbox_size = 64 << 10  // A client that falls further behind than this is disconnected.
 const max_kept_games = 1000       // with nobody connected
 const max_results = 1000
+
+pub const join_prompt = "> Type join NAME to take a seat, or help for the rules."
+pub const server_is_full = "! The server is full. Try again later."
 
 // Derive it by a client's id, to wait for that client's outbox.
 pub const output_added = tasks.Notify.new()
@@ -77,7 +79,7 @@ fn Hall.is_full_for_newcomers(self) -> Bool { @clients.size() * 10 > @places * 9
 
 pub fn Hall.join(edit self, edit tx: Tx, client: ClientId, name: Name, room_name: Name) {
   if @is_seated(client) { fail Refused { reason: "You already have a seat." } }
-  if @is_full_for_newcomers() { return @hang_up(edit tx, client, words.server_is_full) }
+  if @is_full_for_newcomers() { return @hang_up(edit tx, client, server_is_full) }
   @rooms.get_or_insert(room_name, room.new(room_name)).join(client, name)
   @clients.at_to_edit(client).room = room_name
   @follow_up(edit tx, room_name)
@@ -90,7 +92,7 @@ pub fn Hall.come_back(edit self, edit tx: Tx, client: ClientId, room_name: Name,
     @clients.at_to_edit(client).room = room_name
     @follow_up(edit tx, room_name)
   } else if @result_owed_to(room_name, key) is some(text) {
-    @tell(edit tx, client, "{text}\n{words.join_prompt}")
+    @tell(edit tx, client, "{text}\n{join_prompt}")
   } else {
     @hang_up(edit tx, client, "! No seat has that key. The game may have ended.")
   }

@@ -1,4 +1,4 @@
-test "a client that stops reading is cut off, and the others miss nothing" {
+test "a client that stops reading is disconnected, and the others miss nothing" {
   var hall = Hall { places: 100, checked_at: Clock.monotonic() }, tx = Tx.for_test()
   stalled = hall.connect()
   hall.join(edit tx, stalled, "ann", "parlor")

@@ -20,7 +20,7 @@ pub const options: listener.Options = listener.Options {
   limits: tasks.Limits { cpu: :per_slice(10s), memory: 4 << 20 },
 }
 
-const welcome = "Welcome to Shaking the China Pig!\n{words.join_prompt}"
+const welcome = "Welcome to Shaking the China Pig!\n{hall.join_prompt}"
 
 // However a connection ends, even in a panic, its Visit is dropped, and that runs the cleanup.
 unique type Visit { client: ClientId } cleanup disconnect(client)
@@ -125,7 +125,7 @@ fn hang_up(client: ClientId, text: Str) {
 // The listener calls this whenever a connection ends, unless handle_connection returned normally.
 pub fn send_goodbye(socket: net.Conn, reason: listener.EndReason) {
   goodbye = match reason {
-    :full => "{words.server_is_full}\n"
+    :full => "{hall.server_is_full}\n"
     :draining => "! The server is shutting down.\n"
     :idle => "! You were silent for too long.\n"
     :too_long => "! That line is too long.\n"

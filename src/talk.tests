@@ -225,7 +225,8 @@ fn Match.expect_same_news(edit self, except: Size? = none) {
   }
 }
 
-// The lines that tell of a move, the wagers, a time-out, or who comes and goes.
+// The lines that tell of a move, the wagers, a time-out, or who comes and goes. Most of those begin
+// with a player's name, and the names here are p0, p1 and so on.
 fn news(told: Str) -> List<Text> {
   told.lines()
     .filter(line => ["p", "Clink!", "Wagers are closed"].any(start => line.starts_with(start)))

@@ -1,13 +1,12 @@
-// All that players are told about a game. Only the functions that take a seat may use its secrets,
-// and their text goes to that seat alone.
+// The words for a game's own rules, events, prompts, refusals and looks. The room words its seats,
+// time-outs and holds, and `hall` and `talk` word what concerns a connection.
+//
+// Only the functions that take a seat may use its secrets, and their text goes to that seat alone.
 part secrecy
 
 import ./game { Event, Game, Refusal }
 import ./payment { Coin }
 import ./shop { Toy, Wager }
-
-pub const join_prompt = "> Type join NAME to take a seat, or help for the rules."
-pub const server_is_full = "! The server is full. Try again later."
 
 pub const help = """
   Everyone slips {game.coins_to_stuff} coins into the pig in secret. On your turn, name a toy and shake coins out
