@@ -18,6 +18,20 @@ const pause_before_shaking = 2s
 
 // When the time is up for the moves that the game is waiting for.
 fn Room.deadline(self) -> MonotonicTime? {
+  // The other claims about time go by this, so it's held to README.md's numbers.
+  claim result
+    == if @playing is some(current) and @waiting_since is some(since) {
+      match current.phase {
+        :stuffing => some(since + 90s)
+        :choosing => some(since + 60s)
+        :wagering(_) => some(since + 45s)
+        :shaking(_) => some(since + 15s)
+        :over => none
+      }
+    } else {
+      none
+    }
+
   limit = try time_to_move(try @playing?.phase)
   (try @waiting_since) + limit
 }
