@@ -29,8 +29,6 @@
 These are the ones that neither SPEC.md nor README.md gives.
 
 ### Rooms
-- Names of players, computers and rooms are 1 to 16 ASCII letters or digits. Case is ignored in all
-  commands.
 - Nobody can join a game that's on. When it ends, the computers and those who are connected stay
   seated for another.
 - Anyone seated can invite a computer, which sits last, or dismiss any computer. It's marked
@@ -42,22 +40,17 @@ These are the ones that neither SPEC.md nor README.md gives.
 
 ### Play
 - The shaker can't stop early.
-- A wager is final as soon as it's made.
-- Players who tie for the most marbles share the win.
 - The purses in a `look` have the smallest coin first, and include those of computers and of players
   who are cut off or have left.
 
 ### Time
-- Players get 90 seconds to stuff, 60 to name a toy, 45 to wager and 15 for each shake.
 - Time limits, holds, the shopkeeper's 5 seconds and a computer's waits are checked once a second. A
   move or a `back` that arrives before the check counts, even if it was sent late.
 - If a move's time and a hold run out at the same check, the time-out comes first.
-- The clock runs on while the server is paused.
 - A check that comes late is put off by three times as long again, and 3 seconds at most, so that
   what was sent meanwhile is read first. That puts off computers' moves too.
-- The shopkeeper stuffs random coins, names the toy with the best guess, passes and shakes.
-- A `look` or a refused move doesn't start the count of missed moves again, but the player's own
-  shake does. The others hear of the cut-off straight after the second "out of time" line.
+- A `look` or a refused move doesn't start the count of missed moves again. The others hear of the
+  cut-off straight after the second "out of time" line.
 
 ### Leaving and coming back
 - During a game, a player whose connection ends for any reason but `quit` is cut off. `back` ends
@@ -67,8 +60,7 @@ These are the ones that neither SPEC.md nor README.md gives.
   the toy is named has the rest of their time.
 - A key works while its seat lasts, and the seat of a player who has left lasts until the game ends.
   The key disconnects whoever was in the seat, and that isn't being cut off.
-- A game with nobody connected is kept, with its clock running, while any seat is held, and is then
-  dropped. Dropping a game ends its holds, and leaves no result.
+- Dropping a game ends its holds, and leaves no result.
 - A key gets its game's result any number of times, on a connection without a seat. A player who
   still counts as connected when the game ends gets their seat by their key, and not the result.
 

@@ -1,42 +1,75 @@
 # Shaking the China Pig
 
-A wagering game for three to six players, served over TCP to any line-by-line client. Everyone
-stuffs a piggy bank in secret, and then takes turns shaking out coins to pay a toy's exact price.
+This is a server for a wagering game, which three to six players reach with any line-by-line TCP
+client. Everyone slips coins into a piggy bank in secret. The players then take turns shaking out
+coins to pay a toy's exact price, while the others bet on the attempt. Computers can fill the spare
+seats, so you can also play alone.
+
+## Try it
+Build the server and start it, from this folder:
 
     stet build
     tmp/main --listen 127.0.0.1:9000
 
-Each player connects, as with `nc 127.0.0.1 9000`, and types `join ann`, with their own name.
-When three or more are seated, anyone types `start`. To make up the number, `invite rex` seats a
-computer player.
+In another terminal, connect to it:
 
-The server is for friends on a trusted network. It has no passwords, encryption or saving, so anyone
-who can reach it can take a free seat, and a restart ends every game.
+    nc 127.0.0.1 9000
 
-## The game
-You start with 50 marbles, and a purse of three coins each of 1, 3, 5, 7 and 9. In each of three
-rounds, everyone slips four coins into the pig, and then each player has a turn:
+Type these lines. They seat you with two computers, start a game, put four of your coins in the pig,
+name a toy and shake out the first coin.
 
-1. **Name a toy.** Each can be bought once a round. The harder its price, the bigger its prize.
-2. **The others wager** on whether you'll pay, with up to three slips. A right slip pays 10 marbles.
-   If the shopkeeper guesses 30%, a yes slip costs 3 and a no slip costs 7. But the shopkeeper
-   doesn't know what you all put in. Wagers are sealed until the last one is made.
-3. **Shake,** one coin at a time. As soon as some of the fallen coins make the price, they go to the
-   shop, the spare ones go back in the pig, and you win the toy and its prize in marbles. If four
-   coins fall and none do, the pig cracks, and is glued with all its coins back inside.
+    join ann
+    invite rex
+    invite sue
+    start
+    stuff 1 1 3 5
+    buy kite
+    shake
+
+The server's last lines look like these, though the bets and the coin vary from game to game:
+
+    Wagers are closed: rex passes, sue bets no x2.
+    > Type: shake  [15s]
+    Clink! Out falls a 9. On the table: 9.
+      A hairline crack. No one coin will make 6.
+    > Type: shake  [15s]
+
+From there, follow the prompts. A line that starts with `>` asks you for something. One that starts
+with `!` is a refusal, or says why you're being disconnected.
+
+## How to play
+Each player connects, and joins under their own name. When three or more are seated, anyone types
+`start`.
+
+You begin with 50 marbles, which are your score, and a purse with three coins of each kind:
+1, 3, 5, 7 and 9. A game has three rounds. In each, everyone slips four coins into the pig, and then
+each player has a turn:
+
+1. **You name a toy.** Each can be bought once a round. The harder its price is to pay, the bigger
+   its prize.
+2. **The others wager** on whether you'll pay, with up to three slips that they can afford. A right
+   slip pays 10 marbles. The server plays the shopkeeper, who prices the slips by guessing your
+   chance. If the guess is 30%, a yes slip costs 3 and a no slip costs 7. But the shopkeeper doesn't
+   know what you all put in. Wagers are final, and are sealed until the last one is made.
+3. **You shake** out one coin at a time. As soon as some of the fallen coins make the price, you win
+   the toy and its prize in marbles. The fewest coins that pay go to the shop, and the spare ones go
+   back in the pig. If four coins fall and can't pay, the pig cracks, and is glued with all its
+   coins back inside.
 4. **Everyone sees the true odds,** as an exact fraction. They're a clue for the next turn, and
    working out the pig from them is fair play.
 
-After each round, the shop keeps what's left in the pig, and everyone learns who put in what. The
-most marbles at the end wins.
+This is how a sale looks:
 
-    Clink! Out falls a 1. On the table: 9 1.
-      The crack spreads. A 9 would do it.
     Clink! Out falls a 9. On the table: 9 1 9.
     SOLD! bo pays 9 + 9 for the robot, and wins 40 marbles. Back in the pig: 1.
     The true odds were 35%, or 58 in 165. The shopkeeper guessed 30%.
       ann loses 14.
 
+After each round, the shop keeps what's left in the pig, and everyone learns who put in what. The
+next round starts one seat further on. Whoever has the most marbles at the end wins, and players who
+tie share the win.
+
+### Commands
 | Type | To |
 |-|-|
 | `join ann`, `join ann attic` | take a seat, in the room `parlor` or in one that you name |
@@ -49,8 +82,9 @@ most marbles at the end wins.
 | `look`, `help`, `quit` | see how things stand, read the rules, or leave |
 | `back ROOM KEY` | return on another connection, with the line that you got when you joined |
 
-During a game, `look` counts the other players' coins for you, and so does `back`. After the round
-and the marbles comes a line for each of them, in seat order:
+A name has 1 to 16 letters or digits, from a-z and 0-9. Capitals make no difference in any command.
+
+During a game, `look` and `back` count the other players' coins for you, in seat order:
 
     Round 2 of 3. Marbles: ann 50, bo 74, cy 50.
     ann's purse: 3 3 5 5 5 7 7 7 9 9 9
@@ -59,35 +93,37 @@ and the marbles comes a line for each of them, in seat order:
 These are their purses as the round began. The coins that they've put in since are secret, so they
 stay listed until the round is over. "Your purse" always has just what you have left.
 
-A bet goes to whichever attempt is open when it arrives, and is refused if none is. So that a late
-one doesn't land on the next toy, the shopkeeper never names a toy in a turn's first 5 seconds.
+### Time limits
+If you run out of time or leave the game, the shopkeeper moves for you.
 
-A line from the server that starts with `>` asks you for something, and one with `!` is a refusal
-or says why you're being disconnected. Each move has a time limit. If you miss it or leave, the
-shopkeeper moves for you. If you're cut off, your seat is held for 90 seconds, and the time for your
-move runs on.
-
-The answer to `join` begins with your `back` line, which works at once, and `start` gives you the
-same one again. Between games, no seat is held: a connection that's known to have ended gives it up.
+| To | You have | Or the shopkeeper |
+|-|-|-|
+| stuff the pig | 90 seconds | puts in random coins from your purse |
+| name a toy | 60 seconds | names the one with the best guess |
+| wager | 45 seconds | passes |
+| shake out a coin | 15 seconds | shakes |
 
 If you run out of time for two moves in a row, you're cut off, and told how to return. Missed shakes
 neither count nor break the run. A move of your own, a `back` or a new game starts the count again.
 
-If the game ends during your hold, your seat is given up, but your key gets you the result until
-your 90 seconds are up. That's so even if the others have left or begun another game. You stay
-connected, and can `join` again. Results are kept for the latest 1,000 such games at most.
+A bet goes to whichever attempt is open when it arrives, and is refused if none is. The shopkeeper
+and the computers wait before they name a toy, so that a late bet doesn't land on it. A person can
+name one at once.
 
-The server has as many places for connections as its file descriptors and memory allow, such as 160
-with 256 descriptors. A tenth are kept for those who return. If more than nine tenths are in use,
-counting your own, `join` gets "! The server is full. Try again later.", and you're disconnected.
-`back` works while there's any place at all, but a completely full server refuses even a key.
+### If you lose your connection
+When you join, you're given a `back` line with your own key, and each `start` repeats it. Type that
+line on a new connection to take your seat again.
 
-If the server is paused, as by SIGSTOP, a move or a `back` that you send in time still counts. When
-it resumes, it may take up to 5 seconds more to end holds and time players out.
+- During a game, your seat is held for 90 seconds, and the time for your move runs on.
+- If the game ends during that hold, your seat is given up, but your key gets you the result until
+  your 90 seconds are up. That's so even if the others have left or begun another game. You stay
+  connected, and can `join` again.
+- Between games, no seat is held. Your key works until the server finds that your connection has
+  ended, and after that you have to `join` again.
 
-## Computer players
-A computer has the same purse, marbles and rules as anyone, knows only what a person in its seat
-would, and can win. It plays by this rule:
+### Computer players
+A computer takes a seat like anyone, and has the same purse, marbles and rules. It knows only what a
+person in its seat would, and it can win.
 
 - **It stuffs** random coins, drawn as the shopkeeper draws them.
 - **It pictures the pig** as its own four coins of this round, plus a 1, 3, 5, 7 and 9 for each other
@@ -99,9 +135,32 @@ would, and can win. It plays by this rule:
   for each whole 5 percentage points between the two, unrounded, up to three, or as many of those as
   it can afford. If that's none, it passes.
 
-It stuffs and wagers at once, names its toy after 5 seconds, and shakes every 2. People come first:
-a computer gives up its seat when a person joins a full room, and a room ends when its people have
-all left.
+It stuffs and wagers at once, names its toy after 5 seconds, and waits 2 before each shake. People
+come first: a computer gives up its seat when a person joins a full room, and a room ends when its
+people have all left.
+
+## Hosting a server
+The server is for friends on a trusted network. It has no passwords, encryption or saving, so anyone
+who can reach it can take a free seat, and a restart ends every game. For friends on other machines,
+give `--listen` an address that they can reach.
+
+**Places.** The server has as many places for connections as its file descriptors and memory allow,
+such as 160 with 256 descriptors. A tenth are kept for players who return. If more than nine tenths
+are in use, counting the newcomer's own, `join` gets "! The server is full. Try again later.", and
+the connection ends. `back` works while there's a place for it, but a completely full server refuses
+even a key.
+
+**Games with nobody connected.** The server keeps up to 1,000 of these, with their clocks running
+and their computers playing, for as long as a seat is held. If it already has that many, a game is
+dropped as soon as its last connection ends.
+
+**Results.** It keeps the results of at most the latest 1,000 games that ended with a seat held.
+
+**Pauses.** If the server is paused, as by SIGSTOP, its clock runs on. A move or a `back` that was
+sent in time still counts. When it resumes, it may take up to 5 seconds more to end holds and time
+players out.
+
+NOTES.md has the finer rules, such as the limits on each connection.
 
 ## What's proved and what's tested
 These rules are proved for every round, and for three to six players. The proofs don't rule out a

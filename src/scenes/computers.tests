@@ -30,6 +30,17 @@ fn start_computers_turn() -> (BackLines, Stopwatch) {
   }
 }
 
+test "README.md's example gets as far as a first shake" {
+  with_server(() => {
+    told = send("ann", "join ann\ninvite rex\ninvite sue\nstart\nstuff 1 1 3 5\nbuy kite\nshake\n")
+    expect not told.contains("\n! ")
+    ends = told.lines().last_items(5)
+    expect ends[0].starts_with("Wagers are closed: rex ") and ends[1] == "> Type: shake  [15s]"
+    expect ends[2].starts_with("Clink! Out falls a ") and ends[3].starts_with("  A hairline crack.")
+    expect ends[4] == "> Type: shake  [15s]"
+  })
+}
+
 test "one person plays a whole game with two computers, and can start another" {
   with_server(() => {
     _ = join("ann")
