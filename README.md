@@ -163,97 +163,126 @@ players out.
 NOTES.md has the finer rules, such as the limits on each connection.
 
 ## What's proved and what's tested
-These rules are proved for every round, and for three to six players. The proofs don't rule out a
-panic, and they leave out the jobs under "Only tested", which the rules also rely on.
+A rule that's proved holds for every round, and for three to six players. One that's only tested has
+been tried on examples and random games.
 
-Proved:
-- **Moves.** A move is accepted exactly when the rules allow it, and a refused one changes nothing.
+In short, the rules of the game are proved, and so is much of what a room does with its seats and
+its time. The work around them is only tested: reading commands, sending the right text to the right
+person, and running the clock and the connections. The proved rules rely on that work, and the
+proofs don't rule out a panic.
+
+### Playing the game
+These rules are proved:
+- **Moves.** A game accepts a move exactly when the rules allow it, and a refused one changes
+  nothing.
 - **Buying.** A shake wins the toy exactly when some selection of the fallen coins equals its price.
   The pig cracks exactly when a fourth coin falls and no selection does.
-- **Coins** are never created or lost, and each goes to the right place. A stuffing comes out of
-  that player's own purse. A payment takes only fallen coins, adds up to the price, and returns the
-  rest to the pig. A cracked pig gets all its coins back, and the shop empties it only after a
-  round.
-- **Nothing runs out.** There's always a coin in the pig for a player who has to shake, and four in
-  the purse of one who has to stuff. No wager can lose more marbles than its player has.
+- **Coins** are never created or lost. A stuffing comes out of that player's own purse. A payment
+  takes fallen coins that add up to the price, and the rest go back in the pig. A cracked pig gets
+  all its coins back, and the shop empties it only after a round.
 - **Chance.** Each shake draws one coin at random from the whole pig. When the shopkeeper or a
   computer stuffs, each coin is drawn at random from what's left in the purse.
 - **Wagers** close when everyone but the shaker has bet or passed, and no coin falls before that.
   None is accepted or changed afterward, and the room is told just the ones that were made.
-- **The true odds** are exactly the chance of paying within four shakes, from the pig as it was
-  before the first one.
+- **Odds.** The true odds are exactly the chance of paying within four shakes, from the pig as it
+  was before the first one.
 - **Marbles** change only when an attempt ends, by just the shaker's prize and what each wager won
   or lost. The winners are those with the most.
 - **Turns** go round the table once in each of three rounds, and each round starts one seat on.
+- **Nothing runs out.** There's always a coin to shake out, and four to stuff. No wager can lose
+  more marbles than its player has.
+
+These are only tested:
+- Each command is read correctly, and played for the person who typed it.
+- Names, coins, purses, marbles and rounded odds are written out correctly. In test/play.py, bots
+  play 40 games at once on the built server, and audit what they're told.
+- Every coin is equally likely in a random draw, as the system's generator promises.
+- A payment uses the fewest coins.
+
+### Keeping secrets
+These rules are proved:
 - **Secrets.** The game's announcements, prompts, refusals and answers to `look` don't give away who
   else put in which coins until the round is over, or anyone else's wager until the wagers close.
-  The coins that fall and the true odds are clues, as they're meant to be. The coins revealed after
-  a round are the ones that each player put in.
-- **Looking** changes nothing, and only the player who asked gets the answer. The purses that others
-  see start full, lose just the coins that are revealed after each round, and never leave out a coin
-  that their player still has.
+  That covers computers too. The coins that fall and the true odds are clues, as they're meant to
+  be. The coins revealed after a round are the ones that each player put in.
+- **Looking** changes nothing, and the room answers only the player who asked.
+- **Purses** that others see start full, lose just the coins that are revealed after each round, and
+  never leave out a coin that their player still has.
+
+These are only tested:
+- A player's key, prompts and coins are sent to them alone.
+- The lines about time-outs, leaving and coming back keep secrets. A random game is run twice with
+  one stuffing or wager changed, and what the others hear is compared.
+
+Nothing checks whether the time that a reply takes gives a secret away.
+
+### Seats and time
+These rules are proved, within one room:
 - **Keys.** A person's key is made from 16 random bytes when they sit down. A room lets a player
   back exactly when they give the whole key of one of its seats, and no other seat changes hands.
+  Every seat stays and keeps its key while a game is on.
+- **Holds.** A player who is cut off in a game gets a hold of 90 seconds. While the game goes on,
+  the clock ends that hold no sooner. Being cut off or coming back makes no move, and wins no time.
+- **Time limits.** The shopkeeper doesn't move for a player who is connected, or whose seat is held,
+  until their time is up. It never names a toy in a turn's first 5 seconds.
 - **Missed moves.** When a time-out is counted, a connected player is cut off exactly if it isn't
   for a shake and they already have one against them. No other seat changes, and a `back` clears the
-  count. Time alone cuts nobody off unless a move's time is up.
+  count.
+- **Staying connected.** While a game goes on, a check of the time leaves a connected player on the
+  same connection. Only if a move's time is up may it cut them off instead, and then their seat is
+  held.
 - **Results.** When a game ends, a result is made for every seat that's held. It matches only that
   room's name and the whole key of such a seat, for just the rest of that seat's hold.
-- **Time.** Being cut off or coming back makes no move, and wins no more time. The shopkeeper
-  doesn't move for a player who is connected, or whose seat is held, until their time is up. It
-  never names a toy in a turn's first 5 seconds.
-- **Held seats.** A player who is cut off in a game gets a hold of 90 seconds, which the clock ends
-  no sooner. Every seat stays and keeps its key while the game is on. But a held seat is given up
-  when its game ends, and the server drops a game with nobody connected if it's already keeping
-  1,000 of those.
-- **Computers don't cheat.** The move that's picked for a computer's seat is one that the rules
-  allow there. It goes only by that seat's own coins and what everyone has been told, and not by
-  what's in the pig, or anyone else's coins or sealed wager. Its coins and wager are as secret as
-  anyone's.
-- **Computers' pace.** A computer waits at least 5 seconds to name a toy, and 2 before each shake.
-  Its stuffing or wager takes no time from those who have yet to make theirs, and gives them none.
-  The shopkeeper never moves for it.
+
+These are only tested:
+- The room notes when each wait begins, which the proofs about time go by, and the time is checked
+  each second. Random games are compared each second with a plain model, in src/model.tests.
+- Each time-out is counted, and the count starts again after a move or in a new game.
+- A stalled or absent player can't hold up a game for longer than NOTES.md allows.
+- A cut-off is told apart from a `quit`, and a key opens no seat once its own is given up.
+- A result says what the others heard.
+
+### Computers
+These rules are proved:
+- **Computers don't cheat.** The move that's picked for a computer is one that the rules allow. It
+  goes only by that seat's own coins and what everyone has been told.
+- **They keep their pace.** A computer waits at least 5 seconds to name a toy, and 2 before each
+  shake. Its stuffing or wager gives no more or less time to those who have yet to make theirs. The
+  shopkeeper never moves for it.
 - **People come first.** Between games, a room refuses a person only if the name is taken or six
   people are seated, and a refusal removes nobody. Neither a join nor a `dismiss` removes a person,
   and a computer has no key.
 
-Only tested:
-- **Whose move it is.** That each command is read correctly and played for the person who typed it,
-  and that a move by a computer or the shopkeeper is the one that was picked for that seat.
-- **What's printed.** That names, coins, purses, marbles and rounded odds are written out correctly.
-  In test/play.py, bots play 40 games at once on the built server, and audit each sale, the odds,
-  the turns, everyone's marbles, the winners and who heard what.
-- **Who hears what.** That a player's key, prompts and coins are sent to them alone, and that the
-  lines about time-outs, leaving and coming back keep secrets. A random game is run twice with one
-  stuffing or wager changed, with and without computers, and what the others hear is compared. How
-  long a reply takes isn't checked.
-- **The clock.** The proofs about time go by the deadline that was set for a move. Setting the four
-  time limits and checking them each second are only tested, and so is that a stalled or absent
-  player can't hold up a game. That includes counting each time-out, starting the count again after
-  a move or in a new game, and the most that a silent player costs the others. Random games are
-  compared each second with a plain model, in src/model.tests.
-- **Pauses.** That a line which is sent in time counts, whatever the limit, and that the server acts
-  within 5 seconds. slow/pause.py stops the built server for 100 seconds while 4,000 players return.
-- **Fair draws.** That every coin is equally likely in a random draw, as the system's generator
-  promises.
-- **How computers play.** Which toy they name, what they bet, that they move as soon as their wait
-  is over, and that they never stall a game or keep one alive. The same model checks each move and
-  its time.
-- **Seats.** Telling a cut-off from a `quit`, that a key opens no seat once its own is given up,
-  and which computer makes way for a person.
-- **Games with nobody connected.** That they're kept, up to the limit of 1,000. test/kept.py reaches
-  that limit on the built server, with and without computers, and times another player's `look`.
-- **Keeping results.** That they're kept and found, up to the limit of 1,000, which test/results.py
-  reaches, and that they say what the others heard.
-- **Connections.** Their limits, such as the 30 silent minutes, and that one which is being closed
-  can't take a seat or make a move. test/full.py checks who is let in as the built server fills.
-- **Payments.** That each uses the fewest coins.
+These are only tested:
+- A computer names the toy and makes the bet that are described above, as soon as its wait is over.
+  The same model checks each move and its time.
+- The move that's made for a computer, or by the shopkeeper, is the one that was picked.
+- Computers never stall a game or keep one alive, and the right one makes way for a person.
+
+### The server as a whole
+All of this is only tested:
+- Games with nobody connected are kept, and so are results, each up to its limit of 1,000.
+  test/kept.py and test/results.py reach those limits on the built server.
+- The right callers are let in as the server fills, which test/full.py checks.
+- A connection is held to its limits, such as the 30 silent minutes. One that's being closed can't
+  take a seat or make a move.
+- A line that's sent in time counts despite a pause, and the server catches up within 5 seconds.
+  slow/pause.py stops the built server for 100 seconds while 4,000 players return.
 
 ## The code
-In src/, `payment`, `money`, `odds`, `shop` and `game` are the rules, and `computer` picks a
-computer player's moves. `command` reads what players type, and `words` writes what they're told. A
-`room` runs one game for its seats, the `hall` holds all the rooms, results and outboxes, and `talk`
-serves one connection.
+| In src/ | Its job is to |
+|-|-|
+| `payment`, `money`, `odds`, `shop`, `game` | apply the rules of one game |
+| `computer` | pick a computer player's moves |
+| `command`, `words` | read what players type, and word what happens in a game |
+| `room` | run a game for its seats. src/room/ has a part for each of its subjects |
+| `hall` | hold all the rooms, results and outboxes, and check the time each second |
+| `talk`, `main` | serve one connection, and start the server |
+| `promises`, `secrecy`, proofs/ | state what each move does, and prove the secrets and the odds |
 
-`promises` states what each move is proved to do, `secrecy` proves that the words keep secrets, and
-src/proofs/ has the steps for the odds.
+A module's tests are beside it. The tests in src/scenes/ run the whole server on a simulated network
+and clock, and the scripts in test/ run the built one. To check everything:
+
+    stet prove --thorough
+    stet test --thorough --scripts
+    stet build && PROGRAM=tmp/main PORT=9000 slow/pause.py
