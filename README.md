@@ -127,8 +127,8 @@ person in its seat would, and it can win.
 
 - **It stuffs** random coins, drawn as the shopkeeper draws them.
 - **It pictures the pig** as its own four coins of this round, plus a 1, 3, 5, 7 and 9 for each other
-  player. For each coin paid for a toy this round, it takes one such coin out of the picture, if one
-  is left there. Its chance for a toy is the exact odds of paying from the pictured pig.
+  player. For each coin paid for a toy this round, it takes one such coin out of the picture, if
+  one is left there. Its chance for a toy is the exact odds of paying from the pictured pig.
 - **It names** the toy on the shelf with the greatest chance times prize. A tie goes to the lower
   price.
 - **It bets** yes if its chance is above the shopkeeper's guess, and no if below. It takes one slip
@@ -164,9 +164,9 @@ NOTES.md has the finer rules, such as the limits on each connection.
 
 ## What's proved and what's tested
 A rule that's proved holds for every round, and for three to six players. One that's only tested has
-been tried on examples and random games.
+been tried on examples or on random games.
 
-In short, the rules of the game are proved, and so is much of what a room does with its seats and
+In short, the game's main rules are proved, and so is much of what a room does with its seats and
 its time. The work around them is only tested: reading commands, sending the right text to the right
 person, and running the clock and the connections. The proved rules rely on that work, and the
 proofs don't rule out a panic.
@@ -222,7 +222,8 @@ These rules are proved, within one room:
   back exactly when they give the whole key of one of its seats, and no other seat changes hands.
   Every seat stays and keeps its key while a game is on.
 - **Holds.** A player who is cut off in a game gets a hold of 90 seconds. While the game goes on,
-  the clock ends that hold no sooner. Being cut off or coming back makes no move, and wins no time.
+  the clock ends that hold no sooner. But a hold goes with its game, if that ends or is dropped.
+  Being cut off or coming back makes no move, and wins no time.
 - **Time limits.** The shopkeeper doesn't move for a player who is connected, or whose seat is held,
   until their time is up. It never names a toy in a turn's first 5 seconds.
 - **Missed moves.** When a time-out is counted, a connected player is cut off exactly if it isn't
